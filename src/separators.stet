@@ -1,0 +1,176 @@
+// Finds the "From " lines at which the messages of an mbox file begin.
+//
+// Each place is judged only by the bytes around it, and nothing that an earlier message says, such
+// as a Content-Length or an unclosed part, has a say. That's why this doesn't use extra/mbox's
+// reader, which gives up on a file with a damaged start and misses a message after a cut-off line.
+import io
+
+// How many bytes decide whether there's a separator: room for its line and the next field's name.
+const reach = 1024
+
+const weekdays = ["Mon", "Tue", "Wed", "Thu", "Fri", "Sat", "Sun"]
+const months = ["Jan", "Feb", "Mar", "Apr", "May", "Jun", "Jul", "Aug", "Sep", "Oct", "Nov", "Dec"]
+const field_name_bytes = ascii_set_where(c => c is 'a'..='z' | 'A'..='Z' | '0'..='9' | '-')
+
+fn is_number(word: [u8]) -> Bool { not word.is_empty() and word.all(byte => byte.is_digit()) }
+
+fn is_time(word: [u8]) -> Bool {
+  word.has(':') and word.split(':').all(part => is_number(part))
+}
+
+// Whether the words include a date such as "Thu Mar 14 10:00:00 2019". A zone may precede the year.
+fn has_date(words: [[u8]]) -> Bool {
+  for at in 0..words.size {
+    [weekday, month, day, time, ..] = words[at..] else break
+    if weekdays.any(name => weekday == name.bytes)
+        and months.any(name => month == name.bytes)
+        and is_number(day)
+        and is_time(time)
+        and words[at + 4..].any(year => year.size == 4 and is_number(year)) {
+      return true
+    }
+  }
+
+  false
+}
+
+fn begins_with_field(line: [u8]) -> Bool {
+  line.first() is some(first)
+    and first.is_letter()
+    and line.get(line.skip(0, field_name_bytes)) == ':'
+}
+
+// How much some text looks like a separator line.
+type Likeness = unlike | odd_before_header | dated | dated_before_header
+
+// `ahead` is what follows the word "From ".
+fn likeness(ahead: [u8]) -> Likeness {
+  (line, some(next_line)) = ahead.cut('\n') else return :unlike
+  words = line.words().list()
+  has_header = begins_with_field(next_line)
+  if has_date(words) {
+    return if has_header { :dated_before_header } else { :dated }
+  }
+
+  if has_header and (words.size <= 1 or words.any(word => is_time(word))) {
+    return :odd_before_header
+  }
+
+  :unlike
+}
+
+// Whether "From " that comes after these two bytes is being quoted, in a message or in source code.
+fn is_quoted(two_back: u8, previous: u8) -> Bool {
+  previous is '"' | '\'' | '`' or (previous is '>' | ' ' and two_back is '\n' | '>' | ' ')
+}
+
+fn is_separator(two_back: u8, previous: u8, ahead: [u8]) -> Bool {
+  if not ahead.starts_with("From ") { return false }
+  found = likeness(ahead[5..])
+  if previous == '\n' { return found is not :unlike }
+
+  // The message before was cut off in the middle of a line.
+  found is :dated_before_header and not is_quoted(two_back, previous)
+}
+
+// The start of the file counts as the start of a line.
+fn byte_before(bytes: [u8], at: Size, distance: Int) -> u8 { bytes.get(at - distance) else '\n' }
+
+fn is_separator_at(bytes: [u8], at: Size) -> Bool {
+  require at <= bytes.size
+
+  ahead = bytes[at..min(at + reach, bytes.size)]
+  is_separator(byte_before(bytes, at, 2), byte_before(bytes, at, 1), ahead)
+}
+
+// Whatever comes before a line, and however malformed it is, the separators from there on stand.
+pub proof fn damage_hides_nothing(mail: [u8], line_start: Size, at: Size) {
+  require 1 <= line_start <= at <= mail.size, mail[line_start - 1] == '\n'
+  claim is_separator_at(mail, at) == is_separator_at(mail[line_start..], at - line_start)
+}
+
+// Returns the offsets of the separators that begin in `window[first..end]`.
+fn find_in(window: [u8], first: Size, end: Size) -> List<Size> {
+  require first <= end <= window.size
+  claim every offset in result { first <= offset < end }
+  claim every offset in first..end { result.has(offset) == is_separator_at(window, offset) }
+
+  var found = List<Size>(), at = first
+  while at < end {
+    at += window[at..end].find_or_end('F')
+    if at == end { break }
+    if is_separator_at(window, at) { found.push(at) }
+    at += 1
+  }
+
+  found
+}
+
+// Where a block's window begins and ends. It has all the bytes that its separators are judged by.
+fn window_start(first: Size) -> Size { max(first - 2, 0) }
+fn window_end(end: Size, file_size: Size) -> Size { min(end + reach, file_size) }
+
+proof fn window_is_enough(mail: [u8], first: Size, end: Size) {
+  require first <= end <= mail.size
+
+  spec window = mail[window_start(first)..window_end(end, mail.size)]
+  claim every at in first..end {
+    is_separator_at(mail, at) == is_separator_at(window, at - window_start(first))
+  }
+}
+
+// Returns the offsets of the separators that begin at `first..end` in a file of this size.
+fn find_in_block(file: io.File, size: Size, first: Size, end: Size) -> List<Size> {
+  require first <= end <= size
+  claim if succeeds {
+    every at in result { first <= at < end }
+  }
+
+  claim every mail: List<u8> {
+    if succeeds and io.holds(file.name, mail) and mail.size == size {
+      every at in first..end { result.has(at) == is_separator_at(mail, at) }
+    }
+  }
+
+  offset = window_start(first)
+  window = file.read_exact(offset, window_end(end, size) - offset) else fail file.error(:changed)
+  found = find_in(window, first - offset, end - offset)
+  prove every mail: List<u8> {
+    if io.holds(file.name, mail) and mail.size == size {
+      every at in first..end { found.has(at - offset) == is_separator_at(mail, at) }
+    }
+  } by {
+    if mail.size == size { window_is_enough(mail, first, end) }
+  }
+
+  found.map(at => offset + at)
+}
+
+pub type BlockSize = Int where 1 <= it <= 1 << 30
+
+// Returns the offset of every separator in the file, in order, reading a block at a time.
+pub fn find_all(file: io.File, block_size: BlockSize = 1 << 20) -> List<Size> {
+  claim never uses files except [files.read]
+  claim every mail: List<u8> {
+    if succeeds and io.holds(file.name, mail) {
+      every at in 0..mail.size { result.has(at) == is_separator_at(mail, at) }
+    }
+  }
+
+  size = file.size()
+  var found = List<Size>(), first: Size = 0
+  while first < size {
+    invariant first <= size and every at in found { at < first }
+    invariant every mail: List<u8> {
+      if io.holds(file.name, mail) {
+        mail.size == size and every at in 0..first { found.has(at) == is_separator_at(mail, at) }
+      }
+    }
+
+    end = min(first + block_size, size)
+    found.append(find_in_block(file, size, first, end))
+    first = end
+  }
+
+  found
+}

@@ -1,0 +1,58 @@
+import system { FakeDisk }
+
+with Fs, Disk, FileInfo, FileControl = FakeDisk.new()
+
+const next_message = "From ann@example.com Thu Mar 14 10:00:00 2019\nSubject: Next\n\nHello\n"
+
+fn offsets(contents: [u8], block_size: BlockSize = 4096) -> List<Size> {
+  Fs.files["mail"] = copy contents
+  find_all(io.open("mail"), block_size)
+}
+
+test "the separators that mail programs write are found" {
+  line = each(
+    "From ann@example.com Thu Mar 14 10:00:00 2019",
+    "From 1628390@xxx Thu Mar 14 10:00:00 +0000 2019",
+    "From - Thu Mar  4 10:00:00 2019",
+    "From \"Ann Lee\"@example.com Thu Mar 14 10:00 2019 remote from hub",
+    "From ann@example.com 14-Mar-2019 10:00:00 +0000",
+    "From MAILER-DAEMON",
+    "From ",
+  )
+  message = "{line}\nSubject: Hi\n\nText\n".replace("\n", each("\n", "\r\n"))
+  expect offsets(message + message) == [0, message.size]
+}
+
+test "a dated separator is found even if no header follows it" {
+  expect offsets("x\nFrom - Thu Mar 14 10:00:00 2019\n\x00\x01") == [2]
+}
+
+test "text that mentions From isn't a separator" {
+  text = each(
+    "From here on, it's easy.\nNote: really\n",
+    "From 10:30 on 3 Mar 2020 we're closed.\n\n",
+    "From Ann\n\n",
+    "From : ann@example.com\nTo : bob@example.com\n",
+    ">" + next_message,
+    ">>" + next_message,
+    "> " + next_message,
+    " " + next_message,
+    "sample = '''" + next_message,
+  )
+  expect offsets("Subject: Hi\n\n" + text) == []
+}
+
+test "a message that's cut off at any byte doesn't hide the next" {
+  whole = "From bob Wed Mar 13 09:00:00 2019\nContent-Length: 90\n\n<p>Some text</p>\nQUJD\n"
+  cut = each(0..whole.size)
+  expect offsets(whole[..cut] + next_message).has(cut)
+}
+
+test "no bytes hide the message on the line after them" (damage: List<u8>) {
+  expect offsets(concat([damage, "\n", next_message])).has(damage.size + 1)
+}
+
+test "the size of a block makes no difference" {
+  mail = next_message + ">" + next_message + "x".repeat(1500) + next_message
+  expect offsets(mail, each(1, 2, 3, 7, 67, 68, 69, 1024)) == [0, mail.size - next_message.size]
+}
