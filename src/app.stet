@@ -1,7 +1,29 @@
 // The state of the interface, and what the user can do to it. It knows nothing about the screen.
-import ./mailbox { Index }
+import ./mailbox { Entry, Index }
+import ./search
 
 // The interface copies this at every key, so whatever is large is Frozen.
-pub type App { pub readonly index: Frozen<Index>, pub selected: Size = 0 }
+pub type App {
+  pub readonly index: Frozen<Index>,
+  keys: Frozen<List<search.Key>>,  // one for each entry of the index
+  pub readonly query: Text = "",
+  pub readonly matches: Frozen<List<Size>>,  // the positions in the index of the listed messages
+  pub selected: Size = 0,                    // a row of the list
+}
+  // The list is never out of date.
+  claim @matches.value == search.find(@keys.value, search.parse(@query))
 
-pub fn App.new(take index: Index) -> App { App { index: Frozen.of(index) } }
+pub fn App.new(take index: Index) -> App {
+  keys = index.entries.map(entry => search.Key.new(entry.summary))
+  matches = search.find(keys, search.parse(""))
+  App { index: Frozen.of(index), keys: Frozen.of(keys), matches: Frozen.of(matches) }
+}
+
+pub fn App.entry_at(self, row: Size) -> read Entry { @index.entries[@matches.value[row]] }
+
+// Lists the messages that match `query`, and selects the newest.
+pub fn App.search(edit self, query: Str) {
+  @matches = Frozen.of(search.find(@keys.value, search.parse(query)))
+  @query = query
+  @selected = 0
+}

@@ -11,13 +11,44 @@ const columns = [
 ]
 
 pub fn show(edit app: App) {
-  entries = app.index.entries
-  app.selected = ui.table_list("messages", columns, entries.size, app.selected, (row, column) => {
-    cell(entries[row].summary, column)
-  })
+  search_box(edit app)
+  ui.separator()
+  if app.matches.value.is_empty() { nothing_found(app) } else { message_table(edit app) }
 
+  if not app.query.is_empty() and ui.is_pressed(:escape, help: "clear") { app.search("") }
   if ui.is_pressed(:char('q'), mods: :ctrl, help: "quit") { ui.quit() }
   ui.key_help()
+}
+
+fn search_box(edit app: App) {
+  ui.row(gap: 1, () => {
+    ui.label("Search:", style: Style { bold: true })
+    var typed = copy app.query
+    _ = ui.text_input("search", edit typed, placeholder: "a name, a date or subject words")
+    if typed != app.query { app.search(typed) }
+
+    count = "{app.matches.value.size.with_commas()} of {app.index.entries.size.with_commas()}"
+    ui.label(count, style: ui.theme().muted)
+  })
+}
+
+fn nothing_found(app: App) {
+  is_empty = app.index.entries.is_empty()
+  ui.label(if is_empty { "This mailbox is empty." } else { "No message matches." })
+  ui.spacer()
+}
+
+// The search box keeps the focus, so that typing and the arrows both always work.
+fn message_table(edit app: App) {
+  count = app.matches.value.size
+  app.selected = ui.table_list(
+    "messages",
+    columns,
+    count,
+    app.selected,
+    takes_focus: false,
+    (row, column) => { cell(app.entry_at(row).summary, column) },
+  )
 }
 
 fn cell(summary: Summary, column: Size) {

@@ -51,3 +51,19 @@ test "a message with no header still has a row" {
   var reader = Reader.new("From - Thu Mar 14 10:00:00 2019\n")
   expect reader.press("").contains("(no subject)")
 }
+
+test "the list narrows with each key, and Esc brings it back" {
+  var reader = Reader.new()
+  expect reader.press("20").contains("4 of 4")
+  expect reader.press("20").contains("2 of 4")
+  screen = reader.press(" bob")
+  expect screen.contains("1 of 4") and screen.contains("Bob Stone") and not screen.contains("June")
+  expect reader.press("x").contains("No message matches.")
+  expect reader.press("\x7f").contains("1 of 4")
+  expect reader.press("\x1b").contains("4 of 4")
+}
+
+test "an empty mailbox says so" {
+  var reader = Reader.new("")
+  expect reader.press(down).contains("This mailbox is empty.")
+}

@@ -1,0 +1,46 @@
+fn key(sender: Str, address: Str, subject: Str, date: Str) -> Key {
+  Key.new(Summary { sender, address, subject, sent_at: none, date: time.Date.parse(date) })
+}
+
+fn found(query: Str) -> List<Size> {
+  keys = [
+    key("Renée Dubois", "rd@example.fr", "Café booking", "2021-07-20"),
+    key("May Chen", "chen@example.com", "Party on 14 March", "2020-02-01"),
+    key("Ann Lee", "ann@example.com", "Lunch", "2019-03-14"),
+    key("Ann Lee", "ann@example.com", "Invoice 2021", "2014-03-02"),
+    key("Bob", "bob@example.com", "Lunch again", "2014-05-14"),
+    key("", "", "", "no date"),
+  ]
+  find(keys, parse(query))
+}
+
+expect found(each("", "  ", ",")) == [0, 1, 2, 3, 4, 5]
+
+test "names, addresses and subjects match in part, whatever their case and accents" {
+  expect found(each("renee", "RENÉE", "dub", "cafe", "example.fr")) == [0]
+}
+
+test "every word has to match, in any order" {
+  expect found("lunch") == [2, 4]
+  expect found(each("lunch ann", "Lee, Ann lunch")) == [2]
+  expect found("lunch renee") == []
+}
+
+test "a word doesn't match across two fields" { expect found("leeann") == [] }
+
+test "a date narrows as it's typed" {
+  expect found("201") == [2, 3, 4]
+  expect found("2014") == [3, 4]
+  expect found(each("2014-03", "2014-03-02", "mar 2014")) == [3]
+}
+
+test "a day goes with the month beside it" {
+  expect found(each("14 March", "mar 14")) == [1, 2]
+  expect found(each("March 14, 2019", "14 mar 2019")) == [2]
+  expect found(each("2 march", "02 march")) == [3]
+}
+
+test "a word that could be a date is looked for as text too" {
+  expect found("may") == [1, 4]
+  expect found("2021") == [0, 3]
+}
