@@ -58,3 +58,71 @@ test "no bytes hide the messages after them" (damage: List<u8>) {
   found = subjects(concat([damage, "\n{separator}Subject: one\n\n{separator}Subject: two\n\n"]))
   expect found.has("one") and found.has("two")
 }
+
+fn sources(contents: [u8]) -> List<Source> {
+  index = index_of(contents)
+  file = io.open("mail")
+  index.entries.sorted_by(entry => entry.start).map(entry => index.read(file, entry))
+}
+
+type Piece = from_word | mark | newline | crlf | separator_line | bytes(List<u8>)
+
+fn joined(pieces: [Piece]) -> List<u8> {
+  pieces.flat_map(piece => match piece {
+    :from_word => copy "From ".bytes
+    :mark => copy ">".bytes
+    :newline => copy "\n".bytes
+    :crlf => copy "\r\n".bytes
+    :separator_line => copy "\n{separator}".bytes
+    :bytes(bytes) => copy bytes
+  })
+}
+
+test "messages that extra/mbox writes are read back exactly" (bodies: List<List<Piece>>) {
+  messages = bodies.map(body => concat(["Subject: Hi\n\n", joined(body), "\n"]))
+  var mail = List<u8>()
+  for bytes in messages { mbox.write(mbox.Message { bytes }, edit mail) }
+
+  // A separator in the middle of a line gets an entry too, in case the message was cut off there.
+  index = index_of(mail)
+  file = io.open("mail")
+  written = index.entries.filter(entry => entry.start == 0 or mail[entry.start - 1] == '\n')
+  expect written.sorted_by(entry => entry.start).map(entry => index.read(file, entry).bytes)
+    == messages
+}
+
+test "a file with CR LF line endings keeps them" {
+  mail = "{separator}Subject: Hi\n\n>From me\n\n".replace("\n", "\r\n")
+  expect sources(mail)[0].bytes == "Subject: Hi\r\n\r\nFrom me\r\n"
+}
+
+test "a body that's stored with its length is read as it is" {
+  body = ">From me\n\n{separator}Subject: a patch\n\n"
+  message = "Content-Length: {body.size}\n\n{body}"
+  after = each("", "{separator}Subject: next\n\n")
+  expect sources("{separator}{message}\n{after}")[0].bytes == message
+}
+
+test "a length that leads nowhere is ignored" {
+  header = "Content-Length: {each("0", "8", "11", "30", "-1", "18446744073709551615")}\n\n"
+  expect sources("{separator}{header}>From me\n\n{separator}\n")[0].bytes == "{header}From me\n"
+}
+
+test "a message that mentions a separator in the middle of a line is read whole" {
+  message = "Subject: Hi\n\nFrom From Thu Mar 0 0:0 0000\na:\n"
+  expect sources("{separator}{message.replace("\nFrom", "\n>From")}\n")[0]
+    == Source { bytes: copy message.bytes, doubt: Span { first: 18, last: 18 } }
+}
+
+test "a message that's cut off inside a part ends there" {
+  message = "Content-Type: multipart/mixed; boundary=b\n\n--b\n\nQUJD"
+  mail = separator + message + each("", "{separator}Subject: next\n\n")
+  expect sources(mail)[0]
+    == Source { bytes: copy message.bytes, doubt: Span { first: message.size, last: message.size } }
+}
+
+test "nothing is read from a file that has changed since it was indexed" {
+  index = index_of("{separator}Subject: Hi\n\n")
+  io.open_to_write("mail").add("more\n")
+  expect index.read(io.open("mail"), index.entries[0]) fails io.Error { reason: :changed, .. }
+}
