@@ -1,5 +1,7 @@
 // The state of the interface, and what the user can do to it. It knows nothing about the screen.
+import io
 import ./mailbox { Entry, Index }
+import ./message { Message }
 import ./search
 
 // The interface copies this at every key, so whatever is large is Frozen.
@@ -9,6 +11,8 @@ pub type App {
   pub readonly query: Text = "",
   pub readonly matches: Frozen<List<Size>>,  // the positions in the index of the listed messages
   pub selected: Size = 0,                    // a row of the list
+  pub readonly open: Frozen<Message>? = none,
+  pub readonly notice: Text = "",  // how the last action went
 }
   // The list is never out of date.
   claim @matches.value == search.find(@keys.value, search.parse(@query))
@@ -27,3 +31,17 @@ pub fn App.search(edit self, query: Str) {
   @query = query
   @selected = 0
 }
+
+pub fn App.open_selected(edit self, file: io.File) {
+  if @matches.value.is_empty() { return }
+  source = @index.load(file, @entry_at(@selected)) catch e {
+    @notice = "Can't open the message: {e.unquoted()}"
+    return
+  }
+
+  @open = Frozen.of(Message.new(source))
+}
+
+pub fn App.close(edit self) { @open = none }
+
+pub fn App.dismiss_notice(edit self) { @notice.clear() }

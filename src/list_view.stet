@@ -1,4 +1,5 @@
 // The list of messages.
+import io
 import extra/term_ui as ui
 import extra/tui { Style }
 import ./app { App }
@@ -10,26 +11,31 @@ const columns = [
   ui.TableColumn { title: "Subject", width: :weighted(2) },
 ]
 
-pub fn show(edit app: App) {
-  search_box(edit app)
+pub const help = "↑↓ choose  enter open  esc clear  ctrl+q quit"
+
+pub fn show(edit app: App, file: io.File) {
+  if search_box(edit app) { app.open_selected(file) }
   ui.separator()
   if app.matches.value.is_empty() { nothing_found(app) } else { message_table(edit app) }
 
-  if not app.query.is_empty() and ui.is_pressed(:escape, help: "clear") { app.search("") }
-  if ui.is_pressed(:char('q'), mods: :ctrl, help: "quit") { ui.quit() }
-  ui.key_help()
+  if ui.is_pressed(:escape) { app.search("") }
 }
 
-fn search_box(edit app: App) {
+// Returns true when Enter is pressed.
+fn search_box(edit app: App) -> Bool {
+  var is_submitted = false
   ui.row(gap: 1, () => {
     ui.label("Search:", style: Style { bold: true })
     var typed = copy app.query
-    _ = ui.text_input("search", edit typed, placeholder: "a name, a date or subject words")
+    is_submitted =
+      ui.text_input("search", edit typed, placeholder: "a name, a date or subject words")
     if typed != app.query { app.search(typed) }
 
     count = "{app.matches.value.size.with_commas()} of {app.index.entries.size.with_commas()}"
     ui.label(count, style: ui.theme().muted)
   })
+
+  is_submitted
 }
 
 fn nothing_found(app: App) {

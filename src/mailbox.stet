@@ -91,7 +91,7 @@ fn delivery_time(separator: [u8]) -> Moment? {
 }
 
 // Reads one message in full. It fails if the file has changed, since the index would be wrong.
-pub fn Index.read(self, file: io.File, entry: Entry) -> Source {
+pub fn Index.load(self, file: io.File, entry: Entry) -> Source {
   stored = read_range(file, entry.start, entry.end)
   (separator, message) = split_separator(stored)
   start = entry.start + separator.size

@@ -62,7 +62,7 @@ test "no bytes hide the messages after them" (damage: List<u8>) {
 fn sources(contents: [u8]) -> List<Source> {
   index = index_of(contents)
   file = io.open("mail")
-  index.entries.sorted_by(entry => entry.start).map(entry => index.read(file, entry))
+  index.entries.sorted_by(entry => entry.start).map(entry => index.load(file, entry))
 }
 
 type Piece = from_word | mark | newline | crlf | separator_line | bytes(List<u8>)
@@ -87,7 +87,7 @@ test "messages that extra/mbox writes are read back exactly" (bodies: List<List<
   index = index_of(mail)
   file = io.open("mail")
   written = index.entries.filter(entry => entry.start == 0 or mail[entry.start - 1] == '\n')
-  expect written.sorted_by(entry => entry.start).map(entry => index.read(file, entry).bytes)
+  expect written.sorted_by(entry => entry.start).map(entry => index.load(file, entry).bytes)
     == messages
 }
 
@@ -124,5 +124,5 @@ test "a message that's cut off inside a part ends there" {
 test "nothing is read from a file that has changed since it was indexed" {
   index = index_of("{separator}Subject: Hi\n\n")
   io.open_to_write("mail").add("more\n")
-  expect index.read(io.open("mail"), index.entries[0]) fails io.Error { reason: :changed, .. }
+  expect index.load(io.open("mail"), index.entries[0]) fails io.Error { reason: :changed, .. }
 }

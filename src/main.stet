@@ -48,7 +48,7 @@ fn browse(path: Path) -> ui.Ending {
   options = ui.Options { uses_mouse: false, uses_alt: false }
   (ending, received) = terminal.full_screen(time_to_stop, screen => with ScreenIo = screen.io() {
     ui.run(edit app, options, (edit draft, edit provider) => with ui.View = edit provider {
-      view.show(edit draft)
+      view.show(edit draft, file)
     })
   }) catch e {
     fail Failure { message: "can't use the terminal: {e}" }

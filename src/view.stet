@@ -1,6 +1,31 @@
 // What the screen shows, and what each key does.
+import io
+import extra/term_ui as ui
+import extra/tui { Style }
 import ./app { App }
 import ./list_view
+import ./message_view
 
 // This runs again after every key, so the state is changed only inside a handler.
-pub fn show(edit app: App) { list_view.show(edit app) }
+pub fn show(edit app: App, file: io.File) {
+  // A notice stays until the next key, which then does what it usually does.
+  ui.intercept_keys(_ => {
+    app.dismiss_notice()
+    false
+  })
+
+  if copy app.open is some(open) {
+    message_view.show(edit app, open.value)
+    status_line(app, message_view.help)
+  } else {
+    list_view.show(edit app, file)
+    status_line(app, list_view.help)
+  }
+
+  if ui.is_pressed(:char('q'), mods: :ctrl) { ui.quit() }
+}
+
+fn status_line(app: App, help: Str) {
+  if app.notice.is_empty() { return ui.label(help, style: ui.theme().muted) }
+  ui.text(app.notice, style: Style { bold: true })
+}

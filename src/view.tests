@@ -10,6 +10,8 @@ with Fs, Disk, FileInfo, FileControl = FakeDisk.new()
 
 const sample: [u8] = embed "../sample.mbox"
 const down = "\x1b[B"
+const escape = "\x1b"
+const page_down = "\x1b[6~"
 
 type Reader { file: io.File, app: App, session: ui.Session }
 
@@ -22,7 +24,7 @@ fn Reader.new(mail: [u8] = sample, size: (Int, Int) = (80, 24)) -> Reader {
 
 fn Reader.frame_after(edit self, keys: Str) -> Frame {
   @session.send_keys(keys, uses_alt: false)
-  @session.render((edit provider) => with ui.View = edit provider { show(edit @app) })
+  @session.render((edit provider) => with ui.View = edit provider { show(edit @app, @file) })
 }
 
 // Returns the text on the screen after these keys.
@@ -60,10 +62,43 @@ test "the list narrows with each key, and Esc brings it back" {
   expect screen.contains("1 of 4") and screen.contains("Bob Stone") and not screen.contains("June")
   expect reader.press("x").contains("No message matches.")
   expect reader.press("\x7f").contains("1 of 4")
-  expect reader.press("\x1b").contains("4 of 4")
+  expect reader.press(escape).contains("4 of 4")
 }
 
 test "an empty mailbox says so" {
   var reader = Reader.new("")
   expect reader.press(down).contains("This mailbox is empty.")
+}
+
+test "Enter opens the selected message, and Esc goes back to the same search" {
+  var reader = Reader.new()
+  screen = reader.press("2020{down}\r")
+  expect screen.contains("From: Allotment Society <news@garden.example>")
+  expect screen.contains("• Sow beans & beetroot")
+
+  frame = reader.frame_after(escape)
+  expect frame.text().contains("2 of 4") and ui.highlighted_text(frame).contains("June newsletter")
+}
+
+test "Enter does nothing if no message matches" {
+  var reader = Reader.new()
+  expect reader.press("zzz\r").contains("No message matches.")
+}
+
+test "a long message scrolls" {
+  var reader = Reader.new("From a\nSubject: Long\n\n{"filler\n".repeat(30)}The end\n")
+  expect not reader.press("\r").contains("The end")
+  expect reader.press(page_down).contains("The end")
+}
+
+test "a message can't send its own commands to the terminal" {
+  var reader = Reader.new("From a\nSubject: =?utf-8?Q?=1B[2J?=\n\n\x1b]0;title\x07\n")
+  expect not reader.press("").has(0x1b) and reader.press("\r").contains("?]0;title?")
+}
+
+test "if the mailbox has changed, it says so until the next key" {
+  var reader = Reader.new()
+  io.open_to_write("mail").add("more\n")
+  expect reader.press("\r").contains("Can't open the message")
+  expect not reader.press(down).contains("Can't open the message")
 }

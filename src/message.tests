@@ -1,0 +1,22 @@
+import ./samples { multipart, part }
+
+fn opened(text: Str) -> Message { Message.new(Source { bytes: copy text.bytes }) }
+
+test "the fields that a message has are decoded" {
+  message =
+    opened("To: =?utf-8?Q?Zo=C3=AB?= <z@x>,\n b@x\nX-Spam: no\nFrom: a@x\nSubject: Hi\n\nText")
+  expect message.subject == "Hi" and message.problems == []
+  expect message.fields
+    == [Field { name: "From", value: "a@x" }, Field { name: "To", value: "Zoë <z@x>, b@x" }]
+}
+
+test "a blank line separates the text of two parts" {
+  message = opened(multipart("mixed", [part("text/plain", "a"), part("text/html", "b")]))
+  expect message.lines.map(shown => shown.text) == ["a", "", "b"]
+}
+
+test "a malformed message shows what it can, and says what's wrong" {
+  message = opened(part("multipart/mixed; boundary=b", "--b\n\nHello"))
+  expect message.lines == [Line { text: "Hello" }]
+  expect message.problems.size == 1 and message.problems[0].contains("closing boundary")
+}
