@@ -2,6 +2,7 @@
 import io
 import ./mailbox { Entry, Index }
 import ./message { Message }
+import ./reading { Reading }
 import ./search
 
 // The interface copies this at every key, so whatever is large is Frozen.
@@ -11,7 +12,7 @@ pub type App {
   pub readonly query: Text = "",
   pub readonly matches: Frozen<List<Size>>,  // the positions in the index of the listed messages
   pub selected: Size = 0,                    // a row of the list
-  pub readonly open: Frozen<Message>? = none,
+  pub open: Reading? = none,
   pub readonly notice: Text = "",  // how the last action went
 }
   // The list is never out of date.
@@ -39,7 +40,7 @@ pub fn App.open_selected(edit self, file: io.File) {
     return
   }
 
-  @open = Frozen.of(Message.new(source))
+  @open = Reading.new(Message.new(source))
 }
 
 pub fn App.close(edit self) { @open = none }

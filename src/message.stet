@@ -1,6 +1,7 @@
 // An opened message, with everything decoded.
 import extra/mime
 import ./body
+import ./folding { Role }
 import ./line { Line }
 import ./mailbox { Source }
 import ./summary { field_text }
@@ -14,6 +15,7 @@ pub type Message {
   pub readonly fields: List<Field>,
   pub readonly problems: List<Text>,  // the ways in which it's malformed
   pub readonly lines: List<Line>,
+  pub readonly roles: List<Role>,  // one for each line
 }
 
 pub fn Message.new(source: Source) -> Message {
@@ -23,11 +25,13 @@ pub fn Message.new(source: Source) -> Message {
     problems.push("it may have been cut off")
   }
 
+  (lines, roles) = join_sections(body.readable(root))
   Message {
     subject: field_text(root.headers, "subject"),
     fields: fields_of(root.headers),
     problems,
-    lines: lines_of(body.readable(root)),
+    lines,
+    roles,
   }
 }
 
@@ -37,12 +41,18 @@ fn fields_of(headers: mime.Headers) -> List<Field> {
     .filter(field => not field.value.is_empty())
 }
 
-fn lines_of(sections: [body.Section]) -> List<Line> {
-  var lines = List<Line>()
+// Each section is looked at by itself, so that a signature in one doesn't fold the next away.
+fn join_sections(sections: [body.Section]) -> (List<Line>, List<Role>) {
+  var lines = List<Line>(), roles = List<Role>()
   for section in sections {
-    if not lines.is_empty() { lines.push(Line { text: "" }) }
+    if not lines.is_empty() {
+      lines.push(Line { text: "" })
+      roles.push(:own)
+    }
+
     lines.extend(section.lines)
+    roles.append(folding.roles_of(section.lines))
   }
 
-  lines
+  (lines, roles)
 }

@@ -20,3 +20,8 @@ test "a malformed message shows what it can, and says what's wrong" {
   expect message.lines == [Line { text: "Hello" }]
   expect message.problems.size == 1 and message.problems[0].contains("closing boundary")
 }
+
+test "a signature ends with its part" {
+  message = opened(multipart("mixed", [part("text/plain", "-- \nAnn"), part("text/plain", "More")]))
+  expect message.roles == [:signature, :signature, :own, :own]
+}

@@ -14,9 +14,9 @@ pub fn show(edit app: App, file: io.File) {
     false
   })
 
-  if copy app.open is some(open) {
-    message_view.show(edit app, open.value)
-    status_line(app, message_view.help)
+  if copy app.open is some(reading) {
+    message_view.show(edit app, reading)
+    status_line(app, message_view.help(reading))
   } else {
     list_view.show(edit app, file)
     status_line(app, list_view.help)

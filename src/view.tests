@@ -102,3 +102,28 @@ test "if the mailbox has changed, it says so until the next key" {
   expect reader.press("\r").contains("Can't open the message")
   expect not reader.press(down).contains("Can't open the message")
 }
+
+test "quotations and signatures start folded, and f shows them" {
+  var reader = Reader.new()
+  folded = reader.press("ann\r")
+  expect folded.contains("▸ 4 quoted lines") and folded.contains("▸ signature")
+  expect folded.contains("From the station") and not folded.contains("Harbour Books")
+
+  unfolded = reader.press("f")
+  expect unfolded.contains("│ │ We should catch up soon!") and unfolded.contains("Harbour Books")
+  expect reader.press("f") == folded
+}
+
+test "a message that's only a quotation opens unfolded" {
+  var reader = Reader.new("From a\nSubject: Hi\n\n> All quoted\n")
+  expect reader.press("\r").contains("│ All quoted")
+}
+
+test "folding and unfolding keep the reader's place" {
+  own = List.filled_by(60, number => "line {number}\n").join("")
+  var reader = Reader.new("From a\nSubject: Hi\n\n{"> quoted\n".repeat(200)}{own}")
+  top = reader.press("\r{page_down}").lines()[1].words().list().join(" ")
+  expect top.starts_with("line")
+  expect reader.press("f").lines()[1].starts_with(top)
+  expect reader.press("f").lines()[1].starts_with(top)
+}

@@ -1,0 +1,110 @@
+// Finds quotations and signatures, and folds each into one row.
+import ./line { Line }
+
+pub type Role = own | quotation | signature
+
+// Two dashes with more than this after them are taken for a divider in the writer's own text.
+const max_signature_lines = 20
+
+// Returns the role of each line of one part's text.
+pub fn roles_of(lines: [Line]) -> List<Role> {
+  original = start_of_original(lines)
+  var roles = List.filled_by(lines.size, at => {
+    if lines[at].depth > 0 or at >= original { Role.quotation } else { Role.own }
+  })
+
+  join_quotations(lines, edit roles)
+  for at in 0..lines.size {
+    if roles[at] is :own and lines[at].text.trim_end() == "--" {
+      roles[at..signature_end(lines, roles, at)].fill(:signature)
+    }
+  }
+
+  roles
+}
+
+// Outlook doesn't mark quoted lines. It puts the whole earlier message last, under a heading.
+fn start_of_original(lines: [Line]) -> Size {
+  for at, heading in lines {
+    if heading.depth > 0 { continue }
+    if heading.text.trim_chars(dashes).lower_ascii() == "original message"
+        and heading.text.contains("---") {
+      return at
+    }
+
+    if heading.text.starts_with("From: ")
+        and lines.get(at + 1) is some(next)
+        and next.text.starts_with("Sent: ") {
+      return at
+    }
+  }
+
+  lines.size
+}
+
+const dashes = ascii_set("- ")
+
+// Blank lines between two quotations become part of them, so that there's one fold.
+fn join_quotations(lines: [Line], edit roles: [Role]) {
+  var gap_start: Size? = none
+  for at, next in lines {
+    if roles[at] is :quotation {
+      if gap_start is some(start) { roles[start..at].fill(:quotation) }
+      gap_start = at + 1
+    } else if not line.is_blank(next.text) {
+      gap_start = none
+    }
+  }
+}
+
+// Returns where a signature that begins at `start` ends, which is `start` if it's too long to be
+// one.
+fn signature_end(lines: [Line], roles: [Role], start: Size) -> Size {
+  var end = start
+  while end < lines.size and roles[end] is :own {
+    if end - start > max_signature_lines { return start }
+    end += 1
+  }
+
+  if end == lines.size { return end }
+
+  // The paragraph just before a quotation says who wrote that, and isn't part of the signature.
+  start + (lines[start..end].find_last_where(blank => line.is_blank(blank.text)) else end - start)
+}
+
+// A row of the screen. It shows the line at `start`, or is a fold that stands for `start..end`.
+pub data Row { start: Size, end: Size, is_fold: Bool }
+
+spec fn are_in_order(rows: [Row], line_count: Int) -> Bool {
+  (if rows.size == 0 {
+    line_count == 0
+  } else {
+    rows[0].start == 0 and rows[rows.size - 1].end == line_count
+  }) and every at in 1..rows.size { rows[at].start == rows[at - 1].end }
+}
+
+pub fn rows_of(roles: [Role], is_folded: Bool) -> List<Row> {
+  // Each line is in exactly one row, in order.
+  claim are_in_order(result, roles.size)
+  claim every row in result { row.start < row.end <= roles.size }
+
+  // A row that isn't a fold shows its one line, and a fold never holds the writer's own words.
+  claim every row in result { row.is_fold or row.end == row.start + 1 }
+  claim every row in result { row.is_fold == (is_folded and roles[row.start] is not :own) }
+  claim every row in result {
+    every at in row.start..row.end { roles[at] == roles[row.start] }
+  }
+
+  var rows = List<Row>(), start = 0
+  while start < roles.size {
+    invariant start <= roles.size and are_in_order(rows, start)
+
+    is_fold = is_folded and roles[start] is not :own
+    var end = start + 1
+    while is_fold and end < roles.size and roles[end] == roles[start] { end += 1 }
+    rows.push(Row { start, end, is_fold })
+    start = end
+  }
+
+  rows
+}
