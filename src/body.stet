@@ -31,10 +31,21 @@ pub fn is_attached(headers: mime.Headers) -> Bool {
   (headers.get("content-disposition") else []).lower_ascii().starts_with("attachment")
 }
 
+// Mail from before MIME has its attachments uuencoded in the middle of its text.
+pub fn files_within_text(part: mime.Part) -> List<mime.Part> {
+  if part.headers.content_type() != "text/plain" { return [] }
+  part.attachments().filter(file => file.headers.content_type() != "text/plain")
+}
+
 // Returns the text of a part that has no others in it, or none if it isn't text.
 pub fn read_section(part: mime.Part) -> Section? {
   format = try format_of(part.headers.content_type())
-  text = part.text_lossy()
+  text = if files_within_text(part).is_empty() {
+    part.text_lossy()
+  } else {
+    part.body_parts("text/plain").map(piece => piece.text_lossy()).join("")
+  }
+
   lines = if format is :html {
     html_text.read(text)
   } else {
@@ -44,7 +55,8 @@ pub fn read_section(part: mime.Part) -> Section? {
   Section { start: part.start, format, lines }
 }
 
-fn format_of(content_type: Str) -> Format? {
+// Returns none for a type that isn't text.
+pub fn format_of(content_type: Str) -> Format? {
   if content_type == "text/plain" { return :plain }
   if content_type == "text/html" { return :html }
 

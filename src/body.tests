@@ -53,3 +53,7 @@ test "a multipart whose parts can't be found is shown as it is" {
   expect shown(part(each("multipart/mixed", "multipart/alternative; boundary=b"), "Hello"))
     == "Hello"
 }
+
+test "a uuencoded file is left out of the text around it" {
+  expect shown("\nBefore\nbegin 644 cat.txt\n#0V%T\n`\nend\nAfter\n") == "Before|After"
+}

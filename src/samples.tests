@@ -7,3 +7,8 @@ pub fn multipart(subtype: Str, parts: [Text]) -> Text {
   inside = parts.map(inner => "--{subtype}-edge\n{inner}\n").join("")
   part("multipart/{subtype}; boundary={subtype}-edge", "{inside}--{subtype}-edge--\n")
 }
+
+pub fn attachment(name: Str, encoding: Str, encoded: Str) -> Text {
+  "Content-Disposition: attachment; filename=\"{name}\"\nContent-Transfer-Encoding: {encoding}\n"
+    + part("application/octet-stream", encoded)
+}

@@ -1,0 +1,118 @@
+// The parts of a message, as an outline.
+import extra/mime
+import ./body
+import ./mailbox { Source, Span }
+import ./summary
+
+// A `group` only holds other parts.
+pub type Kind = group | text | forwarded | file
+
+pub type Part {
+  pub readonly depth: Size,  // how many groups it's in
+  pub readonly start: Size,  // where it is in the message
+  pub readonly kind: Kind,
+  pub readonly headers: mime.Headers,
+  pub readonly title: Text,  // its file name, a forwarded message's subject, or empty
+  pub readonly size: Size,   // once it's decoded
+  pub readonly is_damaged: Bool,
+  encoded: List<u8>,
+}
+
+// Lists `root`, which was parsed from `source`, and all that's in it. Each group comes before its
+// own parts. A forwarded message is one part, until it's opened.
+pub fn outline(root: mime.Part, source: Source) -> List<Part> {
+  var parts = List<Part>()
+  add_parts(edit parts, root, 0, source)
+  parts
+}
+
+fn add_parts(edit parts: List<Part>, found: mime.Part, depth: Size, source: Source) {
+  if body.has_parts(found) {
+    parts.push(group(found, depth))
+    for inner in found.parts { add_parts(edit parts, inner, depth + 1, source) }
+    return
+  }
+
+  // A part of a group is only known to be whole if a boundary follows it.
+  is_cut_off = depth > 0 and source.bytes[found.end..].trim_start().is_empty()
+  parts.push(leaf(found, depth, is_cut_off or is_in_doubt(found, source)))
+  for file in body.files_within_text(found) {
+    parts.push(leaf(file, depth + 1, is_in_doubt(file, source)))
+  }
+}
+
+fn is_in_doubt(found: mime.Part, source: Source) -> Bool {
+  source.doubt is some(doubt) and found.start <= doubt.last and doubt.first <= found.end
+}
+
+fn group(found: mime.Part, depth: Size) -> Part {
+  Part {
+    depth,
+    start: found.start,
+    kind: :group,
+    headers: found.headers,
+    title: "",
+    size: 0,
+    is_damaged: false,
+    encoded: [],
+  }
+}
+
+fn leaf(found: mime.Part, depth: Size, is_suspect: Bool) -> Part {
+  var is_damaged = is_suspect
+  decoded = found.decoded_body_strict() catch _ {
+    is_damaged = true
+    found.decoded_body_lossy()
+  }
+
+  kind = kind_of(found.headers)
+  title = found.headers.file_name()
+    else if kind is :forwarded {
+      summary.field_text(mime.Headers.parse(decoded), "subject")
+    } else {
+      ""
+    }
+
+  Part {
+    depth,
+    start: found.start,
+    kind,
+    headers: found.headers,
+    title,
+    size: decoded.size,
+    is_damaged,
+    encoded: copy found.body,
+  }
+}
+
+fn kind_of(headers: mime.Headers) -> Kind {
+  content_type = headers.content_type()
+  if content_type == "message/rfc822" or content_type == "message/global" { return :forwarded }
+  if (headers.file_name() else "").lower_ascii().ends_with(".eml") { return :forwarded }
+  if body.format_of(content_type) is none { :file } else { :text }
+}
+
+// Whether it's something that was sent along with the message's own text.
+pub fn Part.is_attachment(self) -> Bool {
+  @kind is :file | :forwarded or not @title.is_empty() or body.is_attached(@headers)
+}
+
+// Returns a part that isn't a group, in the form that extra/mime decodes.
+pub fn Part.as_mime(self) -> mime.Part {
+  mime.Part {
+    headers: @headers,
+    body: @encoded,
+    start: 0,
+    body_start: 0,
+    end: @encoded.size,
+    is_multipart: false,
+    parts: [],
+  }
+}
+
+// Returns the message in a forwarded part. If that part is damaged, any of the message may be.
+pub fn Part.forwarded_source(self) -> Source {
+  bytes = @as_mime().decoded_body_lossy()
+  doubt = if @is_damaged { Span { first: 0, last: bytes.size } } else { none }
+  Source { bytes, doubt }
+}

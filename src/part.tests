@@ -1,0 +1,67 @@
+import ./samples { attachment, multipart, part }
+
+fn parts_of(source: Source) -> List<Part> {
+  (root, _) = mime.parse(source.bytes, mime.Limits {})
+  outline(root, source)
+}
+
+fn parts_in(message: Str, doubt: Span? = none) -> List<Part> {
+  parts_of(Source { bytes: copy message.bytes, doubt })
+}
+
+fn damaged_titles(parts: [Part]) -> List<Text> {
+  parts.filter(found => found.is_damaged).map(found => found.title)
+}
+
+fn two_files() -> Text {
+  multipart("mixed", [attachment("a", "base64", "QUJD"), attachment("b", "7bit", "one\ntwo")])
+}
+
+test "the outline has every part at its depth, and stops at a forwarded message" {
+  versions = multipart("alternative", [part("text/plain", "Hi"), part("text/html", "Hi")])
+  forwarded =
+    part("message/rfc822", "Subject: Inner\n" + multipart("related", [part("image/png", "")]))
+  parts = parts_in(multipart("mixed", [versions, attachment("a.bin", "base64", "QUJD"), forwarded]))
+  expect parts.map(found => (found.depth, found.kind, found.title, found.is_attachment())) == [
+    (0, :group, "", false),
+    (1, :group, "", false),
+    (2, :text, "", false),
+    (2, :text, "", false),
+    (1, :file, "a.bin", true),
+    (1, :forwarded, "Inner", true),
+  ]
+  expect parts[4].size == 3 and damaged_titles(parts) == []
+}
+
+test "a digest's parts and attached .eml files are forwarded messages" {
+  expect parts_in(multipart("digest", ["\nSubject: One\n\nHi"]))[1].kind is :forwarded
+  encoded = parts_in(attachment("a.EML", "base64", "U3ViamVjdDogSGkK"))[0]
+  expect encoded.kind is :forwarded and encoded.forwarded_source().bytes == "Subject: Hi\n"
+}
+
+test "a uuencoded file is listed under its text" {
+  parts = parts_in("\nBefore\nbegin 644 cat.txt\n#0V%T\n`\nend\n")
+  expect parts.map(found => (found.depth, found.title, found.is_damaged))
+    == [(0, "", false), (1, "cat.txt", false)]
+  expect parts[1].size == 3
+}
+
+test "a part that can't be decoded is damaged" {
+  (encoding, encoded) = each(("base64", "QU!D"), ("base64", "QUJDR"), ("x-unknown", "abc"))
+  expect damaged_titles(parts_in(attachment("a", encoding, encoded))) == ["a"]
+}
+
+test "a part with no boundary after it is damaged, and those before it aren't" {
+  (cut_off, _) = two_files().cut_text(each("two", "\ntwo", "edge--"))
+  expect damaged_titles(parts_in(cut_off)) == ["b"]
+}
+
+test "a part that's in doubt is damaged" {
+  at = try two_files().bytes.find_bytes("JD")
+  expect damaged_titles(parts_in(two_files(), Span { first: at, last: at })) == ["a"]
+}
+
+test "the parts of a damaged forwarded message are damaged too" {
+  forwarded = parts_in(part("message/rfc822", two_files()), Span { first: 0, last: 0 })[0]
+  expect damaged_titles(parts_of(forwarded.forwarded_source())) == ["a", "b"]
+}
