@@ -11,8 +11,8 @@ pub type App {
   keys: Frozen<List<search.Key>>,  // one for each entry of the index
   pub readonly query: Text = "",
   pub readonly matches: Frozen<List<Size>>,  // the positions in the index of the listed messages
-  pub selected: Size = 0,                    // a row of the list
-  pub open: Reading? = none,
+  pub selected: Size = 0,  // a row of the list
+  pub trail: List<Reading> = [],  // the open message, and then each that was opened inside the last
   pub readonly notice: Text = "",  // how the last action went
 }
   // The list is never out of date.
@@ -40,9 +40,21 @@ pub fn App.open_selected(edit self, file: io.File) {
     return
   }
 
-  @open = Reading.new(Message.new(source))
+  @trail = [Reading.new(Message.new(source))]
 }
 
-pub fn App.close(edit self) { @open = none }
+// Opens the selected part in place of its message, and returns whether it could.
+pub fn App.descend(edit self) -> Bool {
+  selected = @trail.last()?.part() else return false
+  inner = Message.from_part(selected) else {
+    @notice = "This part has no text to show."
+    return false
+  }
+
+  @trail.push(Reading.new(inner))
+  true
+}
+
+pub fn App.go_back(edit self) { _ = @trail.pop() }
 
 pub fn App.dismiss_notice(edit self) { @notice.clear() }

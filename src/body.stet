@@ -7,8 +7,8 @@ import ./plain_text
 // `other` is text that's shown as its source, such as an invitation.
 pub type Format = plain | html | other
 
-// The text of one part. `start` is where that part is in the message.
-pub data Section { start: Size, format: Format, lines: List<Line> }
+// The text of one part.
+pub data Section { format: Format, lines: List<Line> }
 
 // Returns the text to show for a part and all that's in it, apart from forwarded messages.
 pub fn readable(part: mime.Part) -> List<Section> {
@@ -52,7 +52,7 @@ pub fn read_section(part: mime.Part) -> Section? {
     plain_text.read(text, flow_of(part.headers))
   }
 
-  Section { start: part.start, format, lines }
+  Section { format, lines }
 }
 
 // Returns none for a type that isn't text.

@@ -4,6 +4,7 @@ import ./body
 import ./folding { Role }
 import ./line { Line }
 import ./mailbox { Source }
+import ./part { Part }
 import ./summary { field_text }
 
 const shown_fields = ["From", "To", "Cc", "Bcc", "Reply-To", "Date"]
@@ -16,6 +17,7 @@ pub type Message {
   pub readonly problems: List<Text>,  // the ways in which it's malformed
   pub readonly lines: List<Line>,
   pub readonly roles: List<Role>,  // one for each line
+  pub readonly parts: List<Part>,
 }
 
 pub fn Message.new(source: Source) -> Message {
@@ -32,7 +34,29 @@ pub fn Message.new(source: Source) -> Message {
     problems,
     lines,
     roles,
+    parts: part.outline(root, source),
   }
+}
+
+// Opens a forwarded message, or a text part by itself. Returns none for a part that can't be read.
+pub fn Message.from_part(inner: Part) -> Message? {
+  if inner.kind is :forwarded { return Message.new(inner.forwarded_source()) }
+  if inner.kind is not :text { return none }
+
+  (lines, roles) = join_sections([try body.read_section(inner.as_mime())])
+  Message {
+    subject: if inner.title.is_empty() { inner.headers.content_type() } else { inner.title },
+    fields: [],
+    problems: if inner.is_damaged { ["this part is damaged"] } else { [] },
+    lines,
+    roles,
+    parts: [],
+  }
+}
+
+// Whether there's more to it than the text that's shown.
+pub fn Message.has_other_parts(self) -> Bool {
+  @parts.size > 1 or @parts.any(inner => inner.is_attachment())
 }
 
 fn fields_of(headers: mime.Headers) -> List<Field> {

@@ -1,26 +1,39 @@
 // An open message.
+import printf
+import unicode
 import extra/term_ui as ui
 import extra/tui { Style }
 import ./app { App }
 import ./folding { Row }
 import ./line { Line }
 import ./message { Message }
+import ./part { Part }
 import ./reading { Reading }
 
 const quote_style = Style { color: :magenta }
 const fold_style = Style { color: :magenta, italic: true }
 const warning_style = Style { color: :yellow }
 
-// A deeper quotation gets no more bars, so that there's still room for its text.
-const max_quote_bars = 8
+// A deeper quotation or part isn't indented any further, so that there's still room for its text.
+const max_levels = 8
+
+const max_title_columns = 60
+const max_part_rows = 7
 
 pub fn help(reading: Reading) -> Text {
-  "↑↓ scroll  f {if reading.is_folded { "unfold" } else { "fold" }}  esc back"
+  var keys: List<Text> = ["↑↓ scroll", if reading.is_folded { "f unfold" } else { "f fold" }]
+  if reading.part() is some(selected) {
+    keys.push("tab next part")
+    if selected.kind is :text | :forwarded { keys.push("enter open") }
+  }
+
+  keys.push("esc back")
+  keys.join("  ")
 }
 
-// `reading` is a copy of the one that's open in `app`, so handlers change that one.
+// `reading` is a copy of the last in the app's trail, so handlers change that one.
 pub fn show(edit app: App, reading: Reading) {
-  ui.label(" {subject_of(reading.message)}", style: Style { reverse: true, bold: true })
+  title_bar(app.trail)
 
   // The first item is the header, which scrolls with the text.
   rows = reading.rows.value
@@ -28,8 +41,64 @@ pub fn show(edit app: App, reading: Reading) {
     if item == 0 { header(reading.message) } else { text_row(reading.message, rows[item - 1]) }
   })
 
-  if ui.is_pressed(:char('f')) and edit app.open is some(open) { toggle_folds(edit open) }
-  if ui.is_pressed(:escape) or ui.is_pressed(:char('q')) { app.close() }
+  if edit app.trail.last() is some(open) {
+    if reading.message.has_other_parts() { part_list(edit open, reading.message.parts) }
+    if ui.is_pressed(:char('f')) { toggle_folds(edit open) }
+  }
+
+  if ui.is_pressed(:enter) { descend(edit app) }
+  if ui.is_pressed(:escape) or ui.is_pressed(:char('q')) { go_back(edit app) }
+}
+
+fn descend(edit app: App) {
+  if edit app.trail.last() is some(open) { open.top_item = ui.visible_items("text").0 }
+  if app.descend() { ui.scroll_to("text", 0) }
+}
+
+fn go_back(edit app: App) {
+  app.go_back()
+  if app.trail.last() is some(outer) { ui.scroll_to("text", outer.top_item) }
+}
+
+// Shows the way down to the open message. If that doesn't fit, its start is what's left out.
+fn title_bar(trail: [Reading]) {
+  subjects = trail.map(reading => tui.truncate(subject_of(reading.message), max_title_columns))
+  ui.with_size(height: :fixed(1), (columns, _) => {
+    title = unicode.truncate_start(" " + subjects.join(" › "), columns)
+    ui.label(unicode.pad_end(title, columns), style: Style { reverse: true, bold: true })
+  })
+}
+
+// The text keeps the focus and the arrows, so Tab moves through the parts.
+fn part_list(edit open: Reading, parts: [Part]) {
+  ui.separator()
+  height = ui.Length.fixed(min(parts.size, max_part_rows))
+  open.selected_part = ui.list(
+    "parts",
+    parts.size,
+    open.selected_part,
+    takes_focus: false,
+    height: height,
+    at => { part_row(parts[at]) },
+  )
+
+  if ui.is_pressed(:tab) { open.step_part(1) }
+  if ui.is_pressed(:tab, mods: :shift) { open.step_part(-1) }
+}
+
+fn part_row(shown: Part) {
+  what = if shown.kind is :forwarded { "forwarded message" } else { shown.headers.content_type() }
+  label = if shown.title.is_empty() { what } else { "{shown.title} ({what})" }
+  ui.row(gap: 1, () => {
+    style = Style {
+      color: if shown.is_attachment() { :green } else { :usual },
+      dim: shown.kind is :group,
+    }
+
+    ui.label("  ".repeat(min(shown.depth, max_levels)) + label, style: style, width: :fill)
+    if shown.is_damaged { ui.label("damaged", style: warning_style) }
+    if shown.kind is not :group { ui.label(printf.format_size(shown.size, :decimal)) }
+  })
 }
 
 // The line at the top of the screen stays there.
@@ -75,7 +144,7 @@ fn text_row(open: Message, row: Row) {
 fn text_line(shown: Line) {
   if shown.depth == 0 { return ui.text(shown.text) }
   ui.row(() => {
-    ui.label("│ ".repeat(min(shown.depth, max_quote_bars)), style: quote_style)
+    ui.label("│ ".repeat(min(shown.depth, max_levels)), style: quote_style)
     ui.text(shown.text, style: quote_style, width: :fill)
   })
 }

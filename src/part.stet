@@ -9,7 +9,6 @@ pub type Kind = group | text | forwarded | file
 
 pub type Part {
   pub readonly depth: Size,  // how many groups it's in
-  pub readonly start: Size,  // where it is in the message
   pub readonly kind: Kind,
   pub readonly headers: mime.Headers,
   pub readonly title: Text,  // its file name, a forwarded message's subject, or empty
@@ -48,7 +47,6 @@ fn is_in_doubt(found: mime.Part, source: Source) -> Bool {
 fn group(found: mime.Part, depth: Size) -> Part {
   Part {
     depth,
-    start: found.start,
     kind: :group,
     headers: found.headers,
     title: "",
@@ -75,7 +73,6 @@ fn leaf(found: mime.Part, depth: Size, is_suspect: Bool) -> Part {
 
   Part {
     depth,
-    start: found.start,
     kind,
     headers: found.headers,
     title,

@@ -1,11 +1,14 @@
 // A message that's open, and how the user is looking at it.
 import ./folding { Row }
 import ./message { Message }
+import ./part { Part }
 
 pub type Reading {
   pub readonly message: Frozen<Message>,
   pub readonly is_folded: Bool,
   pub readonly rows: Frozen<List<Row>>,
+  pub selected_part: Size,
+  pub top_item: Size = 0,  // how far it was scrolled when one of its parts was opened
 }
   claim @rows.value == folding.rows_of(@message.roles, @is_folded)
 
@@ -13,7 +16,20 @@ pub type Reading {
 pub fn Reading.new(take message: Message) -> Reading {
   is_folded = message.roles.has(:own)
   rows = folding.rows_of(message.roles, is_folded)
-  Reading { message: Frozen.of(message), is_folded, rows: Frozen.of(rows) }
+  selected_part = message.parts.find_where(inner => inner.is_attachment()) else 0
+  Reading { message: Frozen.of(message), is_folded, rows: Frozen.of(rows), selected_part }
+}
+
+// Returns the selected part, if the parts are listed.
+pub fn Reading.part(self) -> read Part? {
+  if not @message.has_other_parts() { return none }
+  @message.parts.get(@selected_part)
+}
+
+// Moves the selection by `step`, and around from one end of the list to the other.
+pub fn Reading.step_part(edit self, step: Int) {
+  count = @message.parts.size
+  if count > 0 { @selected_part = (@selected_part + step).floor_mod(count) }
 }
 
 // Folds or unfolds everything. Returns the row that now has the line that was in `row`.

@@ -14,7 +14,7 @@ pub fn show(edit app: App, file: io.File) {
     false
   })
 
-  if copy app.open is some(reading) {
+  if copy app.trail.last() is some(reading) {
     message_view.show(edit app, reading)
     status_line(app, message_view.help(reading))
   } else {

@@ -5,12 +5,14 @@ import zone { Zone }
 import extra/term_ui as ui
 import extra/tui { Frame }
 import ./mailbox { Index }
+import ./samples { multipart, part }
 
 with Fs, Disk, FileInfo, FileControl = FakeDisk.new()
 
 const sample: [u8] = embed "../sample.mbox"
 const down = "\x1b[B"
 const escape = "\x1b"
+const shift_tab = "\x1b[Z"
 const page_down = "\x1b[6~"
 
 type Reader { file: io.File, app: App, session: ui.Session }
@@ -126,4 +128,46 @@ test "folding and unfolding keep the reader's place" {
   expect top.starts_with("line")
   expect reader.press("f").lines()[1].starts_with(top)
   expect reader.press("f").lines()[1].starts_with(top)
+}
+
+test "a message's parts are listed, with its first attachment selected" {
+  var reader = Reader.new()
+  frame = reader.frame_after("\r")
+  expect frame.text().contains("The café has confirmed.") and not frame.text().contains("formatted")
+  expect frame.text().contains("\n    text/html")
+  expect ui.highlighted_text(frame).contains("Your table for six (forwarded message)")
+}
+
+test "Enter descends into a forwarded message and its parts, and Esc comes back up" {
+  var reader = Reader.new()
+  outer = reader.press("\r")
+  inner = reader.press("\r")
+  expect inner.contains("Fwd: Café booking › Your table for six")
+    and inner.contains("Saturday at eight")
+  expect reader.press("\r").contains("soup,6")
+  expect reader.press(escape) == inner
+  expect reader.press(escape) == outer
+  expect reader.press(escape).contains("4 of 4")
+}
+
+test "the formatted version can be opened from the parts" {
+  var reader = Reader.new()
+  expect reader.press("\r" + each(shift_tab, "\t\t\t\t") + "\r")
+    .contains("This is the formatted version.")
+}
+
+test "a part with no text says so" {
+  var reader = Reader.new()
+  screen = reader.press("bob\r\r")
+  expect screen.contains("damaged") and screen.contains("This part has no text to show.")
+}
+
+test "a forwarded message opens at its top, and the outer one is where it was left" {
+  text = List.filled_by(100, number => "line {number}\n").join("")
+  forwarded = part("message/rfc822", "Subject: Inner\n\n" + "inner\n".repeat(each(1, 100)))
+  var reader = Reader.new("From a\n" + multipart("mixed", [part("text/plain", text), forwarded]))
+  scrolled = reader.press("\r{page_down}{page_down}")
+  expect scrolled.contains("line 40")
+  expect reader.press("\r").contains("Subject: Inner")
+  expect reader.press(escape) == scrolled
 }
