@@ -107,6 +107,12 @@ pub fn Part.as_mime(self) -> mime.Part {
   }
 }
 
+// Returns the bytes that were sent, or none if the part is damaged.
+pub fn Part.exact_bytes(self) -> List<u8>? {
+  if @is_damaged { return none }
+  @as_mime().decoded_body_strict() catch _ { none }
+}
+
 // Returns the message in a forwarded part. If that part is damaged, any of the message may be.
 pub fn Part.forwarded_source(self) -> Source {
   bytes = @as_mime().decoded_body_lossy()

@@ -1,0 +1,40 @@
+// Saves attachments. This is the only module that writes files.
+import io
+import ./file_names
+import ./part { Part }
+
+pub data Damaged {}
+
+// Saves the bytes that were sent, and returns the file's name.
+pub fn save(folder: Path, attachment: Part) -> Text {
+  // What's written is what the strict decoder made of this part, and it's never a damaged one.
+  claim before io.save_new(_, bytes, _) {
+    not attachment.is_damaged and attachment.exact_bytes() is some(sent) and bytes == sent
+  }
+
+  // It only reports success once a file has been written.
+  claim if succeeds { io.save_new returned _ }
+
+  bytes = attachment.exact_bytes() else fail Damaged {}
+  save_under_free_name(folder, file_names.for_part(attachment), "", bytes)
+}
+
+// Saves what's left of a damaged attachment, under a name that says so, and returns that name.
+pub fn salvage(folder: Path, attachment: Part) -> Text {
+  bytes = attachment.as_mime().decoded_body_lossy()
+  save_under_free_name(folder, file_names.for_part(attachment), ".damaged", bytes)
+}
+
+fn save_under_free_name(folder: Path, wanted: file_names.Name, suffix: Str, bytes: [u8]) -> Text {
+  io.make_folders(folder)
+  var copy_number = 1
+  loop {
+    name = wanted.numbered(copy_number) + suffix
+    io.save_new("{folder}/{name}", bytes) catch io.Error { reason: :exists, .. } {
+      copy_number += 1
+      continue
+    }
+
+    return name
+  }
+}

@@ -1,0 +1,102 @@
+import codec
+import system { FakeDisk }
+import zone { Zone }
+import extra/mbox
+import ./mailbox { Index }
+import ./message { Message }
+import ./samples { attachment, multipart }
+
+with Fs, Disk, FileInfo, FileControl = FakeDisk.new()
+
+// Returns the last part of the first message, by the whole way from the file.
+fn last_part_in(mail: [u8]) -> Part {
+  Fs.files["mail"] = copy mail
+  file = io.open("mail")
+  index = Index.new(file, Zone.new_utc())
+  first = index.entries.first_where(entry => entry.start == 0) else panic("there's no message")
+  parts = Message.new(index.load(file, first)).parts
+  parts[parts.size - 1]
+}
+
+fn stored(sent: Text, line_ending: Str = "\n") -> List<u8> {
+  message = multipart("mixed", [samples.part("text/plain", "Hi"), sent])
+  var mail = List<u8>()
+  mbox.write(mbox.Message { bytes: copy message.bytes }, edit mail)
+  mail.replace("\n", line_ending)
+}
+
+fn saved_bytes(sent: Text, line_ending: Str = "\n") -> List<u8> {
+  name = save("out", last_part_in(stored(sent, line_ending)))
+  io.read("out/{name}")
+}
+
+fn wrapped(encoded: Str, width: Int, line_break: Str) -> Text {
+  encoded.bytes.chunks(width).map(chunk => chunk.utf8_lossy()).join(line_break)
+}
+
+test "any bytes that are sent in Base64 are saved exactly" (bytes: List<u8>) {
+  encoded = wrapped(codec.base64(bytes), 10, "\n")
+  expect saved_bytes(attachment("a", "base64", encoded), each("\n", "\r\n")) == bytes
+}
+
+test "any bytes that are sent as quoted-printable are saved exactly" (bytes: List<u8>) {
+  escaped = bytes.map(byte => "={Int(byte).hex(2).upper_ascii()}").join("")
+  encoded = wrapped(escaped, 12, "=\n")
+  expect saved_bytes(attachment("a", "quoted-printable", encoded), each("\n", "\r\n")) == bytes
+}
+
+test "text that's sent as it is keeps its From lines, spaces and last line" {
+  text = "From me\n>From you \n\n--mixed-edgy\né" + each("", "\n", "\n\n")
+  expect saved_bytes(attachment("a", "8bit", text)) == text
+}
+
+test "text isn't converted from its charset" {
+  sent = "Content-Type: text/plain; charset=iso-8859-1\nContent-Transfer-Encoding: base64\n\n6Q0K"
+  expect saved_bytes(sent) == [0xe9, '\r', '\n']
+}
+
+test "a forwarded message is saved whole, and named after its subject" {
+  inner = "Subject: Re: a/b\n" + multipart("related", [attachment("a", "base64", "QUJD")])
+  name = save("out", last_part_in(stored(samples.part("message/rfc822", inner))))
+  expect name == "Re_ a_b.eml" and io.read("out/{name}") == inner
+}
+
+test "wherever a message is cut off, its attachment is either exact or refused" {
+  (encoding, encoded) = each(("base64", "QUJD\nREVG\nR0hJ"), ("7bit", "ABCDEFGHI"))
+  mail = stored(attachment("a", encoding, encoded))
+  cut = each((try mail.find_bytes("Content-Disposition")) + 1..mail.size)
+  found =
+    last_part_in(mail[..cut] + each("", "From b Thu Mar 14 10:00:00 2019\nSubject: Next\n\nHi\n"))
+  name = save("out", found) catch Damaged {} { return }
+  expect io.read("out/{name}") == "ABCDEFGHI"
+}
+
+test "a damaged attachment is only saved under a name that says so" {
+  damaged = last_part_in(stored(attachment("a.png", "base64", "QUJD!")))
+  expect save("out", damaged) fails Damaged {}
+  expect not io.exists("out")
+  expect salvage("out", damaged) == "a.png.damaged" and io.read("out/a.png.damaged") == "ABC"
+}
+
+test "a file that's already there is kept" {
+  io.make_folders("out")
+  io.save("out/a.txt", "mine")
+  found = last_part_in(stored(attachment("a.txt", "7bit", "theirs")))
+  expect save("out", found) == "a (2).txt" and save("out", found) == "a (3).txt"
+  expect io.read("out/a.txt") == "mine" and io.read("out/a (2).txt") == "theirs"
+}
+
+test "whatever a sender calls a file, it's saved in the folder and isn't hidden" (given: Text) {
+  name = each("../../x", "/etc/x", "..", ".profile", "", given)
+  encoded_name = "=?utf-8?B?{codec.base64(name)}?="
+  saved = save("out", last_part_in(stored(attachment(encoded_name, "7bit", "x"))))
+  expect io.list_names("out") == [saved] and not saved.starts_with(".")
+}
+
+test "a full disk leaves no part of the file" {
+  found = last_part_in(stored(attachment("a", "7bit", "x".repeat(100))))
+  io.make_folders("out")
+  Fs.free_bytes = 10
+  expect save("out", found) fails io.Error { reason: :full, .. }
+  expect io.list_names("out") == []
+}
