@@ -3,6 +3,7 @@ import io
 import ./mailbox { Entry, Index }
 import ./message { Message }
 import ./reading { Reading }
+import ./saving
 import ./search
 
 // The interface copies this at every key, so whatever is large is Frozen.
@@ -14,6 +15,7 @@ pub type App {
   pub selected: Size = 0,  // a row of the list
   pub trail: List<Reading> = [],  // the open message, and then each that was opened inside the last
   pub readonly notice: Text = "",  // how the last action went
+  pub is_asking_to_salvage: Bool = false,
 }
   // The list is never out of date.
   claim @matches.value == search.find(@keys.value, search.parse(@query))
@@ -53,6 +55,41 @@ pub fn App.descend(edit self) -> Bool {
 
   @trail.push(Reading.new(inner))
   true
+}
+
+// Saves the selected part. If it's damaged, this asks what to do instead.
+pub fn App.save_part(edit self, folder: Path) {
+  selected = @trail.last()?.part() else {
+    @notice = "This message has no attachments."
+    return
+  }
+
+  if selected.kind is :group {
+    @notice = "This only holds other parts. Press Tab to choose one of them."
+    return
+  }
+
+  name = saving.save(folder, selected) catch e {
+    match e {
+      saving.Damaged(_) => @is_asking_to_salvage = true
+      io.Error(problem) => @notice = "Not saved: {problem.unquoted()}"
+    }
+
+    return
+  }
+
+  @notice = "Saved {name} in {folder.display()}"
+}
+
+pub fn App.salvage_part(edit self, folder: Path) {
+  @is_asking_to_salvage = false
+  selected = @trail.last()?.part() else return
+  name = saving.salvage(folder, selected) catch e {
+    @notice = "Not saved: {e.unquoted()}"
+    return
+  }
+
+  @notice = "Saved what's left as {name} in {folder.display()}"
 }
 
 pub fn App.go_back(edit self) { _ = @trail.pop() }

@@ -1,4 +1,4 @@
-// mailreader MAILBOX
+// mailreader MAILBOX [--save-to FOLDER]
 //
 // Browses an mbox file on the terminal until the user quits.
 import cli
@@ -13,10 +13,16 @@ import ./app { App }
 import ./mailbox { Index }
 import ./view
 
-// Browses the mail in an mbox file.
-data Options { mailbox: cli.File }
+// No file is ever changed or removed. The only writes make a folder, or a file whose name was free.
+claim never uses files except [files.read, io.make_folders, io.save_new]
 
-Options is cli.Cli { mailbox as "MAILBOX" }
+// Browses the mail in an mbox file.
+data Options {
+  mailbox: cli.File,
+  save_to: cli.File?,  // save attachments in this folder, and not in ./attachments
+}
+
+Options is cli.Cli { mailbox as "MAILBOX", save_to as "--save-to FOLDER" }
 
 // How long the program has to finish after a signal such as SIGTERM.
 const time_to_stop = 5s
@@ -40,7 +46,7 @@ fn read_index(file: io.File) -> Index {
   }
 }
 
-fn browse(path: Path) -> ui.Ending {
+fn browse(path: Path, save_folder: Path) -> ui.Ending {
   file = io.open(path)
   var app = App.new(read_index(file))
 
@@ -48,7 +54,7 @@ fn browse(path: Path) -> ui.Ending {
   options = ui.Options { uses_mouse: false, uses_alt: false }
   (ending, received) = terminal.full_screen(time_to_stop, screen => with ScreenIo = screen.io() {
     ui.run(edit app, options, (edit draft, edit provider) => with ui.View = edit provider {
-      view.show(edit draft, file)
+      view.show(edit draft, file, save_folder)
     })
   }) catch e {
     fail Failure { message: "can't use the terminal: {e}" }
@@ -61,7 +67,8 @@ fn browse(path: Path) -> ui.Ending {
 
 fn main() -> u8 {
   options = cli.read<Options>("mailreader") catch e { return cli.report(e) }
-  ending = browse(options.mailbox.path()) catch e {
+  save_folder: Path = if options.save_to is some(folder) { folder.path() } else { "attachments" }
+  ending = browse(options.mailbox.path(), save_folder) catch e {
     return match e {
       Failure(failure) => io.report(1, "mailreader: {failure.message}")
       io.Error(problem) => io.report(1, "mailreader: {problem}")

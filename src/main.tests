@@ -57,3 +57,11 @@ test "it says so if the file isn't a mailbox" {
   Fs.files["mail"] = copy "shopping list".bytes
   expect main() == 1 and Log.lines.any(line => line.contains("isn't an mbox file"))
 }
+
+test "--save-to chooses where attachments go" {
+  run_as_written()
+  Env.arguments = ["mail", "--save-to", "kept/mail"]
+  Stdin.after(1s, "\r\rs")
+  Stdin.after(2s, ctrl_q)
+  expect main() == 0 and io.list_names("kept/mail") == ["menu.csv"]
+}

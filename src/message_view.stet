@@ -25,6 +25,7 @@ pub fn help(reading: Reading) -> Text {
   if reading.part() is some(selected) {
     keys.push("tab next part")
     if selected.kind is :text | :forwarded { keys.push("enter open") }
+    if selected.kind is not :group { keys.push("s save") }
   }
 
   keys.push("esc back")
@@ -32,7 +33,7 @@ pub fn help(reading: Reading) -> Text {
 }
 
 // `reading` is a copy of the last in the app's trail, so handlers change that one.
-pub fn show(edit app: App, reading: Reading) {
+pub fn show(edit app: App, reading: Reading, save_folder: Path) {
   title_bar(app.trail)
 
   // The first item is the header, which scrolls with the text.
@@ -48,6 +49,19 @@ pub fn show(edit app: App, reading: Reading) {
 
   if ui.is_pressed(:enter) { descend(edit app) }
   if ui.is_pressed(:escape) or ui.is_pressed(:char('q')) { go_back(edit app) }
+  if ui.is_pressed(:char('s')) { app.save_part(save_folder) }
+  if app.is_asking_to_salvage { salvage_dialog(edit app, save_folder) }
+}
+
+fn salvage_dialog(edit app: App, save_folder: Path) {
+  ui.dialog("salvage", "This attachment is damaged", gap: 1, () => {
+    ui.text(
+      "It can't be saved exactly as it was sent. Save what's left, with .damaged after its name?"
+    )
+    ui.label("y save what's left  n cancel", style: ui.theme().muted)
+    if ui.is_pressed(:char('y')) { app.salvage_part(save_folder) }
+    if ui.is_pressed(:char('n')) or ui.is_pressed(:escape) { app.is_asking_to_salvage = false }
+  })
 }
 
 fn descend(edit app: App) {

@@ -7,7 +7,7 @@ import ./list_view
 import ./message_view
 
 // This runs again after every key, so the state is changed only inside a handler.
-pub fn show(edit app: App, file: io.File) {
+pub fn show(edit app: App, file: io.File, save_folder: Path) {
   // A notice stays until the next key, which then does what it usually does.
   ui.intercept_keys(_ => {
     app.dismiss_notice()
@@ -15,7 +15,7 @@ pub fn show(edit app: App, file: io.File) {
   })
 
   if copy app.trail.last() is some(reading) {
-    message_view.show(edit app, reading)
+    message_view.show(edit app, reading, save_folder)
     status_line(app, message_view.help(reading))
   } else {
     list_view.show(edit app, file)

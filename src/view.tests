@@ -26,7 +26,7 @@ fn Reader.new(mail: [u8] = sample, size: (Int, Int) = (80, 24)) -> Reader {
 
 fn Reader.frame_after(edit self, keys: Str) -> Frame {
   @session.send_keys(keys, uses_alt: false)
-  @session.render((edit provider) => with ui.View = edit provider { show(edit @app, @file) })
+  @session.render((edit provider) => with ui.View = edit provider { show(edit @app, @file, "out") })
 }
 
 // Returns the text on the screen after these keys.
@@ -170,4 +170,34 @@ test "a forwarded message opens at its top, and the outer one is where it was le
   expect scrolled.contains("line 40")
   expect reader.press("\r").contains("Subject: Inner")
   expect reader.press(escape) == scrolled
+}
+
+test "s saves the selected attachment, even inside a forwarded message" {
+  var reader = Reader.new()
+  expect reader.press("\r\rs").contains("Saved menu.csv in out")
+  expect io.read("out/menu.csv") == "dish,price\r\nsoup,6\r\ntart,7\r\n"
+}
+
+test "a damaged attachment is saved only if the user agrees" {
+  var reader = Reader.new()
+  expect reader.press("bob\rs").contains("This attachment is damaged")
+  expect not reader.press(each("n", escape)).contains("This attachment is damaged")
+  expect not io.exists("out")
+  expect reader.press("sy").contains("harbour.png.damaged")
+  expect io.list_names("out") == ["harbour.png.damaged"]
+}
+
+test "it says why nothing was saved" {
+  var reader = Reader.new()
+  expect reader.press("ann\rs").contains("This message has no attachments.")
+  expect reader.press("q\x15\r\ts").contains("This only holds other parts.")
+  Fs.free_bytes = 0
+  expect reader.press("{shift_tab}s").contains("Not saved")
+}
+
+test "no keys at any size of screen cause a panic or change the mailbox" (choices: List<u8>) {
+  keys = ["\r", escape, "\t", shift_tab, down, page_down, "f", "s", "y", "\x7f"]
+  var reader = Reader.new(size: each((80, 24), (12, 4), (1, 1)))
+  for choice in choices { _ = reader.press(keys[choice % keys.size]) }
+  expect io.read("mail") == sample
 }

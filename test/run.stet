@@ -33,9 +33,14 @@ fn main() {
   terminal = Exec.stream(child, :input) else panic("it has no terminal")
   var screen = tui.Pane.new(80, 24, 0)
   wait_for(terminal, edit screen, "Ann Lee")
+  terminal.add("renee\r\rs".bytes)
+  wait_for(terminal, edit screen, "Saved menu.csv")
   terminal.add("\x11".bytes)
 
   // Read to the end, since it can't end while the terminal's buffer is full.
   while tasks.limit_waits(10s, () => terminal.next()) is not none {}
   if not exec.wait_for_end(child) is :exited(0) { panic("it didn't end cleanly") }
+  if io.read("attachments/menu.csv") != "dish,price\r\nsoup,6\r\ntart,7\r\n" {
+    panic("it saved the wrong bytes")
+  }
 }
