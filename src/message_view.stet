@@ -21,7 +21,11 @@ const max_title_columns = 60
 const max_part_rows = 7
 
 pub fn help(reading: Reading) -> Text {
-  var keys: List<Text> = ["↑↓ scroll", if reading.is_folded { "f unfold" } else { "f fold" }]
+  var keys: List<Text> = ["↑↓ scroll"]
+  if reading.can_fold {
+    keys.push(if reading.is_folded { "f unfold" } else { "f fold" })
+  }
+
   if reading.part() is some(selected) {
     keys.push("tab next part")
     if selected.kind is :text | :forwarded { keys.push("enter open") }

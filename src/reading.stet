@@ -5,6 +5,7 @@ import ./part { Part }
 
 pub type Reading {
   pub readonly message: Frozen<Message>,
+  pub readonly can_fold: Bool,
   pub readonly is_folded: Bool,
   pub readonly rows: Frozen<List<Row>>,
   pub selected_part: Size,
@@ -14,10 +15,11 @@ pub type Reading {
 
 // A message that would be nothing but folds opens unfolded.
 pub fn Reading.new(take message: Message) -> Reading {
+  can_fold = message.roles.any(role => role is not :own)
   is_folded = message.roles.has(:own)
   rows = folding.rows_of(message.roles, is_folded)
   selected_part = message.parts.find_where(inner => inner.is_attachment()) else 0
-  Reading { message: Frozen.of(message), is_folded, rows: Frozen.of(rows), selected_part }
+  Reading { message: Frozen.of(message), can_fold, is_folded, rows: Frozen.of(rows), selected_part }
 }
 
 // Returns the selected part, if the parts are listed.

@@ -201,3 +201,9 @@ test "no keys at any size of screen cause a panic or change the mailbox" (choice
   for choice in choices { _ = reader.press(keys[choice % keys.size]) }
   expect io.read("mail") == sample
 }
+
+test "the help offers folding only if there's something to fold" {
+  var reader = Reader.new()
+  expect not reader.press("\r").contains("fold")
+  expect reader.press("qann\r").contains("f unfold") and reader.press("f").contains("f fold")
+}
