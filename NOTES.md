@@ -4,8 +4,13 @@
 - **What should saving a damaged attachment do?** SPEC.md says that any attachment can be saved, and
   that it has exactly the bytes that were sent. Both can't hold if it's cut off or its encoding is
   broken. The reader says so, and asks before it saves what's left, as NAME.damaged.
+- **What were the bytes, where the mbox format has lost them?** An attachment that isn't in Base64
+  keeps the line endings that the mailbox has, which may be LF where CR LF was sent. A line that
+  begins ">From ", with any number of marks, loses one. That's right for Gmail's format (mboxrd),
+  but an older program (mboxo) doesn't add a mark to a line that already had one. And a message
+  that's just one attachment, with no parts, looks whole if it was cut off at the end of a line.
 - **Does "words" include a message's text?** The reader follows "names, dates or subject words", and
-  searches the sender, the date and the subject.
+  searches the sender, the date and the subject. It doesn't search recipients.
 
 ## Rules that must always hold
 1. One malformed message never hides the messages after it.
@@ -14,3 +19,41 @@
 4. Nothing of mine is overwritten: not the mailbox, and not a file that has an attachment's name.
 5. The list shows every message that matches what I typed, and no others.
 6. Folding only hides quotations and signatures, and I can always get them back.
+
+## Other rules
+### The mailbox
+- A message begins at a "From " line that has a date. An odd one, such as "From root", counts if a
+  header field follows it.
+- A dated separator in the middle of a line counts too, if a header field follows and it isn't being
+  quoted, since the message before may have been cut off. That message is still read on past it,
+  unless its parts never close, and a part that spans the place counts as damaged.
+- Text before the first separator is listed as a message. A file with text and no separator is
+  refused, and an empty file is an empty mailbox.
+- Content-Length never affects the list. If it leads exactly to the end of a message, the body is
+  read as it's stored, with no ">From " changed.
+- If the file changes while the reader is running, no more messages open until it's started again.
+
+### The list
+- The newest message is first. One with no readable Date goes by its separator's date, or else last.
+- Dates are listed and searched in the machine's time zone. An open message shows the sender's own.
+- A word matches a date if it begins that date's YYYY-MM-DD form, or is three or more letters that
+  begin its month's English name. A day's number only counts next to a month.
+
+### A message
+- A version is empty if it has only white space and invisible characters. If there are several of
+  the best kind, the last is shown.
+- HTML is shown as text, including any that its styles would hide. A link's address follows its
+  label, and nothing is fetched.
+- A quotation is a run of lines that begin with >, a blockquote, or all that follows Outlook's
+  heading for an earlier message. A signature is a line of two dashes and at most 20 more, up to a
+  quotation or the end of the part. A message that has nothing else opens unfolded.
+- Parts beyond the first 10,000 are left out, nesting is followed for 100 levels, and a header is
+  read for 1 MiB. The message says so if it passes one of those.
+
+### Saving
+- A part is damaged if its encoding is broken or unknown, if no boundary follows it, or if it's in a
+  forwarded message that's damaged.
+- A file keeps its sender's name for it, without any folders. A leading dot or dash and unsafe
+  characters become _, and a very long name is shortened. A name that's taken gets " (2)" and so on.
+- A forwarded message with no file name is saved as SUBJECT.eml, and another unnamed part as
+  "attachment" with an extension for its type.
