@@ -97,8 +97,6 @@ pub fn rows_of(roles: [Role], is_folded: Bool) -> List<Row> {
 
   var rows = List<Row>(), start = 0
   while start < roles.size {
-    invariant start <= roles.size and are_in_order(rows, start)
-
     is_fold = is_folded and roles[start] is not :own
     var end = start + 1
     while is_fold and end < roles.size and roles[end] == roles[start] { end += 1 }

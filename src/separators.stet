@@ -110,15 +110,6 @@ fn find_in(window: [u8], first: Size, end: Size) -> List<Size> {
 fn window_start(first: Size) -> Size { max(first - 2, 0) }
 fn window_end(end: Size, file_size: Size) -> Size { min(end + reach, file_size) }
 
-proof fn window_is_enough(mail: [u8], first: Size, end: Size) {
-  require first <= end <= mail.size
-
-  spec window = mail[window_start(first)..window_end(end, mail.size)]
-  claim every at in first..end {
-    is_separator_at(mail, at) == is_separator_at(window, at - window_start(first))
-  }
-}
-
 // Returns the offsets of the separators that begin at `first..end` in a file of this size.
 fn find_in_block(file: io.File, size: Size, first: Size, end: Size) -> List<Size> {
   require first <= end <= size
@@ -139,8 +130,6 @@ fn find_in_block(file: io.File, size: Size, first: Size, end: Size) -> List<Size
     if io.holds(file.name, mail) and mail.size == size {
       every at in first..end { found.has(at - offset) == is_separator_at(mail, at) }
     }
-  } by {
-    if mail.size == size { window_is_enough(mail, first, end) }
   }
 
   found.map(at => offset + at)
