@@ -9,7 +9,7 @@ import ./search
 // The interface copies this at every key, so whatever is large is Frozen.
 pub type App {
   pub readonly index: Frozen<Index>,
-  keys: Frozen<List<search.Key>>,  // one for each entry of the index
+  keys: Frozen<List<search.Key>>,
   pub readonly query: Text = "",
   pub readonly matches: Frozen<List<Size>>,  // the positions in the index of the listed messages
   pub selected: Size = 0,  // a row of the list
@@ -17,7 +17,8 @@ pub type App {
   pub readonly notice: Text = "",  // how the last action went
   pub is_asking_to_salvage: Bool = false,
 }
-  // The list is never out of date.
+  // The list is never out of date, and each message is searched by its own key.
+  claim @keys.value == @index.entries.map(entry => search.Key.new(entry.summary))
   claim @matches.value == search.find(@keys.value, search.parse(@query))
 
 pub fn App.new(take index: Index) -> App {

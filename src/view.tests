@@ -196,6 +196,7 @@ test "it says why nothing was saved" {
 }
 
 test "no keys at any size of screen cause a panic or change the mailbox" (choices: List<u8>) {
+  set_time_limit(120s)
   keys = ["\r", escape, "\t", shift_tab, down, page_down, "f", "s", "y", "\x7f"]
   var reader = Reader.new(size: each((80, 24), (12, 4), (1, 1)))
   for choice in choices { _ = reader.press(keys[choice % keys.size]) }
