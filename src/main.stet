@@ -34,7 +34,9 @@ type Failure { message: LogLine }
 
 fn read_index(file: io.File) -> Index {
   local = zone.local(system.time_zone()) catch e { fail Failure { message: "{e}" } }
-  if file.stat().kind is not :file { fail file.error(:not_file) }
+  kind = file.stat().kind
+  if kind is :folder { fail file.error(:is_folder) }
+  if kind is not :file { fail file.error(:not_file) }
 
   size = file.size()
   if size >= large_mailbox_bytes {

@@ -65,3 +65,10 @@ test "--save-to chooses where attachments go" {
   Stdin.after(2s, ctrl_q)
   expect main() == 0 and io.list_names("kept/mail") == ["menu.csv"]
 }
+
+test "it says so if the mailbox is a folder" {
+  run_as_written()
+  io.make_folders("export")
+  Env.arguments = ["export"]
+  expect main() == 1 and Log.lines.any(line => line.contains("folder"))
+}
