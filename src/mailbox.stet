@@ -32,7 +32,7 @@ pub data NotAMailbox {}
 pub fn Index.new(file: io.File, local: Zone) -> Index {
   stat = file.stat()
   size = file.size()
-  var starts = separators.find_all(file)
+  var starts = separators.find_all(file, size)
   first = starts.first() else size
   if has_text_before(file, first) {
     if starts.is_empty() { fail NotAMailbox {} }

@@ -89,10 +89,17 @@ pub proof fn damage_hides_nothing(mail: [u8], line_start: Size, at: Size) {
   claim is_separator_at(mail, at) == is_separator_at(mail[line_start..], at - line_start)
 }
 
+// In order, and with none twice.
+pub spec fn is_rising(offsets: [Size]) -> Bool {
+  every later in 0..offsets.size {
+    every earlier in 0..later { offsets[earlier] < offsets[later] }
+  }
+}
+
 // Returns the offsets of the separators that begin in `window[first..end]`.
 fn find_in(window: [u8], first: Size, end: Size) -> List<Size> {
   require first <= end <= window.size
-  claim every offset in result { first <= offset < end }
+  claim is_rising(result) and every offset in result { first <= offset < end }
   claim every offset in first..end { result.has(offset) == is_separator_at(window, offset) }
 
   var found = List<Size>(), at = first
@@ -114,7 +121,7 @@ fn window_end(end: Size, file_size: Size) -> Size { min(end + reach, file_size) 
 fn find_in_block(file: io.File, size: Size, first: Size, end: Size) -> List<Size> {
   require first <= end <= size
   claim if succeeds {
-    every at in result { first <= at < end }
+    is_rising(result) and every at in result { first <= at < end }
   }
 
   claim every mail: List<u8> {
@@ -137,22 +144,26 @@ fn find_in_block(file: io.File, size: Size, first: Size, end: Size) -> List<Size
 
 pub type BlockSize = Int where 1 <= it <= 1 << 30
 
-// Returns the offset of every separator in the file, in order, reading a block at a time.
-pub fn find_all(file: io.File, block_size: BlockSize = 1 << 20) -> List<Size> {
+// Returns the offset of every separator in a file of this size, reading a block at a time. Mail
+// that has been added since the size was taken is left out.
+pub fn find_all(file: io.File, size: Size, block_size: BlockSize = 1 << 20) -> List<Size> {
   claim never uses files except [files.read]
+  claim if succeeds {
+    is_rising(result) and every at in result { at < size }
+  }
+
   claim every mail: List<u8> {
-    if succeeds and io.holds(file.name, mail) {
+    if succeeds and io.holds(file.name, mail) and mail.size == size {
       every at in 0..mail.size { result.has(at) == is_separator_at(mail, at) }
     }
   }
 
-  size = file.size()
   var found = List<Size>(), first: Size = 0
   while first < size {
-    invariant first <= size and every at in found { at < first }
+    invariant first <= size and is_rising(found) and every at in found { at < first }
     invariant every mail: List<u8> {
-      if io.holds(file.name, mail) {
-        mail.size == size and every at in 0..first { found.has(at) == is_separator_at(mail, at) }
+      if io.holds(file.name, mail) and mail.size == size {
+        every at in 0..first { found.has(at) == is_separator_at(mail, at) }
       }
     }
 

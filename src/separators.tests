@@ -6,7 +6,7 @@ const next_message = "From ann@example.com Thu Mar 14 10:00:00 2019\nSubject: Ne
 
 fn offsets(contents: [u8], block_size: BlockSize = 4096) -> List<Size> {
   Fs.files["mail"] = copy contents
-  find_all(io.open("mail"), block_size)
+  find_all(io.open("mail"), contents.size, block_size)
 }
 
 test "the separators that mail programs write are found" {
@@ -55,4 +55,9 @@ test "no bytes hide the message on the line after them" (damage: List<u8>) {
 test "the size of a block makes no difference" {
   mail = next_message + ">" + next_message + "x".repeat(1500) + next_message
   expect offsets(mail, each(1, 2, 3, 7, 67, 68, 69, 1024)) == [0, mail.size - next_message.size]
+}
+
+test "mail that arrives after the file's size was taken is left out" {
+  Fs.files["mail"] = copy next_message.repeat(3).bytes
+  expect find_all(io.open("mail"), next_message.size) == [0]
 }
