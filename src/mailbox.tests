@@ -126,3 +126,19 @@ test "nothing is read from a file that has changed since it was indexed" {
   io.open_to_write("mail").add("more\n")
   expect index.load(io.open("mail"), index.entries[0]) fails io.Error { reason: :changed, .. }
 }
+
+test "each entry has its own message's summary, and the newest comes first" (years: List<u8>) {
+  var mail = ""
+  for at, year in years {
+    mail.add("{separator}Date: 1 Jan {2000 + Int(year) % 4} 10:00 +0000\nSubject: {at}\n\nText\n\n")
+  }
+
+  entries = index_of(mail).entries
+  expect entries.all(entry => {
+    mail[entry.start..entry.end].ends_with("Subject: {entry.summary.subject}\n\nText\n\n")
+  })
+
+  // Of two that were sent at the same time, the later in the file comes first.
+  expected = List.filled_by(years.size, at => at).sorted_by(at => years[at] % 4).reversed()
+  expect entries.map(entry => entry.summary.subject) == expected.map(at => "{at}")
+}

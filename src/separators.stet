@@ -76,7 +76,7 @@ fn is_separator(two_back: u8, previous: u8, ahead: [u8]) -> Bool {
 // The start of the file counts as the start of a line.
 fn byte_before(bytes: [u8], at: Size, distance: Int) -> u8 { bytes.get(at - distance) else '\n' }
 
-fn is_separator_at(bytes: [u8], at: Size) -> Bool {
+pub fn is_separator_at(bytes: [u8], at: Size) -> Bool {
   require at <= bytes.size
 
   ahead = bytes[at..min(at + reach, bytes.size)]
