@@ -9,6 +9,11 @@
   begins ">From ", with any number of marks, loses one. That's right for Gmail's format (mboxrd),
   but an older program (mboxo) doesn't add a mark to a line that already had one. And a message
   that's just one attachment, with no parts, looks whole if it was cut off at the end of a line.
+- **Is it a quotation of a separator, or a message after one that was cut off?** ">From ann Thu …" is
+  how a mailbox stores a line of text, and also what's left if a message stops just after a ">". The
+  reader takes it for text, so after a cut at one of the places that count as quoting (see The
+  mailbox), the next message has no row. Nor does one with an odd separator, after a cut in the
+  middle of any line. Either is then read as the end of the message before.
 - **Does "words" include a message's text?** The reader follows "names, dates or subject words", and
   searches the sender, the date and the subject. It doesn't search recipients.
 
@@ -27,6 +32,8 @@
 - A dated separator in the middle of a line counts too, if a header field follows and it isn't being
   quoted, since the message before may have been cut off. That message is still read on past it,
   unless its parts never close, and a part that spans the place counts as damaged.
+- A separator is being quoted if its line has only ">", "> " or one space before it, or if it comes
+  straight after ">>", a backtick or three quote marks of one kind.
 - Text before the first separator is listed as a message. A file with text and no separator is
   refused, and an empty file is an empty mailbox.
 - Content-Length never affects the list. If it leads exactly to the end of a message, the body is

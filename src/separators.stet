@@ -59,18 +59,25 @@ fn likeness(ahead: [u8]) -> Likeness {
   :unlike
 }
 
-// Whether "From " that comes after these two bytes is being quoted, in a message or in source code.
-fn is_quoted(two_back: u8, previous: u8) -> Bool {
-  previous is '"' | '\'' | '`' or (previous is '>' | ' ' and two_back is '\n' | '>' | ' ')
+// Whether "From " that comes after these bytes is being quoted, in a message or in source code.
+// A message that was cut off just after them hides the next, so each row has to be rare in mail.
+table is_quoted(three_back: u8, two_back: u8, previous: u8) -> Bool {
+  _    | '\n' | '>' or ' ' => true
+  _    | '>'  | '>'        => true
+  '\n' | '>'  | ' '        => true
+  '\'' | '\'' | '\''       => true
+  '"'  | '"'  | '"'        => true
+  _    | _    | '`'        => true
+  _    | _    | _          => false
 }
 
-fn is_separator(two_back: u8, previous: u8, ahead: [u8]) -> Bool {
+fn is_separator(three_back: u8, two_back: u8, previous: u8, ahead: [u8]) -> Bool {
   if not ahead.starts_with("From ") { return false }
   found = likeness(ahead[5..])
   if previous == '\n' { return found is not :unlike }
 
   // The message before was cut off in the middle of a line.
-  found is :dated_before_header and not is_quoted(two_back, previous)
+  found is :dated_before_header and not is_quoted(three_back, two_back, previous)
 }
 
 // The start of the file counts as the start of a line.
@@ -80,13 +87,36 @@ pub fn is_separator_at(bytes: [u8], at: Size) -> Bool {
   require at <= bytes.size
 
   ahead = bytes[at..min(at + reach, bytes.size)]
-  is_separator(byte_before(bytes, at, 2), byte_before(bytes, at, 1), ahead)
+  is_separator(
+    byte_before(bytes, at, 3),
+    byte_before(bytes, at, 2),
+    byte_before(bytes, at, 1),
+    ahead,
+  )
 }
 
 // Whatever comes before a line, and however malformed it is, the separators from there on stand.
 pub proof fn damage_hides_nothing(mail: [u8], line_start: Size, at: Size) {
   require 1 <= line_start <= at <= mail.size, mail[line_start - 1] == '\n'
   claim is_separator_at(mail, at) == is_separator_at(mail[line_start..], at - line_start)
+}
+
+// A message that has a dated separator and a header is found after any bytes at all, unless they
+// end as a quotation of it would begin.
+pub proof fn a_cut_hides_nothing(mail: [u8], cut: Size) {
+  require 3 <= cut <= mail.size, mail[cut..].starts_with("From ")
+  require likeness(mail[cut..min(cut + reach, mail.size)][5..]) is :dated_before_header
+  claim is_separator_at(mail, cut) or ends_with_quote_marks(mail[..cut])
+}
+
+spec fn ends_with_quote_marks(bytes: [u8]) -> Bool {
+  bytes.ends_with("\n>")
+    or bytes.ends_with("\n ")
+    or bytes.ends_with("\n> ")
+    or bytes.ends_with(">>")
+    or bytes.ends_with("'''")
+    or bytes.ends_with(`"""`)
+    or bytes.ends_with("`")
 }
 
 // In order, and with none twice.
@@ -114,7 +144,7 @@ fn find_in(window: [u8], first: Size, end: Size) -> List<Size> {
 }
 
 // Where a block's window begins and ends. It has all the bytes that its separators are judged by.
-fn window_start(first: Size) -> Size { max(first - 2, 0) }
+fn window_start(first: Size) -> Size { max(first - 3, 0) }
 fn window_end(end: Size, file_size: Size) -> Size { min(end + reach, file_size) }
 
 // Returns the offsets of the separators that begin at `first..end` in a file of this size.

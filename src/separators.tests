@@ -37,7 +37,12 @@ test "text that mentions From isn't a separator" {
     ">>" + next_message,
     "> " + next_message,
     " " + next_message,
+    ">>>>" + next_message,
     "sample = '''" + next_message,
+    `sample = """` + next_message,
+    "sample := `" + next_message,
+    "> " + next_message.replace("\n", "\n> "),
+    "    " + next_message.replace("\n", "\n    "),
   )
   expect offsets("Subject: Hi\n\n" + text) == []
 }
@@ -60,4 +65,19 @@ test "the size of a block makes no difference" {
 test "mail that arrives after the file's size was taken is left out" {
   Fs.files["mail"] = copy next_message.repeat(3).bytes
   expect find_all(io.open("mail"), next_message.size) == [0]
+}
+
+test "a message that's cut off inside HTML or a quoted value doesn't hide the next" {
+  whole = "From bob Wed Mar 13 09:00:00 2019\nContent-Type: text/html; charset=\"utf-8\"\n\n"
+    + "<p class='note'> It's  here:</p> <img src=\"a.png\" alt=\"\">\n"
+  cut = each(0..whole.size)
+  expect offsets(whole[..cut] + next_message).has(cut)
+}
+
+test "a separator is found whatever its sender and date" (sender: Text, day: u8, year: u8) {
+  weekday = each("Mon", "Tue", "Wed", "Thu", "Fri", "Sat", "Sun")
+  month = each("Jan", "Feb", "Mar", "Apr", "May", "Jun", "Jul", "Aug", "Sep", "Oct", "Nov", "Dec")
+  address = sender.first_bytes(320).replace("\n", "")
+  line = "From {address} {weekday} {month} {day % 31 + 1} 23:59:60 {1970 + Int(year)}\n"
+  expect is_separator_at(line, 0) and is_separator_at("cut{line}To: bob\n", 3)
 }
