@@ -3,6 +3,7 @@ import io
 import zone { Zone }
 import extra/mbox
 import extra/mime
+import ./from_quoting { first_line_size, quoted, unquote }
 import ./separators { is_rising, is_separator_at }
 import ./summary { Summary }
 
@@ -190,8 +191,55 @@ fn delivery_time(separator: [u8]) -> Moment? {
   messages.first()?.received_at
 }
 
+// Whether `stored` is how a mailbox keeps this message: a separator line, the message with its
+// From lines quoted, and a blank line.
+spec fn stores(stored: [u8], message: [u8]) -> Bool {
+  rest = stored[first_line_size(stored)..]
+  stored.starts_with("From ")
+    and message.ends_with("\n")
+    and (rest == quoted(message) + ['\n'] or rest == quoted(message) + ['\r', '\n'])
+}
+
+// Whether `bytes` are the file's own from the entry's header on, with as long a body as that header
+// says, and only a blank line between them and an edge.
+spec fn Index.is_counted(self, mail: [u8], entry: Entry, bytes: [u8]) -> Bool {
+  require entry.start <= entry.end <= mail.size <= 1 << 48
+
+  (separator, message) = split_separator(mail[entry.start..entry.end])
+  headers = mime.Headers.parse(message)
+  start = entry.start + separator.size
+  end = start + bytes.size
+  appears_at(mail, bytes, start)
+    and headers.get("content-length")?.parse_digits(10) is some(length)
+    and length == bytes.size - headers.raw.size
+    and any edge in @edges { end < edge <= mail.size and is_blank_line(mail[end..edge]) }
+}
+
+spec fn is_blank_line(bytes: [u8]) -> Bool { bytes == "\n" or bytes == "\r\n" }
+
 // Reads one message in full. It fails if the file has changed, since the index would be wrong.
 pub fn Index.load(self, file: io.File, entry: Entry) -> Source {
+  require entry.start < entry.end
+  claim never uses files except [files.read]
+
+  // A message is read back exactly as it was before it was put in the mailbox.
+  claim every mail: List<u8> {
+    if succeeds and io.holds(file.name, mail) {
+      entry.end <= mail.size and every sent: List<u8> {
+        if stores(mail[entry.start..entry.end], sent) {
+          result.doubt is none and (result.bytes == sent or @is_counted(mail, entry, result.bytes))
+        }
+      }
+    }
+  }
+
+  // One that stops in the middle of a line is never passed off as whole.
+  claim every mail: List<u8> {
+    if succeeds and io.holds(file.name, mail) and result.doubt is none {
+      mail[..entry.end].ends_with("\n") or @is_counted(mail, entry, result.bytes)
+    }
+  }
+
   stored = read_range(file, entry.start, entry.end)
   (separator, message) = split_separator(stored)
   start = entry.start + separator.size
@@ -249,19 +297,4 @@ fn without_last_blank_line(message: [u8]) -> [u8] {
   if message.ends_with("\n\n") { return message[..message.size - 1] }
   if message.ends_with("\n\r\n") { return message[..message.size - 2] }
   message
-}
-
-// A line that begins with "From ", after any number of > marks, was stored with one mark more.
-fn unquote(stored: [u8]) -> List<u8> {
-  var bytes = List<u8>(), rest = stored
-  bytes.reserve(stored.size)
-  while not rest.is_empty() {
-    size = min(rest.find_or_end('\n') + 1, rest.size)
-    marks = rest.skip(0, ">")
-    is_quoted = marks > 0 and rest[marks..].starts_with("From ")
-    bytes.extend(rest[Int(is_quoted)..size])
-    rest = rest[size..]
-  }
-
-  bytes
 }
