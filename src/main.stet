@@ -11,10 +11,14 @@ import zone
 import extra/term_ui as ui
 import ./app { App }
 import ./mailbox { Index }
+import ./saving
 import ./view
 
 // No file is ever changed or removed. The only writes make a folder, or a file whose name was free.
 claim never uses files except [files.read, io.make_folders, io.save_new]
+
+// So these two functions' claims cover every file that's written.
+claim never uses io.save_new except [saving.save, saving.salvage]
 
 // Browses the mail in an mbox file.
 data Options {

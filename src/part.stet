@@ -1,4 +1,5 @@
 // The parts of a message, as an outline.
+import codec
 import extra/mime
 import ./body
 import ./mailbox { Source, Span }
@@ -57,6 +58,9 @@ fn group(found: mime.Part, depth: Size) -> Part {
 }
 
 fn leaf(found: mime.Part, depth: Size, is_suspect: Bool) -> Part {
+  claim result.encoded == found.body and identical(result.headers, found.headers)
+  claim if is_suspect { result.is_damaged }
+
   var is_damaged = is_suspect
   decoded = found.decoded_body_strict() catch _ {
     is_damaged = true
@@ -107,15 +111,49 @@ pub fn Part.as_mime(self) -> mime.Part {
   }
 }
 
+// Whether this part's body is what a sender writes for these bytes: the bytes themselves, or their
+// Base64 in lines of any length. It says nothing of the other encodings.
+pub spec fn Part.carries(self, sent: [u8]) -> Bool {
+  match @headers.transfer_encoding() {
+    :identity => @encoded == sent
+    :base64 =>
+      codec.without_whitespace(@encoded) == codec.base64_encoded(sent, codec.base64_standard)
+    :quoted_printable | :uuencode | :unknown => false
+  }
+}
+
 // Returns the bytes that were sent, or none if the part is damaged.
 pub fn Part.exact_bytes(self) -> List<u8>? {
+  claim if @is_damaged { result is none }
+  claim every sent: List<u8> {
+    if @carries(sent) and not @is_damaged { result is some(bytes) and bytes == sent }
+  }
+
   if @is_damaged { return none }
+
+  // std's decoder is proved, and extra/mime's isn't. That one still reads Base64 that was padded
+  // partway through, and it's the stricter judge of damage.
+  if @headers.transfer_encoding() is :base64 {
+    prove every sent: List<u8> {
+      if @carries(sent) { codec.base64_decoded_across_spaces(@encoded) == some(sent) }
+    } by {
+      codec.base64_round_trip(sent, codec.base64_standard)
+    }
+
+    if codec.from_base64_wrapped(@encoded) is some(bytes) { return bytes }
+  }
+
   @as_mime().decoded_body_strict() catch _ { none }
 }
 
 // Returns the message in a forwarded part. If that part is damaged, any of the message may be.
 pub fn Part.forwarded_source(self) -> Source {
+  claim if @is_damaged { result.doubt == Span { first: 0, last: result.bytes.size } }
+  claim every sent: List<u8> {
+    if @carries(sent) and not @is_damaged { result.bytes == sent and result.doubt is none }
+  }
+
+  if @exact_bytes() is some(bytes) { return Source { bytes } }
   bytes = @as_mime().decoded_body_lossy()
-  doubt = if @is_damaged { Span { first: 0, last: bytes.size } } else { none }
-  Source { bytes, doubt }
+  Source { bytes, doubt: Span { first: 0, last: bytes.size } }
 }

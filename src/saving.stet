@@ -7,9 +7,21 @@ pub data Damaged {}
 
 // Saves the bytes that were sent, and returns the file's name.
 pub fn save(folder: Path, attachment: Part) -> Text {
-  // What's written is what the strict decoder made of this part, and it's never a damaged one.
+  // What's written is this part decoded, and it's never a damaged one.
   claim before io.save_new(_, bytes, _) {
-    not attachment.is_damaged and attachment.exact_bytes() is some(sent) and bytes == sent
+    not attachment.is_damaged and attachment.exact_bytes() is some(decoded) and bytes == decoded
+  }
+
+  // That's what the sender encoded, and such a part isn't refused unless it was found to be
+  // damaged.
+  claim before io.save_new(_, bytes, _) {
+    every sent: List<u8> {
+      if attachment.carries(sent) { bytes == sent }
+    }
+  }
+
+  claim every sent: List<u8> {
+    if attachment.carries(sent) and not attachment.is_damaged { succeeds or fails io.Error }
   }
 
   // It only reports success once a file has been written.
@@ -21,6 +33,8 @@ pub fn save(folder: Path, attachment: Part) -> Text {
 
 // Saves what's left of a damaged attachment, under a name that says so, and returns that name.
 pub fn salvage(folder: Path, attachment: Part) -> Text {
+  claim if succeeds { result.ends_with(".damaged") }
+
   bytes = attachment.as_mime().decoded_body_lossy()
   save_under_free_name(folder, file_names.for_part(attachment), ".damaged", bytes)
 }

@@ -100,3 +100,14 @@ test "a full disk leaves no part of the file" {
   expect save("out", found) fails io.Error { reason: :full, .. }
   expect io.list_names("out") == []
 }
+
+test "Base64 with spaces in it, or that was padded partway through, is saved exactly" {
+  expect saved_bytes(attachment("a", "base64", each("QU JD\t\nRA== ", "QQ==\nQkM=\nRA==")))
+    == "ABCD"
+}
+
+test "Base64 that stops partway through a group is refused" {
+  expect saved_bytes(
+    attachment("a", "base64", each("QUJDRA", "QUJDRA=", "QUJDREU"))
+  ) fails Damaged {}
+}
