@@ -58,8 +58,8 @@
   read for 1 MiB. The message says so if it passes one of those.
 
 ### Saving
-- A part is damaged if its encoding is broken or unknown, if no boundary follows it, or if it's in a
-  forwarded message that's damaged.
+- A part is damaged if its encoding is broken or unknown, if its header is too long to read, if no
+  boundary follows it, or if it's in a forwarded message that's damaged.
 - A file keeps its sender's name for it, without any folders. A leading dot or dash and unsafe
   characters become _, and a very long name is shortened. A name that's taken gets " (2)" and so on.
 - A forwarded message with no file name is saved as SUBJECT.eml, and another unnamed part as

@@ -35,7 +35,10 @@ fn add_parts(edit parts: List<Part>, found: mime.Part, depth: Size, source: Sour
 
   // A part of a group is only known to be whole if a boundary follows it.
   is_cut_off = depth > 0 and source.bytes[found.end..].trim_start().is_empty()
-  parts.push(leaf(found, depth, is_cut_off or is_in_doubt(found, source)))
+
+  // The field that names its encoding may be past the limit on a header.
+  is_header_unread = found.headers.raw.size < found.body_start - found.start
+  parts.push(leaf(found, depth, is_cut_off or is_header_unread or is_in_doubt(found, source)))
   for file in body.files_within_text(found) {
     parts.push(leaf(file, depth + 1, is_in_doubt(file, source)))
   }

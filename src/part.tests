@@ -65,3 +65,9 @@ test "the parts of a damaged forwarded message are damaged too" {
   forwarded = parts_in(part("message/rfc822", two_files()), Span { first: 0, last: 0 })[0]
   expect damaged_titles(parts_of(forwarded.forwarded_source())) == ["a", "b"]
 }
+
+test "a part whose header is too long to read is damaged, since its encoding may be lost" {
+  long = "X-Long: {"x".repeat(1000)}\n".repeat(1100) + attachment("a", "base64", "QUJD")
+  parts = parts_in(each(long, multipart("mixed", [attachment("b", "base64", "QUJD"), long])))
+  expect parts.count(found => found.is_damaged) == 1 and parts[parts.size - 1].is_damaged
+}
