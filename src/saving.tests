@@ -1,4 +1,5 @@
 import codec
+import sim
 import system { FakeDisk }
 import zone { Zone }
 import extra/mbox
@@ -110,4 +111,129 @@ test "Base64 that stops partway through a group is refused" {
   expect saved_bytes(
     attachment("a", "base64", each("QUJDRA", "QUJDRA=", "QUJDREU"))
   ) fails Damaged {}
+}
+
+// These are what a mailbox, a multipart or an encoding might take for its own.
+type Piece = from_word | mark | newline | crlf | space | equals | dashes | bytes(List<u8>)
+type Encoding = none_at_all | base64 | quoted_printable | uuencode
+
+fn joined(pieces: [Piece]) -> List<u8> {
+  pieces.flat_map(piece => match piece {
+    :from_word => copy "From ".bytes
+    :mark => copy ">".bytes
+    :newline => copy "\n".bytes
+    :crlf => copy "\r\n".bytes
+    :space => copy " ".bytes
+    :equals => copy "=".bytes
+    :dashes => copy "\n--".bytes
+    :bytes(bytes) => copy bytes
+  })
+}
+
+// Letters and marks are left as they are, so that some lines begin with "From ".
+fn quoted_printable(bytes: [u8]) -> Text {
+  lines = bytes.chunks(20).map(
+    chunk => chunk
+      .map(byte => {
+        is_literal = byte.is_letter() or byte is ' ' | '>'
+        if is_literal { "{Char(byte)}" } else { "={Int(byte).hex(2).upper_ascii()}" }
+      })
+      .join("")
+  )
+  lines.map(each_line => "{each_line}=\n").join("")
+}
+
+fn uuencoded(bytes: [u8]) -> Text {
+  var text = "begin 644 a\n"
+  for chunk in bytes.chunks(45) {
+    text.push(u8(32 + chunk.size))
+    for group in chunk.chunks(3) {
+      bits = Int(group[0]) * 65_536 + Int(group.get(1) else 0) * 256 + Int(group.get(2) else 0)
+      for shift in [18, 12, 6, 0] {
+        digit = (bits >> shift) & 63
+        text.push(if digit == 0 { '`' } else { u8(32 + digit) })
+      }
+    }
+
+    text.push('\n')
+  }
+
+  text + "`\nend\n"
+}
+
+fn encoded_part(bytes: [u8], encoding: Encoding) -> List<u8> {
+  match encoding {
+    :none_at_all => concat([attachment("a", "binary", ""), bytes])
+    :base64 => attachment("a", "base64", codec.base64_wrapped(bytes)).into_bytes()
+    :quoted_printable => attachment("a", "quoted-printable", quoted_printable(bytes)).into_bytes()
+    :uuencode => attachment("a", "x-uuencode", uuencoded(bytes)).into_bytes()
+  }
+}
+
+// Its lines end in CR LF, so that a CR at the end of `inner` isn't taken for the boundary's.
+fn enclosed(inner: [u8]) -> List<u8> {
+  // MIME has the sender choose a boundary that isn't in the contents.
+  var boundary = "edge"
+  while inner.contains(boundary) { boundary = "x" + boundary }
+
+  header = "Content-Type: multipart/mixed; boundary={boundary}\r\n\r\n"
+  concat([header, "--{boundary}\r\n", inner, "\r\n--{boundary}--\r\n"])
+}
+
+fn forwarded_mail(sent: [u8], encoding: Encoding, forwards: Size) -> List<u8> {
+  var message = enclosed(encoded_part(sent, encoding))
+  for _ in 0..forwards {
+    message = enclosed(concat([samples.part("message/rfc822", ""), message]))
+  }
+
+  var mail = List<u8>()
+  mbox.write(mbox.Message { bytes: message }, edit mail)
+  mail
+}
+
+fn innermost_part_in(mail: [u8]) -> Part {
+  var found = last_part_in(mail)
+  while found.kind is :forwarded {
+    parts = Message.new(found.forwarded_source()).parts
+    found = parts[parts.size - 1]
+  }
+
+  found
+}
+
+test "any bytes are saved exactly, in any encoding and however often they're forwarded" (
+  pieces: List<Piece>,
+) {
+  sent = joined(pieces)
+  name = save("out", innermost_part_in(forwarded_mail(sent, each(Encoding.all), each(0, 2))))
+  expect io.read("out/{name}") == sent
+}
+
+test "wherever a forwarded message is cut off, its attachment is either exact or refused" {
+  sent = "From me\n>From you\n"
+  mail = forwarded_mail(sent, each(Encoding.all), 1)
+  cut = each((try mail.find_bytes("Content-Disposition")) + 1..=mail.size)
+  next = each("", "From b Thu Mar 14 10:00:00 2019\nSubject: Next\n\nHi\n")
+  name = save("out", innermost_part_in(mail[..cut] + next)) catch Damaged {} {
+    expect cut < mail.size
+    return
+  }
+
+  expect io.read("out/{name}") == sent
+}
+
+test "a failing disk or a crash neither harms a file nor leaves part of an attachment" {
+  found = last_part_in(stored(attachment("a.txt", "7bit", "theirs")))
+  io.make_folders("out")
+  io.save("out/a.txt", "mine")
+  simulate(() => sim.with_crashes(() => {
+    name = save("out", found) catch io.Error(_) { return }
+    expect Fs.files.get("out/{name}") is some(bytes) and bytes == "theirs"
+  }))
+
+  Disk.restart(Sim.below(9))
+  expect io.read("out/a.txt") == "mine"
+  for name in io.list_names("out") {
+    if name.starts_with("a (") { expect io.read("out/{name}") == "theirs" }
+  }
 }
