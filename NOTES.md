@@ -47,8 +47,10 @@
   begin its month's English name. A day's number only counts next to a month.
 
 ### A message
-- A version is empty if it has only white space and invisible characters. If there are several of
-  the best kind, the last is shown.
+- A version is empty if it has only white space, invisible characters and the > marks of quoting.
+- The best version is all plain text. Then come plain text with something other than HTML, such as
+  an invitation, plain text with HTML, and HTML. If there are several of the best kind, the last is
+  shown.
 - HTML is shown as text, including any that its styles would hide. A link's address follows its
   label, and nothing is fetched.
 - A quotation is a run of lines that begin with >, a blockquote, or all that follows Outlook's

@@ -78,6 +78,10 @@ fn has_param(headers: mime.Headers, name: Str, value: Str) -> Bool {
 
 spec fn has_text(version: [Section]) -> Bool { version.size > 0 }
 
+pub spec fn has_format(version: [Section], format: Format) -> Bool {
+  any section in version { section.format == format }
+}
+
 spec fn is_all_plain(version: [Section]) -> Bool {
   every section in version { section.format is :plain }
 }
@@ -90,6 +94,14 @@ fn best_version(versions: [List<Section>]) -> List<Section> {
     has_text(result) and is_all_plain(result)
   }
 
+  // That's so whatever comes with it, such as an invitation.
+  claim has_format(result, :plain) == any version in versions { has_format(version, :plain) }
+  claim if has_format(result, :html) {
+    every version in versions {
+      has_format(version, :html) or not has_format(version, :plain)
+    }
+  }
+
   // The reader never gets a blank page while some version has text, or a mix of versions.
   claim has_text(result) == any version in versions { has_text(version) }
   claim if has_text(result) {
@@ -97,7 +109,9 @@ fn best_version(versions: [List<Section>]) -> List<Section> {
   }
 
   at = versions.find_last_where(version => is_plain(version))
-    else versions.find_last_where(version => version.any(section => section.format is :html))
+    else versions.find_last_where(version => has(version, :plain) and not has(version, :html))
+    else versions.find_last_where(version => has(version, :plain))
+    else versions.find_last_where(version => has(version, :html))
     else versions.find_last_where(version => not version.is_empty())
     else return []
   versions[at]
@@ -105,4 +119,8 @@ fn best_version(versions: [List<Section>]) -> List<Section> {
 
 fn is_plain(version: [Section]) -> Bool {
   not version.is_empty() and version.all(section => section.format is :plain)
+}
+
+fn has(version: [Section], format: Format) -> Bool {
+  version.any(section => section.format == format)
 }

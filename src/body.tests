@@ -57,3 +57,11 @@ test "a multipart whose parts can't be found is shown as it is" {
 test "a uuencoded file is left out of the text around it" {
   expect shown("\nBefore\nbegin 644 cat.txt\n#0V%T\n`\nend\nAfter\n") == "Before|After"
 }
+
+test "plain text is shown over formatted text, even if an invitation comes with it" {
+  invitation = part("text/calendar", "BEGIN:VCALENDAR")
+  invited = multipart("mixed", [plain("plain"), invitation])
+  other = each(formatted("formatted"), multipart("related", [formatted("formatted"), plain("PS")]))
+  expect shown(multipart("alternative", each([invited, other], [other, invited])))
+    == "plain|BEGIN:VCALENDAR"
+}
