@@ -10,19 +10,84 @@ pub type Format = plain | html | other
 // The text of one part.
 pub data Section { format: Format, lines: List<Line> }
 
+// Whether `part`, or a part in it, is body text of this type that isn't empty.
+pub spec fn offers(part: mime.Part, content_type: [u8]) -> Bool {
+  if has_parts(part) {
+    return any inner in part.parts { offers(inner, content_type) }
+  }
+
+  part.headers.content_type() == content_type and body_text(part) is not none
+}
+
+// Whether it has HTML that the sender gave no plain version of.
+pub spec fn needs_html(part: mime.Part) -> Bool {
+  if not has_parts(part) { return offers(part, "text/html") }
+  has_plain_version = part.headers.content_type() == "multipart/alternative"
+    and any inner in part.parts { offers(inner, "text/plain") and not needs_html(inner) }
+  not has_plain_version and any inner in part.parts { needs_html(inner) }
+}
+
+// Whether `section` is the body text of `part`, or of a part in it.
+pub spec fn comes_from(section: Section, part: mime.Part) -> Bool {
+  if has_parts(part) {
+    return any inner in part.parts { comes_from(section, inner) }
+  }
+
+  body_text(part) is some(text) and text == section
+}
+
+// However the parts nest, plain text is shown if there's any, and HTML only where there's none.
+pub spec fn is_text_of(shown: [Section], part: mime.Part) -> Bool {
+  has_format(shown, :plain) == offers(part, "text/plain")
+    and (if has_format(shown, :html) { needs_html(part) })
+    and (if offers(part, "text/html") { has_text(shown) })
+    and every section in shown { section.lines.size > 0 and comes_from(section, part) }
+}
+
 // Returns the text to show for a part and all that's in it, apart from forwarded messages.
 pub fn readable(part: mime.Part) -> List<Section> {
+  claim is_text_of(result, part)
+
   if not has_parts(part) {
-    if is_attached(part.headers) { return [] }
-    section = read_section(part) else return []
-    return if section.lines.is_empty() { [] } else { [section] }
+    return if body_text(part) is some(section) { [section] } else { [] }
   }
 
-  if part.headers.content_type() != "multipart/alternative" {
-    return part.parts.flat_map(inner => readable(inner))
+  var texts = List<List<Section>>()
+  for at, inner in part.parts {
+    invariant texts.size == at and every k in 0..at { is_text_of(texts[k], part.parts[k]) }
+
+    texts.push(readable(inner))
   }
 
-  best_version(part.parts.map(inner => readable(inner)))
+  if part.headers.content_type() == "multipart/alternative" { return best_version(texts) }
+  one_after_another(texts)
+}
+
+fn one_after_another(take texts: List<List<Section>>) -> List<Section> {
+  claim every text in texts {
+    every section in text { result.has(section) }
+  }
+
+  claim every section in result {
+    any text in texts { text.has(section) }
+  }
+
+  var sections = List<Section>()
+  for text in take texts { sections.append(text) }
+  sections
+}
+
+// Returns none if the part isn't text, is attached or is empty.
+fn body_text(part: mime.Part) -> Section? {
+  claim (result is not none)
+    == (not is_attached(part.headers)
+      and read_section(part) is some(section)
+      and section.lines.size > 0)
+  claim if result is some(section) { read_section(part) is some(whole) and section == whole }
+
+  if is_attached(part.headers) { return none }
+  section = try read_section(part)
+  if section.lines.is_empty() { none } else { section }
 }
 
 pub fn has_parts(part: mime.Part) -> Bool { part.is_multipart and not part.parts.is_empty() }
@@ -39,6 +104,12 @@ pub fn files_within_text(part: mime.Part) -> List<mime.Part> {
 
 // Returns the text of a part that has no others in it, or none if it isn't text.
 pub fn read_section(part: mime.Part) -> Section? {
+  claim if part.headers.content_type() is "text/plain" | "text/html" { result is not none }
+  claim if result is some(section) {
+    (section.format is :plain) == (part.headers.content_type() == "text/plain")
+      and (section.format is :html) == (part.headers.content_type() == "text/html")
+  }
+
   format = try format_of(part.headers.content_type())
   text = if files_within_text(part).is_empty() {
     part.text_lossy()

@@ -15,6 +15,10 @@ pub fn is_blank(text: Str) -> Bool {
 
 // Drops the blank lines at both ends.
 pub fn trim(lines: [Line]) -> List<Line> {
+  // Text is empty only if every line is blank, and no other line is dropped.
+  claim result.is_empty() == lines.all(line => is_blank(line.text))
+  claim every line in lines { is_blank(line.text) or result.has(line) }
+
   first = lines.find_where(line => not is_blank(line.text)) else return []
   last = lines.find_last_where(line => not is_blank(line.text)) else return []
   copy lines[first..last + 1]

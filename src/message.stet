@@ -1,6 +1,6 @@
 // An opened message, with everything decoded.
 import extra/mime
-import ./body
+import ./body { Section }
 import ./folding { Role }
 import ./line { Line }
 import ./mailbox { Source }
@@ -18,16 +18,28 @@ pub type Message {
   pub readonly lines: List<Line>,
   pub readonly roles: List<Role>,  // one for each line
   pub readonly parts: List<Part>,
+  sections: ProofOnly<List<Section>>,  // the parts' texts that the lines came from
+}
+  claim @lines == lines_of(@sections)
+
+// The sections' lines, with a blank one between each two.
+spec fn lines_of(sections: [Section]) -> [Line] {
+  last = sections.last() else return []
+  if sections.size == 1 { return last.lines }
+  lines_of(sections[..sections.size - 1]) + [Line { text: "" }] + last.lines
 }
 
 pub fn Message.new(source: Source) -> Message {
+  claim body.is_text_of(result.sections, mime.parse(source.bytes, mime.Limits {}).0)
+
   (root, errors) = mime.parse(source.bytes, mime.Limits {})
   var problems = errors.map(error => "{error}")
   if source.doubt is not none and not errors.has(:missing_final_boundary) {
     problems.push("it may have been cut off")
   }
 
-  (lines, roles) = join_sections(body.readable(root))
+  sections = body.readable(root)
+  (lines, roles) = join_sections(sections)
   Message {
     subject: field_text(root.headers, "subject"),
     fields: fields_of(root.headers),
@@ -35,6 +47,7 @@ pub fn Message.new(source: Source) -> Message {
     lines,
     roles,
     parts: part.outline(root, source),
+    sections: proof_only(sections),
   }
 }
 
@@ -43,7 +56,8 @@ pub fn Message.from_part(inner: Part) -> Message? {
   if inner.kind is :forwarded { return Message.new(inner.forwarded_source()) }
   if inner.kind is not :text { return none }
 
-  (lines, roles) = join_sections([try body.read_section(inner.as_mime())])
+  sections: List<Section> = [try body.read_section(inner.as_mime())]
+  (lines, roles) = join_sections(sections)
   Message {
     subject: if inner.title.is_empty() { inner.headers.content_type() } else { inner.title },
     fields: [],
@@ -51,6 +65,7 @@ pub fn Message.from_part(inner: Part) -> Message? {
     lines,
     roles,
     parts: [],
+    sections: proof_only(sections),
   }
 }
 
@@ -66,10 +81,14 @@ fn fields_of(headers: mime.Headers) -> List<Field> {
 }
 
 // Each section is looked at by itself, so that a signature in one doesn't fold the next away.
-fn join_sections(sections: [body.Section]) -> (List<Line>, List<Role>) {
+fn join_sections(sections: [Section]) -> (List<Line>, List<Role>) {
+  claim result.0 == lines_of(sections)
+
   var lines = List<Line>(), roles = List<Role>()
-  for section in sections {
-    if not lines.is_empty() {
+  for at, section in sections {
+    invariant lines == lines_of(sections[..at])
+
+    if at > 0 {
       lines.push(Line { text: "" })
       roles.push(:own)
     }

@@ -1,3 +1,4 @@
+import codec
 import ./samples { multipart, part }
 
 fn opened(text: Str) -> Message { Message.new(Source { bytes: copy text.bytes }) }
@@ -24,4 +25,12 @@ test "a malformed message shows what it can, and says what's wrong" {
 test "a signature ends with its part" {
   message = opened(multipart("mixed", [part("text/plain", "-- \nAnn"), part("text/plain", "More")]))
   expect message.roles == [:signature, :signature, :own, :own]
+}
+
+test "one visible character is enough for the plain version" (before: Text, after: Text) {
+  text = before + each("x", ".", "é", "中", "🙂") + after
+  plain = "Content-Transfer-Encoding: base64\n"
+    + part("text/plain; charset=utf-8; format={each("fixed", "flowed")}", codec.base64(text))
+  with_html = opened(multipart("alternative", [plain, part("text/html", "formatted")]))
+  expect not with_html.lines.is_empty() and with_html.lines == opened(plain).lines
 }
