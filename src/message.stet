@@ -21,12 +21,24 @@ pub type Message {
   sections: ProofOnly<List<Section>>,  // the parts' texts that the lines came from
 }
   claim @lines == lines_of(@sections)
+  claim @roles.size == @lines.size and are_roles_in(@roles, @sections)
 
 // The sections' lines, with a blank one between each two.
 spec fn lines_of(sections: [Section]) -> [Line] {
   last = sections.last() else return []
   if sections.size == 1 { return last.lines }
   lines_of(sections[..sections.size - 1]) + [Line { text: "" }] + last.lines
+}
+
+// Each section's lines have their roles by that section alone.
+spec fn are_roles_in(roles: [Role], sections: [Section]) -> Bool {
+  last = sections.last() else return roles.size == 0
+  start = roles.size - last.lines.size
+  if sections.size == 1 { return folding.are_roles_of(roles, last.lines) }
+  start > 0
+    and folding.are_roles_of(roles[start..], last.lines)
+    and roles[start - 1] is :own
+    and are_roles_in(roles[..start - 1], sections[..sections.size - 1])
 }
 
 pub fn Message.new(source: Source) -> Message {
@@ -83,10 +95,12 @@ fn fields_of(headers: mime.Headers) -> List<Field> {
 // Each section is looked at by itself, so that a signature in one doesn't fold the next away.
 fn join_sections(sections: [Section]) -> (List<Line>, List<Role>) {
   claim result.0 == lines_of(sections)
+  claim result.1.size == result.0.size and are_roles_in(result.1, sections)
 
   var lines = List<Line>(), roles = List<Role>()
   for at, section in sections {
     invariant lines == lines_of(sections[..at])
+    invariant roles.size == lines.size and are_roles_in(roles, sections[..at])
 
     if at > 0 {
       lines.push(Line { text: "" })

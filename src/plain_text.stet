@@ -6,6 +6,13 @@ import ./line { Line }
 pub type Format = fixed | flowed | flowed_deleting_spaces
 
 pub fn read(text: Str, format: Format) -> List<Line> {
+  // Unless lines are being joined, each one that has no mark is the writer's own, just as it was.
+  claim if format is :fixed {
+    every raw in text.lines() {
+      raw.starts_with(">") or line.is_blank(raw) or result.has(Line { text: raw })
+    }
+  }
+
   lines = if format is :fixed {
     text.lines().map(raw => fixed_line(raw))
   } else {
@@ -17,6 +24,8 @@ pub fn read(text: Str, format: Format) -> List<Line> {
 
 // Programs write a second level of quoting as either ">>" or "> >".
 fn fixed_line(raw: Str) -> Line {
+  claim if raw.starts_with(">") { result.depth > 0 } else { result == Line { text: raw } }
+
   var rest = raw, depth = 0
   while rest.strip_prefix(">") is some(after) {
     rest = after.trim_prefix(" ")

@@ -13,6 +13,10 @@ pub type Reading {
 }
   claim @rows.value == folding.rows_of(@message.roles, @is_folded)
 
+  // While anything is hidden, the help offers to unfold it.
+  claim @can_fold == any role in @message.roles { role is not :own }
+  claim if @rows.value.any(row => row.is_fold) { @is_folded and @can_fold }
+
 // A message that would be nothing but folds opens unfolded.
 pub fn Reading.new(take message: Message) -> Reading {
   can_fold = message.roles.any(role => role is not :own)
@@ -37,6 +41,12 @@ pub fn Reading.step_part(edit self, step: Int) {
 // Folds or unfolds everything. Returns the row that now has the line that was in `row`.
 pub fn Reading.toggle_folds(edit self, row: Size) -> Size {
   claim @is_folded != old @is_folded
+
+  // Unfolding brings back every line, each in a row of its own.
+  claim if old @is_folded {
+    @rows.value.size == @message.lines.size
+      and every at, shown in @rows.value { shown.start == at and not shown.is_fold }
+  }
 
   kept_line = @rows.value.get(row)?.start else 0
   @is_folded = not @is_folded

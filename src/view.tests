@@ -208,3 +208,31 @@ test "the help offers folding only if there's something to fold" {
   expect not reader.press("\r").contains("fold")
   expect reader.press("qann\r").contains("f unfold") and reader.press("f").contains("f fold")
 }
+
+type Written = own | blank | quoted | quoted_twice | quoted_dashes
+type Writing = List<Written> where it.size <= 12
+
+test "the screen has all the writer's own lines, and f brings back the rest" (writing: Writing) {
+  var text = "Hello\n"
+  for at, written in writing {
+    text.add(match written {
+      :own => "mine {at}.\n"
+      :blank => "\n"
+      :quoted => "> theirs {at}.\n"
+      :quoted_twice => "> > theirs {at}.\n"
+      :quoted_dashes => "> -- \n"
+    })
+  }
+
+  var reader = Reader.new("From a\nSubject: Hi\n\n{text}-- \nAnn\n")
+  folded = reader.press("\r")
+  unfolded = reader.press("f")
+  expect not folded.contains("theirs") and not folded.contains("Ann") and unfolded.contains("Ann")
+  for at, written in writing {
+    if written is :own {
+      expect folded.contains("mine {at}.") and unfolded.contains("mine {at}.")
+    }
+
+    if written is :quoted | :quoted_twice { expect unfolded.contains("theirs {at}.") }
+  }
+}
