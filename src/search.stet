@@ -69,8 +69,8 @@ fn names_month(word: Str, month: time.Month) -> Bool {
 fn Key.matches(self, term: Term) -> Bool {
   match term {
     :word(word) => @words.contains(word) or @date_text.starts_with(word) or @is_in_month(word)
-    :day_of_month(day, month) =>
-      @is_on(day, month) or (@words.contains(day) and @words.contains(month))
+    :day_of_month(day, month) => @is_on(day, month)
+      or (@words.contains(day) and (@words.contains(month) or @is_in_month(month)))
   }
 }
 

@@ -44,3 +44,9 @@ test "a word that could be a date is looked for as text too" {
   expect found("may") == [1, 4]
   expect found("2021") == [0, 3]
 }
+
+test "a number in the subject still matches when a month is typed next to it" {
+  keys = [key("Ann Lee", "ann@example.com", "Invoice 14", "2019-03-02")]
+  expect find(keys, parse(each("march invoice 14", "invoice 14 march", "march 14"))) == [0]
+  expect find(keys, parse("invoice 14 april")) == []
+}
