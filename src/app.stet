@@ -18,8 +18,16 @@ pub type App {
   pub is_asking_to_salvage: Bool = false,
 }
   // The list is never out of date, and each message is searched by its own key.
-  claim @keys.value == @index.entries.map(entry => search.Key.new(entry.summary))
+  claim @keys.value.size == @index.entries.size
+    and every at, entry in @index.entries { @keys.value[at].summary == entry.summary }
   claim @matches.value == search.find(@keys.value, search.parse(@query))
+
+  // So it has just the messages that fit every term.
+  claim if search.parse(@query) returns terms {
+    every at, entry in @index.entries {
+      @matches.value.has(at) == every term in terms { search.fits(entry.summary, term) }
+    }
+  }
 
 pub fn App.new(take index: Index) -> App {
   keys = index.entries.map(entry => search.Key.new(entry.summary))
@@ -31,6 +39,8 @@ pub fn App.entry_at(self, row: Size) -> read Entry { @index.entries[@matches.val
 
 // Lists the messages that match `query`, and selects the newest.
 pub fn App.search(edit self, query: Str) {
+  claim @query == query
+
   @matches = Frozen.of(search.find(@keys.value, search.parse(query)))
   @query = query
   @selected = 0

@@ -17,27 +17,143 @@ pub type Key {
   words: Text,  // the sender and the subject, in lower case and without accents
   date: time.Date?,
   date_text: Text,  // such as 2019-03-14, or empty
+  pub readonly summary: ProofOnly<Summary>,
 }
+  claim every word: Word { @words.contains(word) == mentions(@summary, word) }
+  claim @date == @summary.date
+    and if @date is some(date) { @date_text == "{date}" } else { @date_text == "" }
 
 pub fn Key.new(summary: Summary) -> Key {
+  claim result.summary == summary
+
+  sender = text_search.fold(summary.sender)
+  address = text_search.fold(summary.address)
+  subject = text_search.fold(summary.subject)
+  words = sender + "\n" + address + "\n" + subject
+  prove every word: Text {
+    if not word.has('\n') { words.contains(word) == mentions(summary, word) }
+  } by {
+    found_in_one(sender, address, word)
+    found_in_one(sender.bytes + ['\n'] + address.bytes, subject, word)
+  }
+
   Key {
-    words: text_search.fold("{summary.sender}\n{summary.address}\n{summary.subject}"),
+    words,
     date: summary.date,
     date_text: summary.date.map(date => "{date}") else "",
+    summary: proof_only(summary),
   }
 }
 
+// A key has a line for each field, so a word that matches is all in one of them.
+pub type Word = Text where not it.has('\n')
+
 pub type Term =
-  | word(Text)
+  | word(Word)
   // Two words such as "14 March". A number by itself isn't taken for a day.
-  | day_of_month(day_word: Text, month_word: Text)
+  | day_of_month(day_word: Word, month_word: Word)
+
+// What it means for a message to match, as README.md and NOTES.md put it.
+pub spec fn fits(summary: Summary, term: Term) -> Bool {
+  match term {
+    :word(word) =>
+      mentions(summary, word) or begins_date(summary, word) or begins_month(summary, word)
+    :day_of_month(day, month) => (begins_month(summary, month)
+        and (is_its_day(summary, day) or mentions(summary, day)))
+      or (mentions(summary, month) and mentions(summary, day))
+  }
+}
+
+spec fn mentions(summary: Summary, word: Str) -> Bool {
+  text_search.fold(summary.sender).contains(word)
+    or text_search.fold(summary.address).contains(word)
+    or text_search.fold(summary.subject).contains(word)
+}
+
+spec fn begins_date(summary: Summary, word: Str) -> Bool {
+  summary.date is some(date) and "{date}".starts_with(word)
+}
+
+spec fn begins_month(summary: Summary, word: Str) -> Bool {
+  summary.date is some(date) and word.size >= 3 and month_names[date.month - 1].starts_with(word)
+}
+
+spec fn is_its_day(summary: Summary, word: Str) -> Bool {
+  summary.date is some(date) and parsed_int(word) == date.day
+}
+
+spec fn has_word(term: Term, word: Str) -> Bool {
+  match term {
+    :word(own) => word == own
+    :day_of_month(day, month) => word == day or word == month
+  }
+}
+
+// A word can't match across two fields.
+proof fn found_in_one(left: [u8], right: [u8], word: [u8]) {
+  require not word.has('\n')
+  claim (left + ['\n'] + right).contains(word) == (left.contains(word) or right.contains(word))
+
+  both = left + ['\n'] + right
+  prove every at in 0..=left.size {
+    if appears_at(left, word, at) { appears_at(both, word, at) }
+  }
+
+  prove every at in 0..=right.size {
+    if appears_at(right, word, at) { appears_at(both, word, left.size + 1 + at) }
+  }
+
+  prove every at in 0..=both.size {
+    if appears_at(both, word, at) {
+      appears_at(left, word, at) or appears_at(right, word, at - left.size - 1)
+    }
+  } by {
+    prove not (at <= left.size < at + word.size) or word[left.size - at] == both[left.size]
+  }
+}
+
+// The words in lower case and without accents, and without any comma after them.
+fn words_of(query: Str) -> List<Text> {
+  folded = text_search.fold(query)
+  unicode.words(folded)
+    .map(word => Text(word.trim_end_chars(",")))
+    .filter(word => not word.is_empty())
+}
+
+// Whether the term is the word at `at`, or is a day and a month that are typed side by side there.
+spec fn is_typed_at(term: Term, words: [Text], at: Int) -> Bool {
+  0 <= at < words.size and match term {
+    :word(word) => word == words[at]
+    :day_of_month(day, month) => is_day(day)
+      and is_month(month)
+      and at + 1 < words.size
+      and ((day == words[at] and month == words[at + 1])
+        or (month == words[at] and day == words[at + 1]))
+  }
+}
 
 pub fn parse(query: Str) -> List<Term> {
-  folded = text_search.fold(query)
-  words =
-    unicode.words(folded).map(word => word.trim_end_chars(",")).filter(word => not word.is_empty())
+  // No word is dropped, and none is made up.
+  claim every word in words_of(query) {
+    any term in result { has_word(term, word) }
+  }
+
+  claim every term in result {
+    any at in 0..words_of(query).size { is_typed_at(term, words_of(query), at) }
+  }
+
+  words = words_of(query)
   var terms = List<Term>(), at = 0
   while at < words.size {
+    invariant at <= words.size
+    invariant every k in 0..at {
+      any term in terms { has_word(term, words[k]) }
+    }
+
+    invariant every term in terms {
+      any k in 0..at { is_typed_at(term, words, k) }
+    }
+
     if words.get(at + 1) is some(next) and as_day_of_month(words[at], next) is some(term) {
       terms.push(term)
       at += 2
@@ -67,6 +183,8 @@ fn names_month(word: Str, month: time.Month) -> Bool {
 }
 
 fn Key.matches(self, term: Term) -> Bool {
+  claim result == fits(@summary, term)
+
   match term {
     :word(word) => @words.contains(word) or @date_text.starts_with(word) or @is_in_month(word)
     :day_of_month(day, month) => @is_on(day, month)
@@ -84,7 +202,10 @@ fn Key.is_on(self, day: Str, month: Str) -> Bool {
 
 // Returns the positions of the keys that match every term.
 pub fn find(keys: [Key], terms: [Term]) -> List<Size> {
-  claim every at in 0..keys.size { result.has(at) == terms.all(term => keys[at].matches(term)) }
+  claim every at in 0..keys.size {
+    result.has(at) == every term in terms { fits(keys[at].summary, term) }
+  }
+
   claim every at in result { at < keys.size }
 
   // No message is listed twice or out of order.

@@ -50,3 +50,39 @@ test "a number in the subject still matches when a month is typed next to it" {
   expect find(keys, parse(each("march invoice 14", "invoice 14 march", "march 14"))) == [0]
   expect find(keys, parse("invoice 14 april")) == []
 }
+
+test "each month is found by three or more letters of its name, and by no other's" {
+  names = "January February March April May June July August September October November December"
+  keys = List.filled_by(12, at => key("", "", "", "2019-{(at + 1).zero_pad(2)}-15"))
+  for at, name in names.words() {
+    for size in 1..=name.size {
+      expected: List<Size> = if size < 3 { [] } else { [at] }
+      expect find(keys, parse(name[..size])) == expected
+      expect find(keys, parse("15 {name[..size]}")) == expected
+    }
+
+    expect find(keys, parse("{name}s")) == []
+  }
+}
+
+test "every day of a month is found, on either side of its name" {
+  keys = List.filled_by(31, at => key("", "", "", "2019-03-{(at + 1).zero_pad(2)}"))
+  day = each(1..=31)
+  expect find(keys, parse(each("{day} mar", "March {day},", "{day.zero_pad(2)} march")))
+    == [day - 1]
+}
+
+test "only a day's number goes with a month, and only when it's next to it" {
+  keys = [key("Ann", "", "", "2019-03-14"), key("Ann", "", "Room 32", "1999-03-01")]
+  expect find(keys, parse(each("14", "14 ann march", "march 20"))) == []
+  expect find(keys, parse("32 march")) == [1] and find(keys, parse("march 199")) == [1]
+}
+
+test "any kind of space parts two words" {
+  expect found("lunch{each("\t", "\n", "\u{a0}", "\u{2028}", "\u{3000}", " , ")}ann") == [2]
+}
+
+test "a message is found by whatever its row shows" (sender: Text, subject: Text) {
+  keys = [key(sender, "", subject, "2019-03-14")]
+  expect find(keys, parse(each(sender, subject, "{subject} {sender} 2019-03-14"))) == [0]
+}
