@@ -142,3 +142,19 @@ test "each entry has its own message's summary, and the newest comes first" (yea
   expected = List.filled_by(years.size, at => at).sorted_by(at => years[at] % 4).reversed()
   expect entries.map(entry => entry.summary.subject) == expected.map(at => "{at}")
 }
+
+test "no value in a field stops the index, or hides the next message" (value: List<u8>) {
+  field = each(
+    "From: ",
+    "From: \"Ann\" <",
+    "Date: ",
+    "Date: 14 Mar 2019 10:00 ",
+    "Subject: =?utf-8?Q?",
+    "Content-Length: ",
+    "Content-Type: text/plain; charset=",
+  )
+  next = "Subject: next\n\nHello\n"
+  mail = concat([separator, field, value, "\n\n", separator, next, "\n"])
+  expect subjects(mail).has("next")
+  expect sources(mail).last()?.bytes == next
+}
