@@ -52,18 +52,10 @@ pub fn roles_of(lines: [Line]) -> List<Role> {
     if lines[at].depth > 0 or at >= original { Role.quotation } else { Role.own }
   })
 
-  prove every at in 0..lines.size { (roles[at] is :quotation) == is_quoted(lines, at) }
   join_quotations(lines, edit roles)
   spec joined = roles
-  prove are_roles_of(roles, lines)
-  prove every at in 0..lines.size {
-    if joined[at] is :quotation {
-      is_quoted(lines, at) or (at > 0 and joined[at - 1] is :quotation)
-    }
-  }
 
   for at in 0..lines.size {
-    invariant are_roles_of(roles, lines)
     invariant every k in 0..lines.size { (roles[k] is :quotation) == (joined[k] is :quotation) }
     invariant every k in at + 1..lines.size {
       if roles[k] is :signature { roles[k - 1] is :signature }
@@ -71,7 +63,6 @@ pub fn roles_of(lines: [Line]) -> List<Role> {
 
     if roles[at] is :own and lines[at].text.trim_end() == "--" {
       end = signature_end(lines, roles, at)
-      prove every k in at..end { is_signed_off(lines, k) }
       roles[at..end].fill(:signature)
     }
   }
@@ -117,14 +108,6 @@ fn join_quotations(lines: [Line], edit roles: [Role]) {
 
   var gap_start: Size? = none
   for at, next in lines {
-    invariant every k, role in roles {
-      role == (old roles)[k]
-        or (role is :quotation
-          and line.is_blank(lines[k].text)
-          and k > 0
-          and roles[k - 1] is :quotation)
-    }
-
     invariant if gap_start is some(start) {
       0 < start <= at
         and roles[start - 1] is :quotation

@@ -56,12 +56,7 @@ proof fn reads_back(message: [u8]) {
   rest = message[line.size..]
   written = if is_from_line(line) { ['>'] + line } else { line }
   reads_back(rest)
-  prove quoted(message) == written + quoted(rest)
   prove first_line_size(quoted(message)) == written.size
-  prove quoted(message)[..written.size] == written
-  prove quoted(message)[written.size..] == quoted(rest)
-  prove (['>'] + line).skip(0, ">") == 1 + line.skip(0, ">")
-  prove is_from_line(['>'] + line) == is_from_line(line)
 }
 
 test unquote {

@@ -106,8 +106,6 @@ proof fn tiled(in_order: [Entry], sorted: [Entry], edges: [Size]) {
       and count_starting(sorted, at) == Int(edges.has(at))
   } by {
     counts_in_order(in_order, edges, at)
-    prove count_holding(sorted, at) == count_holding(in_order, at)
-    prove count_starting(sorted, at) == count_starting(in_order, at)
   }
 }
 

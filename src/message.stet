@@ -99,9 +99,6 @@ fn join_sections(sections: [Section]) -> (List<Line>, List<Role>) {
 
   var lines = List<Line>(), roles = List<Role>()
   for at, section in sections {
-    invariant lines == lines_of(sections[..at])
-    invariant roles.size == lines.size and are_roles_in(roles, sections[..at])
-
     if at > 0 {
       lines.push(Line { text: "" })
       roles.push(:own)

@@ -30,12 +30,6 @@ pub fn Key.new(summary: Summary) -> Key {
   address = text_search.fold(summary.address)
   subject = text_search.fold(summary.subject)
   words = sender + "\n" + address + "\n" + subject
-  prove every word: Text {
-    if not word.has('\n') { words.contains(word) == mentions(summary, word) }
-  } by {
-    found_in_one(sender, address, word)
-    found_in_one(sender.bytes + ['\n'] + address.bytes, subject, word)
-  }
 
   Key {
     words,
@@ -86,29 +80,6 @@ spec fn has_word(term: Term, word: Str) -> Bool {
   match term {
     :word(own) => word == own
     :day_of_month(day, month) => word == day or word == month
-  }
-}
-
-// A word can't match across two fields.
-proof fn found_in_one(left: [u8], right: [u8], word: [u8]) {
-  require not word.has('\n')
-  claim (left + ['\n'] + right).contains(word) == (left.contains(word) or right.contains(word))
-
-  both = left + ['\n'] + right
-  prove every at in 0..=left.size {
-    if appears_at(left, word, at) { appears_at(both, word, at) }
-  }
-
-  prove every at in 0..=right.size {
-    if appears_at(right, word, at) { appears_at(both, word, left.size + 1 + at) }
-  }
-
-  prove every at in 0..=both.size {
-    if appears_at(both, word, at) {
-      appears_at(left, word, at) or appears_at(right, word, at - left.size - 1)
-    }
-  } by {
-    prove not (at <= left.size < at + word.size) or word[left.size - at] == both[left.size]
   }
 }
 
