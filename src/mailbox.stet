@@ -87,16 +87,18 @@ pub fn Index.new(file: io.File, local: Zone) -> Index {
 
   spec in_order = entries
   entries.sort_by(entry => newest_first(entry))
-  proof tiled(in_order, entries, edges)
+  proof cover_once(in_order, entries, edges)
   Index { entries, edges, stat }
 }
 
+// Whether each entry runs from the edge at its own position to the next.
 spec fn lie_between(entries: [Entry], edges: [Size]) -> Bool {
   entries.size < edges.size
     and every at, entry in entries { entry.start == edges[at] and entry.end == edges[at + 1] }
 }
 
-proof fn tiled(in_order: [Entry], sorted: [Entry], edges: [Size]) {
+// Entries that lie between the edges cover the file once, in whatever order they're then put.
+proof fn cover_once(in_order: [Entry], sorted: [Entry], edges: [Size]) {
   require is_rising(edges), lie_between(in_order, edges), is_permutation(sorted, in_order)
   claim every at in edges[0]..edges[in_order.size] { count_holding(sorted, at) == 1 }
   claim every at in 0..edges[in_order.size] { count_starting(sorted, at) == Int(edges.has(at)) }
