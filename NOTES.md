@@ -9,9 +9,11 @@
   begins ">From ", with any number of marks, loses one. That's right for Gmail's format (mboxrd),
   but an older program (mboxo) doesn't add a mark to a line that already had one. And a message
   that's just one attachment, with no parts, looks whole if it was cut off at the end of a line.
-- **Is it a quotation of a separator, or a message after one that was cut off?** ">From ann Thu …" is
-  how a mailbox stores a line of text, and also what's left if a message stops just after a ">". The
-  reader takes it for text, so after a cut at one of the places that count as quoting (see The
+  So does a part that was cut off and then wrapped in another message, whose boundary follows it. A
+  CR at the very end of an unencoded part is lost, if the mailbox's lines end in LF.
+- **Is it a quotation of a separator, or a message after one that was cut off?** ">From ann Thu …"
+  is how a mailbox stores a line of text, and also what's left if a message stops just after a ">".
+  The reader takes it for text, so after a cut at one of the places that count as quoting (see The
   mailbox), the next message has no row. Nor does one with an odd separator, after a cut in the
   middle of any line. Either is then read as the end of the message before.
 - **Does "words" include a message's text?** The reader follows "names, dates or subject words", and

@@ -29,19 +29,44 @@ subject, or describes its date. Case and accents don't matter. In the sample, tr
 `lunch ann`, `2020`, `2020-06`, `june` or `14 march 2019`.
 
 ## What's proved
-- **Finding messages.** The search for separator lines misses none in the file, and nothing that
-  comes before a line, however malformed, changes which are found from there on. What counts as a
-  separator, and making a row of the list for each, are only tested.
+The proofs are about calls that finish, and a mailbox that doesn't change while it's read. That the
+reader doesn't panic on odd mail, and that it notices a changed file, are only tested.
+
+- **Finding messages.** Each separator in the file begins exactly one entry of the index. Every byte
+  is in exactly one entry, apart from blank space before the first. Nothing that comes before a
+  line, however malformed, changes which separators are found from there on. A dated separator above
+  a header is found in the middle of a line too, unless it follows one of the quote marks that
+  NOTES.md lists. Only tested: which lines look like a separator, each entry's sender, date and
+  subject, and the order of the entries.
 - **Searching.** The list has exactly the messages that match the search as it's typed now, once
-  each and in order. What it takes for a word to match is only tested.
-- **Versions.** Of a body's versions, a plain one is chosen if one has text, and an empty one is
-  never chosen over one that has text. Reading each version's text is only tested.
-- **Folding.** Every line is in exactly one row. A fold only has lines that were found to be a
-  quotation or a signature, and unfolding leaves no fold. Finding those lines is only tested.
-- **Saving.** An ordinary save writes the decoded bytes unchanged, and never writes a part that was
-  found to be damaged. Decoding and finding damage are only tested, with generated bytes, with a
-  message cut off at each byte of its attachment, and with mail that Python wrote.
+  each and in the index's order. A word matches if it's inside the sender's name, their address or
+  the subject, or begins the date or its month's name, and a day goes with the month beside it. No
+  typed word is dropped or made up. Only tested: splitting the search into words, ignoring case and
+  accents, the months' names, and telling when two words are a day and a month. That a word has no
+  line break in it is checked at run time.
+- **Versions.** However its parts nest, an opened message shows plain text if its body has any that
+  isn't empty. It shows HTML only if it has some with no plain version, and it isn't blank if it has
+  either. Its lines are the whole texts of some of its own parts. Only tested: splitting a message
+  into parts, telling its body from attachments, decoding a part into lines, which characters are
+  blank, and that all the text outside the versions is shown, in order.
+- **Folding.** In an opened message, a folded line is quoted, is at or below Outlook's heading, is
+  blank, or is in a signature: a line of two dashes and at most 20 more, with only a quotation or
+  the end of the part after them. Every line is in exactly one row, and unfolding gives each line a
+  row of its own. In plain text that isn't format=flowed, a line with no > before it is read as
+  unquoted. Only tested: what's quoted in HTML and flowed text, the words of Outlook's "Original
+  Message" line, and that signatures are found at all.
+- **Reading a message back.** A message that was stored with a separator, a mark added to each From
+  line and a blank line after it is read back byte for byte. The exception is one whose
+  Content-Length leads exactly to the end of a message, which is read as it's stored. Any other that
+  stops in the middle of a line is marked as in doubt. Reading on past that place is only tested.
+- **Saving.** If a part's body is some bytes as they are, or their Base64 in lines of any length, an
+  ordinary save writes exactly those bytes, and fails only if the disk does or the part was found to
+  be damaged. It never writes a part that was. Only tested: where a part begins and ends, opening a
+  forwarded message, quoted-printable, uuencode, finding damage, and saving what's left of a damaged
+  part. The tests use generated bytes in each encoding, messages cut off at each byte of an
+  attachment, a failing disk, and mail that Python wrote.
 - **Your files.** The program writes only by making a folder, or a file whose name is free. That it
   stays inside the folder for attachments is checked at run time.
 
-The screens, the keys and the reading of HTML are only tested. NOTES.md has the finer rules.
+The screens and the keys are only tested, and that includes which message or part a key acts on.
+NOTES.md has the finer rules.
