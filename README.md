@@ -50,15 +50,16 @@ reader doesn't panic on odd mail, and that it notices a changed file, are only t
   into parts, telling its body from attachments, decoding a part into lines, which characters are
   blank, and that all the text outside the versions is shown, in order.
 - **Folding.** In an opened message, a folded line is quoted, is at or below Outlook's heading, is
-  blank, or is in a signature: a line of two dashes and at most 20 more, with only a quotation or
-  the end of the part after them. Every line is in exactly one row, and unfolding gives each line a
-  row of its own. In plain text that isn't format=flowed, a line with no > before it is read as
-  unquoted. Only tested: what's quoted in HTML and flowed text, the words of Outlook's "Original
-  Message" line, and that signatures are found at all.
-- **Reading a message back.** A message that was stored with a separator, a mark added to each From
-  line and a blank line after it is read back byte for byte. The exception is one whose
-  Content-Length leads exactly to the end of a message, which is read as it's stored. Any other that
-  stops in the middle of a line is marked as in doubt. Reading on past that place is only tested.
+  blank, or is in a signature: a line of two dashes and at most 20 more, before the next quotation
+  or the end of the part. Every line is in exactly one row, and unfolding gives each line a row of
+  its own. In plain text that isn't format=flowed, a line with no > before it is read as unquoted.
+  Only tested: what's quoted in HTML and flowed text, the words of Outlook's "Original Message"
+  line, and that signatures are found at all.
+- **Reading a message back.** A message that ends in a line break, and was stored with a separator,
+  a mark added to each From line and a blank line after it, is read back byte for byte. The
+  exception is one whose Content-Length leads exactly to the end of a message, which is read as it's
+  stored. Any other that stops in the middle of a line is marked as in doubt. Reading on past that
+  place is only tested.
 - **Saving.** If a part's body is some bytes as they are, or their Base64 in lines of any length, an
   ordinary save writes exactly those bytes, and fails only if the disk does or the part was found to
   be damaged. It never writes a part that was. Only tested: where a part begins and ends, opening a
