@@ -71,3 +71,9 @@ test "a part whose header is too long to read is damaged, since its encoding may
   parts = parts_in(each(long, multipart("mixed", [attachment("b", "base64", "QUJD"), long])))
   expect parts.count(found => found.is_damaged) == 1 and parts[parts.size - 1].is_damaged
 }
+
+test "a part that was cut off and then wrapped in another message is damaged" {
+  (cut_off, _) = two_files().cut_text("\ntwo")
+  with_footer = multipart("related", [cut_off, part("text/plain", "To leave this list, write.")])
+  expect damaged_titles(parts_in(with_footer)) == ["b"]
+}
