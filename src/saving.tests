@@ -237,3 +237,20 @@ test "a failing disk or a crash neither harms a file nor leaves part of an attac
     if name.starts_with("a (") { expect io.read("out/{name}") == "theirs" }
   }
 }
+
+test "wherever a message was cut off before it was wrapped, its attachment is exact or refused" {
+  sent = "From me\n>From you\n"
+  whole = enclosed(encoded_part(sent, each(Encoding.all)))
+  cut = each((try whole.find_bytes("Content-Disposition")) + 1..=whole.size)
+  var message = copy whole[..cut]
+  for _ in 0..each(1, 2) { message = enclosed(message) }
+
+  var mail = List<u8>()
+  mbox.write(mbox.Message { bytes: message }, edit mail)
+  name = save("out", last_part_in(mail)) catch Damaged {} {
+    expect cut < whole.size
+    return
+  }
+
+  expect io.read("out/{name}") == sent
+}
