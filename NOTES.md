@@ -9,8 +9,7 @@
   begins ">From ", with any number of marks, loses one. That's right for Gmail's format (mboxrd),
   but an older program (mboxo) doesn't add a mark to a line that already had one. And a message
   that's just one attachment, with no parts, looks whole if it was cut off at the end of a line.
-  So does a part that was cut off and then wrapped in another message, whose boundary follows it. A
-  CR at the very end of an unencoded part is lost, if the mailbox's lines end in LF.
+  A CR at the very end of an unencoded part is lost, if the mailbox's lines end in LF.
 - **Is it a quotation of a separator, or a message after one that was cut off?** ">From ann Thu …"
   is how a mailbox stores a line of text, and also what's left if a message stops just after a ">".
   The reader takes it for text, so after a cut at one of the places that count as quoting (see The
@@ -64,8 +63,8 @@
   read for 1 MiB. The message says so if it passes one of those.
 
 ### Saving
-- A part is damaged if its encoding is broken or unknown, if its header is too long to read, if no
-  boundary follows it, or if it's in a forwarded message that's damaged.
+- A part is damaged if its encoding is broken or unknown, if its header is too long to read, if its
+  own group's boundary doesn't follow it, or if it's in a forwarded message that's damaged.
 - A file keeps its sender's name for it, without any folders. A leading dot or dash and unsafe
   characters become _, and a very long name is shortened. A name that's taken gets " (2)" and so on.
 - A forwarded message with no file name is saved as SUBJECT.eml, and another unnamed part as

@@ -22,19 +22,26 @@ pub type Part {
 // own parts. A forwarded message is one part, until it's opened.
 pub fn outline(root: mime.Part, source: Source) -> List<Part> {
   var parts = List<Part>()
-  add_parts(edit parts, root, 0, source)
+  add_parts(edit parts, root, 0, source.bytes.size, source)
   parts
 }
 
-fn add_parts(edit parts: List<Part>, found: mime.Part, depth: Size, source: Source) {
+// `group_end` is where the group that holds `found` ends.
+fn add_parts(
+  edit parts: List<Part>,
+  found: mime.Part,
+  depth: Size,
+  group_end: Size,
+  source: Source,
+) {
   if body.has_parts(found) {
     parts.push(group(found, depth))
-    for inner in found.parts { add_parts(edit parts, inner, depth + 1, source) }
+    for inner in found.parts { add_parts(edit parts, inner, depth + 1, found.end, source) }
     return
   }
 
-  // A part of a group is only known to be whole if a boundary follows it.
-  is_cut_off = depth > 0 and source.bytes[found.end..].trim_start().is_empty()
+  // A part of a group is only known to be whole if that group's own boundary follows it.
+  is_cut_off = depth > 0 and source.bytes[found.end..group_end].trim_start().is_empty()
 
   // The field that names its encoding may be past the limit on a header.
   is_header_unread = found.headers.raw.size < found.body_start - found.start

@@ -77,3 +77,21 @@ test "a part that was cut off and then wrapped in another message is damaged" {
   with_footer = multipart("related", [cut_off, part("text/plain", "To leave this list, write.")])
   expect damaged_titles(parts_in(with_footer)) == ["b"]
 }
+
+type Line = opening(Bool) | boundary(Bool) | closing(Bool) | blank | text | forward
+
+test "parts are outlined however their boundaries are arranged" (lines: List<Line>) {
+  message = lines.map(line => match line {
+    :opening(name) => "Content-Type: multipart/mixed; boundary={name}\n\n--{name}"
+    :boundary(name) => "--{name}"
+    :closing(name) => "--{name}--"
+    :blank => ""
+    :text => "text"
+    :forward => "Content-Type: message/rfc822\n"
+  })
+
+  source = Source { bytes: message.join(each("\n", "\r\n")).into_bytes() }
+  (root, _) =
+    mime.parse(source.bytes, mime.Limits { max_depth: each(1, 100), max_parts: each(3, 100) })
+  expect outline(root, source)[0].depth == 0
+}
