@@ -254,3 +254,10 @@ test "wherever a message was cut off before it was wrapped, its attachment is ex
 
   expect io.read("out/{name}") == sent
 }
+
+test "a message that's just an attachment is refused if it was cut off at the end of a line" {
+  message = attachment("a", "base64", each("QUJD\n", ""))
+  next = each("", "From b Thu Mar 14 10:00:00 2019\nSubject: Next\n\nHi\n\n")
+  found = last_part_in("From a Thu Mar 14 10:00:00 2019\n{message}{next}")
+  expect save("out", found) fails Damaged {}
+}
