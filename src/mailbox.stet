@@ -233,10 +233,12 @@ pub fn Index.load(self, file: io.File, entry: Entry) -> Source {
     }
   }
 
-  // One that stops in the middle of a line is never passed off as whole.
+  // One that lacks the mailbox's blank line after it is never passed off as whole.
   claim every mail: List<u8> {
     if succeeds and io.holds(file.name, mail) and result.doubt is none {
-      mail[..entry.end].ends_with("\n") or @is_counted(mail, entry, result.bytes)
+      mail[..entry.end].ends_with("\n\n")
+        or mail[..entry.end].ends_with("\n\r\n")
+        or @is_counted(mail, entry, result.bytes)
     }
   }
 

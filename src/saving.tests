@@ -261,3 +261,21 @@ test "a message that's just an attachment is refused if it was cut off at the en
   found = last_part_in("From a Thu Mar 14 10:00:00 2019\n{message}{next}")
   expect save("out", found) fails Damaged {}
 }
+
+test "wherever a message that's just an attachment is cut off, that's either exact or refused" {
+  sent = "From me\n>From you\n".repeat(each(0, 4))
+  encoding = each(Encoding.all)
+  var message = encoded_part(sent, encoding)
+  if not message.ends_with("\n") { message.push('\n') }
+
+  var mail = List<u8>()
+  mbox.write(mbox.Message { bytes: message }, edit mail)
+  cut = each((try mail.find_bytes("Content-Disposition")) + 1..=mail.size)
+  next = each("", "From b Thu Mar 14 10:00:00 2019\nSubject: Next\n\nHi\n\n")
+  name = save("out", last_part_in(mail[..cut] + next)) catch Damaged {} {
+    expect cut < mail.size
+    return
+  }
+
+  expect io.read("out/{name}") == sent
+}
