@@ -8,7 +8,7 @@
   keeps the line endings that the mailbox has, which may be LF where CR LF was sent. A line that
   begins ">From ", with any number of marks, loses one. That's right for Gmail's format (mboxrd),
   but an older program (mboxo) doesn't add a mark to a line that already had one. And a message
-  that's just one attachment, with no parts, looks whole if it was cut off at the end of a line.
+  with no parts looks whole if it was cut off just after a blank line in its body.
   A CR at the very end of an unencoded part is lost, if the mailbox's lines end in LF.
 - **Is it a quotation of a separator, or a message after one that was cut off?** ">From ann Thu …"
   is how a mailbox stores a line of text, and also what's left if a message stops just after a ">".
@@ -35,6 +35,8 @@
   unless its parts never close, and a part that spans the place counts as damaged.
 - A separator is being quoted if its line has only ">", "> " or one space before it, or if it comes
   straight after ">>", a backtick or three quote marks of one kind.
+- A message with no blank line after it may have been cut off. Unless it has parts and they close,
+  it says so, and a file that's its whole body counts as damaged.
 - Text before the first separator is listed as a message. A file with text and no separator is
   refused, and an empty file is an empty mailbox.
 - Content-Length never affects the list. If it leads exactly to the end of a message, the body is

@@ -58,8 +58,8 @@ reader doesn't panic on odd mail, and that it notices a changed file, are only t
 - **Reading a message back.** A message that ends in a line break, and was stored with a separator,
   a mark added to each From line and a blank line after it, is read back byte for byte. The
   exception is one whose Content-Length leads exactly to the end of a message, which is read as it's
-  stored. Any other that stops in the middle of a line is marked as in doubt. Reading on past that
-  place is only tested.
+  stored. Any other that has no blank line after it is marked as in doubt. Reading on past a cut in
+  the middle of a line is only tested.
 - **Saving.** If a part's body is some bytes as they are, or their Base64 in lines of any length, an
   ordinary save writes exactly those bytes, and fails only if the disk does or the part was found to
   be damaged. It never writes a part that was. Only tested: where a part begins and ends, opening a

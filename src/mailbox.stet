@@ -247,8 +247,12 @@ pub fn Index.load(self, file: io.File, entry: Entry) -> Source {
   start = entry.start + separator.size
   source = if @counted_end(file, start, mime.Headers.parse(message)) is some(end) {
     Source { bytes: read_range(file, start, end) }
-  } else if stored.ends_with("\n") {
+  } else if ends_with_blank_line(stored) {
     Source { bytes: unquote(without_last_blank_line(message)) }
+  } else if stored.ends_with("\n") {
+    // No blank line follows it, so it may have been cut off at the end of a line.
+    bytes = unquote(message)
+    Source { bytes, doubt: Span { first: bytes.size, last: bytes.size } }
   } else {
     @read_past_cut(file, unquote(message), entry.end)
   }
@@ -292,6 +296,10 @@ fn Index.counted_end(self, file: io.File, start: Size, headers: mime.Headers) ->
   if edge - end > 2 { return none }
   gap = read_range(file, end, edge)
   if gap == "\n" or gap == "\r\n" { end } else { none }
+}
+
+pub fn ends_with_blank_line(bytes: [u8]) -> Bool {
+  bytes.ends_with("\n\n") or bytes.ends_with("\n\r\n")
 }
 
 // The blank line before a separator belongs to the file, and not to the message.

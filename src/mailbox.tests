@@ -158,3 +158,10 @@ test "no value in a field stops the index, or hides the next message" (value: Li
   expect subjects(mail).has("next")
   expect sources(mail).last()?.bytes == next
 }
+
+test "a message that's cut off at the end of a line ends there" {
+  message = each("", "Subject: Hi\n", "Subject: Hi\n\nText\n")
+  mail = separator + message + each("", "{separator}Subject: next\n\n")
+  expect sources(mail)[0]
+    == Source { bytes: copy message.bytes, doubt: Span { first: message.size, last: message.size } }
+}

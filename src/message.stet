@@ -46,7 +46,11 @@ pub fn Message.new(source: Source) -> Message {
 
   (root, errors) = mime.parse(source.bytes, mime.Limits {})
   var problems = errors.map(error => "{error}")
-  if source.doubt is not none and not errors.has(:missing_final_boundary) {
+
+  // If it has parts, its closing boundary tells whether its very end is missing.
+  if source.doubt is some(doubt)
+      and (doubt.first < source.bytes.size or not body.has_parts(root))
+      and not errors.has(:missing_final_boundary) {
     problems.push("it may have been cut off")
   }
 

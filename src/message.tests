@@ -34,3 +34,14 @@ test "one visible character is enough for the plain version" (before: Text, afte
   with_html = opened(multipart("alternative", [plain, part("text/html", "formatted")]))
   expect not with_html.lines.is_empty() and with_html.lines == opened(plain).lines
 }
+
+test "a message whose end is in doubt says so, unless its parts close" {
+  (text, problem_count) =
+    each((part("text/plain", "Hi\n"), 1), (multipart("mixed", [part("text/plain", "Hi")]), 0))
+  source = Source {
+    bytes: copy text.bytes,
+    doubt: mailbox.Span { first: text.size, last: text.size },
+  }
+
+  expect Message.new(source).problems.size == problem_count
+}

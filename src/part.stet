@@ -40,8 +40,13 @@ fn add_parts(
     return
   }
 
-  // A part of a group is only known to be whole if that group's own boundary follows it.
-  is_cut_off = depth > 0 and source.bytes[found.end..group_end].trim_start().is_empty()
+  is_cut_off = if depth > 0 {
+    // A part of a group is only known to be whole if that group's own boundary follows it.
+    source.bytes[found.end..group_end].trim_start().is_empty()
+  } else {
+    // After a cut just below the header, its blank line is taken for the mailbox's.
+    found.body.is_empty() and not mailbox.ends_with_blank_line(found.headers.raw)
+  }
 
   // The field that names its encoding may be past the limit on a header.
   is_header_unread = found.headers.raw.size < found.body_start - found.start

@@ -272,6 +272,11 @@ test "wherever a message that's just an attachment is cut off, that's either exa
   mbox.write(mbox.Message { bytes: message }, edit mail)
   cut = each((try mail.find_bytes("Content-Disposition")) + 1..=mail.size)
   next = each("", "From b Thu Mar 14 10:00:00 2019\nSubject: Next\n\nHi\n\n")
+
+  // This is also how a whole message that quotes the next is stored. NOTES.md asks about it.
+  is_at_quote_marks = ["\n>", "\n>>", "\n "].any(marks => mail[..cut].ends_with(marks))
+  if is_at_quote_marks and next != "" { return }
+
   name = save("out", last_part_in(mail[..cut] + next)) catch Damaged {} {
     expect cut < mail.size
     return
