@@ -86,3 +86,8 @@ test "a message is found by whatever its row shows" (sender: Text, subject: Text
   keys = [key(sender, "", subject, "2019-03-14")]
   expect find(keys, parse(each(sender, subject, "{subject} {sender} 2019-03-14"))) == [0]
 }
+
+test "a day goes with its month, whatever is typed on its other side" {
+  keys = [key("Marc Roy", "", "Invoice 7", "2019-06-14")]
+  expect find(keys, parse(each("14 june marc", "marc 14 june", "invoice 7 june 14"))) == [0]
+}
