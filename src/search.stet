@@ -103,7 +103,31 @@ spec fn is_typed_at(term: Term, words: [Text], at: Int) -> Bool {
   }
 }
 
+// Whether the word at `at` describes the message, as README.md and NOTES.md put it.
+spec fn describes(words: [Text], at: Int, summary: Summary) -> Bool {
+  require 0 <= at < words.size
+
+  word = words[at]
+  follows_month = at > 0 and is_month(words[at - 1])
+  precedes_month = at + 1 < words.size and is_month(words[at + 1])
+  mentions(summary, word)
+    or begins_month(summary, word)
+    or if is_day(word) and (follows_month or precedes_month) {
+      (is_its_day(summary, word) and follows_month and begins_month(summary, words[at - 1]))
+        or (is_its_day(summary, word) and precedes_month and begins_month(summary, words[at + 1]))
+        or (begins_date(summary, word) and follows_month and at > 1 and is_day(words[at - 2]))
+    } else {
+      begins_date(summary, word)
+    }
+}
+
 pub fn parse(query: Str) -> List<Term> {
+  // A message fits the terms just if each typed word describes it.
+  claim every summary: Summary {
+    (every term in result { fits(summary, term) })
+      == every at in 0..words_of(query).size { describes(words_of(query), at, summary) }
+  }
+
   // No word is dropped, and none is made up.
   claim every word in words_of(query) {
     any term in result { has_word(term, word) }
