@@ -49,7 +49,8 @@
 - A word matches a date if it begins that date's YYYY-MM-DD form, or is three or more letters that
   begin its month's English name. A day's number only counts next to a month.
 - A number from 1 to 31 that's next to a month is that day, or else has to be in the sender or the
-  subject. It isn't the start of a year, so "march 20" doesn't list all of March 2019.
+  subject. The month may be on either side, as in "marc 14 june". The number isn't the start of a
+  year, so "march 20" doesn't list all of March 2019, unless it follows both a day and a month.
 
 ### A message
 - A version is empty if it has only white space, invisible characters and the > marks of quoting.

@@ -42,20 +42,19 @@ pub fn Key.new(summary: Summary) -> Key {
 // A key has a line for each field, so a word that matches is all in one of them.
 pub type Word = Text where not it.has('\n')
 
-pub type Term =
-  | word(Word)
-  // Two words such as "14 March". A number by itself isn't taken for a day.
-  | day_of_month(day_word: Word, month_word: Word)
+// One typed word, and what its neighbors let it mean.
+pub type Term {
+  word: Word,
+  months: List<Text> = [],  // if it's a day's number, the months that are typed next to it
+  may_begin_date: Bool = true,
+}
 
-// What it means for a message to match, as README.md and NOTES.md put it.
 pub spec fn fits(summary: Summary, term: Term) -> Bool {
-  match term {
-    :word(word) =>
-      mentions(summary, word) or begins_date(summary, word) or begins_month(summary, word)
-    :day_of_month(day, month) => (begins_month(summary, month)
-        and (is_its_day(summary, day) or mentions(summary, day)))
-      or (mentions(summary, month) and mentions(summary, day))
-  }
+  mentions(summary, term.word)
+    or begins_month(summary, term.word)
+    or (term.may_begin_date and begins_date(summary, term.word))
+    or (is_its_day(summary, term.word)
+      and any month in term.months { begins_month(summary, month) })
 }
 
 spec fn mentions(summary: Summary, word: Str) -> Bool {
@@ -76,31 +75,12 @@ spec fn is_its_day(summary: Summary, word: Str) -> Bool {
   summary.date is some(date) and parsed_int(word) == date.day
 }
 
-spec fn has_word(term: Term, word: Str) -> Bool {
-  match term {
-    :word(own) => word == own
-    :day_of_month(day, month) => word == day or word == month
-  }
-}
-
 // The words in lower case and without accents, and without any comma after them.
 fn words_of(query: Str) -> List<Text> {
   folded = text_search.fold(query)
   unicode.words(folded)
     .map(word => Text(word.trim_end_chars(",")))
     .filter(word => not word.is_empty())
-}
-
-// Whether the term is the word at `at`, or is a day and a month that are typed side by side there.
-spec fn is_typed_at(term: Term, words: [Text], at: Int) -> Bool {
-  0 <= at < words.size and match term {
-    :word(word) => word == words[at]
-    :day_of_month(day, month) => is_day(day)
-      and is_month(month)
-      and at + 1 < words.size
-      and ((day == words[at] and month == words[at + 1])
-        or (month == words[at] and day == words[at + 1]))
-  }
 }
 
 // Whether the word at `at` describes the message, as README.md and NOTES.md put it.
@@ -128,43 +108,28 @@ pub fn parse(query: Str) -> List<Term> {
       == every at in 0..words_of(query).size { describes(words_of(query), at, summary) }
   }
 
-  // No word is dropped, and none is made up.
-  claim every word in words_of(query) {
-    any term in result { has_word(term, word) }
-  }
-
-  claim every term in result {
-    any at in 0..words_of(query).size { is_typed_at(term, words_of(query), at) }
-  }
-
   words = words_of(query)
-  var terms = List<Term>(), at = 0
-  while at < words.size {
-    invariant at <= words.size
-    invariant every k in 0..at {
-      any term in terms { has_word(term, words[k]) }
-    }
-
-    invariant every term in terms {
-      any k in 0..at { is_typed_at(term, words, k) }
-    }
-
-    if words.get(at + 1) is some(next) and as_day_of_month(words[at], next) is some(term) {
-      terms.push(term)
-      at += 2
-    } else {
-      terms.push(:word(words[at]))
-      at += 1
-    }
-  }
-
-  terms
+  List.filled_by(words.size, at => term_at(words, at))
 }
 
-fn as_day_of_month(first: Str, second: Str) -> Term? {
-  if is_day(first) and is_month(second) { return :day_of_month(first, second) }
-  if is_month(first) and is_day(second) { return :day_of_month(second, first) }
-  none
+fn term_at(words: [Text], at: Size) -> Term {
+  require at < words.size
+  claim every summary: Summary { fits(summary, result) == describes(words, at, summary) }
+
+  word = words[at]
+  if not is_day(word) { return Term { word } }
+
+  // Either neighbor may be its month, as in "marc 14 june".
+  var months = List<Text>(), may_be_year = false
+  if words.get(at - 1) is some(before) and is_month(before) {
+    months.push(before)
+
+    // The month may have its day already, as when "14 march 2019" is half typed.
+    may_be_year = words.get(at - 2) is some(day) and is_day(day)
+  }
+
+  if words.get(at + 1) is some(after) and is_month(after) { months.push(after) }
+  Term { word, months, may_begin_date: months.is_empty() or may_be_year }
 }
 
 fn is_day(word: Str) -> Bool { word.parse_digits(10) is some(day) and 1 <= day <= 31 }
@@ -180,11 +145,10 @@ fn names_month(word: Str, month: time.Month) -> Bool {
 fn Key.matches(self, term: Term) -> Bool {
   claim result == fits(@summary, term)
 
-  match term {
-    :word(word) => @words.contains(word) or @date_text.starts_with(word) or @is_in_month(word)
-    :day_of_month(day, month) => @is_on(day, month)
-      or (@words.contains(day) and (@words.contains(month) or @is_in_month(month)))
-  }
+  @words.contains(term.word)
+    or @is_in_month(term.word)
+    or (term.may_begin_date and @date_text.starts_with(term.word))
+    or term.months.any(month => @is_on(term.word, month))
 }
 
 fn Key.is_in_month(self, month: Str) -> Bool {

@@ -91,3 +91,8 @@ test "a day goes with its month, whatever is typed on its other side" {
   keys = [key("Marc Roy", "", "Invoice 7", "2019-06-14")]
   expect find(keys, parse(each("14 june marc", "marc 14 june", "invoice 7 june 14"))) == [0]
 }
+
+test "a message stays listed while its year is typed after its day and month" {
+  keys = [key("Ann", "", "", "2019-03-14")]
+  expect find(keys, parse("14 march " + "2019"[..each(1..=4)])) == [0]
+}
