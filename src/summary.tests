@@ -37,3 +37,8 @@ test "dates at the ends of the calendar can be summarized in any zone" {
   local = try zone.parse_posix(each("AAA-14", "BBB12"))
   expect Summary.new(mime.Headers.parse("Date: {date}\n\n"), none, local).subject == ""
 }
+
+test "a sender's name may be in parentheses after their address" {
+  summary = summarize("From: al@example.com (Ann Lee)\n\n")
+  expect summary.sender == "Ann Lee" and summary.address == "al@example.com"
+}
