@@ -42,3 +42,39 @@ test "a sender's name may be in parentheses after their address" {
   summary = summarize("From: al@example.com (Ann Lee)\n\n")
   expect summary.sender == "Ann Lee" and summary.address == "al@example.com"
 }
+
+type Piece =
+  | name
+  | encoded_name
+  | quoted_name
+  | comment
+  | address
+  | bracketed_address
+  | comma
+  | colon
+  | semicolon
+
+test "every name and address in a From field is in the summary" (pieces: List<Piece>) {
+  var field = "From:", names = List<Text>()
+  for at, piece in pieces {
+    name = "ann{at}é"
+    field.add(match piece {
+      :name => " {name}"
+      :encoded_name => " =?utf-8?Q?ann{at}=C3=A9?="
+      :quoted_name => " \"Lee, {name}\""
+      :comment => " ({name})"
+      :address => " {name}@example.com"
+      :bracketed_address => " <{name}@example.com>"
+      :comma => ","
+      :colon => ":"
+      :semicolon => ";"
+    })
+
+    if piece is not :comma | :colon | :semicolon { names.push(name) }
+  }
+
+  summary = summarize("{field}\n\n")
+  for name in names {
+    expect summary.sender.contains(name) or summary.address.contains(name)
+  }
+}
