@@ -45,6 +45,8 @@
 
 ### The list
 - The newest message is first. One with no readable Date goes by its separator's date, or else last.
+- A sender is listed by name, or else by address. If the From field says more than those two, as
+  with a second sender, all of it is listed and searched.
 - Dates are listed and searched in the machine's time zone. An open message shows the sender's own.
 - A word matches a date if it begins that date's YYYY-MM-DD form, or is three or more letters that
   begin its month's English name. A day's number only counts next to a month.

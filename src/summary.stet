@@ -5,7 +5,7 @@ import zone { Zone }
 import extra/mime
 
 pub data Summary {
-  sender: Text,  // their name, or else their address
+  sender: Text,  // their name, or else their address, or the whole From field if it says more
   address: Text,
   subject: Text,
   sent_at: Moment?,
@@ -27,11 +27,20 @@ pub fn field_text(headers: mime.Headers, name: Str) -> Text {
 
 fn one_line(text: Str) -> Text { unicode.words(text).join(" ") }
 
+const address_punctuation = ascii_set(` <>()",:;\`)
+
+// Returns the sender and their address, which between them have every word of the From field.
 fn sender_of(headers: mime.Headers) -> (Text, Text) {
+  written = field_text(headers, "from")
   mailboxes = mime.parse_mailboxes_lossy(headers.get("from") else [])
-  first = mailboxes.first() else return (field_text(headers, "from"), "")
-  name = one_line(first.name)
+  first = mailboxes.first() else return (written, "")
   address = one_line(first.address)
+
+  // Older mail has the name after the address, in parentheses.
+  name = one_line(written.strip_prefix("{address} (")?.strip_suffix(")") else first.name)
+  is_complete =
+    written.split_in(address_punctuation).all(word => name.contains(word) or address.contains(word))
+  if not is_complete { return (written, address) }
   (if name.is_empty() { address } else { name }, address)
 }
 

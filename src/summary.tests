@@ -78,3 +78,13 @@ test "every name and address in a From field is in the summary" (pieces: List<Pi
     expect summary.sender.contains(name) or summary.address.contains(name)
   }
 }
+
+test "a sender is listed by name alone, unless the field says more" {
+  (field, sender) = each(
+    (`"Lee, Ann (Sales)" <al@example.com>`, "Lee, Ann (Sales)"),
+    (`"Ann \"Annie\" Lee" <al@example.com>`, `Ann "Annie" Lee`),
+    ("<al@example.com>", "al@example.com"),
+    ("Acme: News <news@example.com>", "Acme: News <news@example.com>"),
+  )
+  expect summarize("From: {field}\n\n").sender == sender
+}
