@@ -1,4 +1,5 @@
 import system { FakeDisk }
+import ./samples
 
 with Fs, Disk, FileInfo, FileControl = FakeDisk.new()
 
@@ -164,4 +165,14 @@ test "a message that's cut off at the end of a line ends there" {
   mail = separator + message + each("", "{separator}Subject: next\n\n")
   expect sources(mail)[0]
     == Source { bytes: copy message.bytes, doubt: Span { first: message.size, last: message.size } }
+}
+
+test "a row has the subject that its message opens with" {
+  koi8_text = samples.multipart("mixed", [samples.part("text/plain; charset=koi8-r", "Hi")])
+  (message, subject) = each(
+    (concat(["Subject: ", [0xc4, 0xc1], "\n", koi8_text]), "да"),
+    (concat([">{separator}Subject: Hi\n\nText\n"]), "Hi"),
+    (concat(["Subject: Voicemail {separator}To: bob\n\nText\n"]), "Voicemail {separator.trim()}"),
+  )
+  expect subjects(concat([separator, message, "\n"])).has(subject)
 }
