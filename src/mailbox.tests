@@ -176,3 +176,36 @@ test "a row has the subject that its message opens with" {
   )
   expect subjects(concat([separator, message, "\n"])).has(subject)
 }
+
+type Field = sender | subject | date | koi8_subject | jis_sender | envelope | mention | filler
+type Header = List<Field> where it.size <= 8
+
+fn field_bytes(field: Field) -> List<u8> {
+  match field {
+    :sender => concat(["From: Ann <ann@example.com>\n"])
+    :subject => concat(["Subject: Café\n"])
+    :date => concat(["Date: 1 Jan 2020 10:00 +0000\n"])
+    :koi8_subject => concat(["Subject: ", [0xc4, 0xc1], "\n"])
+    :jis_sender => concat(["From: \x1b$BF|K\\\x1b(B <ann@example.com>\n"])
+    :envelope => concat([separator])
+    :mention => concat(["X-Mailbox-Line: {separator}"])
+    :filler => concat(["X-Long: {"x".repeat(9000)}\n"])
+  }
+}
+
+test "whatever its header, a message's row agrees with the opened message" (header: Header) {
+  text = samples.part("text/plain; charset={each("koi8-r", "iso-2022-jp")}", "Hi\n")
+  body = each(text, samples.multipart("mixed", [text]))
+  var mail = List<u8>()
+  mbox.write(
+    mbox.Message { bytes: header.flat_map(field => field_bytes(field)) + body.bytes },
+    edit mail,
+  )
+
+  index = index_of(mail)
+  entry = try index.entries.first_where(entry => entry.start == 0)
+  source = index.load(io.open("mail"), entry)
+  (opened, _) = mime.parse(source.bytes, mime.Limits {})
+  expect entry.summary
+    == Summary.new(opened.headers, delivery_time(split_separator(mail).0), Zone.new_utc())
+}
