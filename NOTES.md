@@ -44,6 +44,8 @@
 - If the file changes while the reader is running, no more messages open until it's started again.
 
 ### The list
+- A row has the header that its message opens with, read on past up to 8 separators in the middle of
+  its lines. So a message that was cut off in its header may borrow the next one's subject.
 - The newest message is first. One with no readable Date goes by its separator's date, or else last.
 - A sender is listed by name, or else by address. If the From field says more than those two, as
   with a second sender, all of it is listed and searched.

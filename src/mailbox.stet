@@ -11,6 +11,9 @@ import ./summary { Summary }
 const usual_header_bytes = 16 << 10
 const max_header_bytes = 1 << 20
 
+// Each mention of a separator gets an entry, so without a limit, many would take quadratic time.
+const max_header_mentions = 8
+
 const byte_order_mark = "\u{feff}"
 
 // A message that's at `start..end` in the file, with its separator line.
@@ -82,7 +85,7 @@ pub fn Index.new(file: io.File, local: Zone) -> Index {
     invariant entries.size == at and lie_between(entries, edges)
 
     (start, end) = (edges[at], edges[at + 1])
-    entries.push(Entry { start, end, summary: summarize(file, start, end, local) })
+    entries.push(Entry { start, end, summary: summarize(file, edges[at..], local) })
   }
 
   spec in_order = entries
@@ -176,14 +179,40 @@ fn split_separator(stored: [u8]) -> ([u8], [u8]) {
   ([], stored)
 }
 
-fn summarize(file: io.File, start: Size, end: Size, local: Zone) -> Summary {
-  var head = read_range(file, start, min(start + usual_header_bytes, end))
-  if not (head.contains("\n\n") or head.contains("\n\r\n")) {
-    head = read_range(file, start, min(start + max_header_bytes, end))
+// Summarizes the message from the first of `edges` to the second.
+fn summarize(file: io.File, edges: [Size], local: Zone) -> Summary {
+  require edges.size >= 2
+
+  head = read_range(file, edges[0], min(edges[0] + usual_header_bytes, edges[1]))
+  (separator, message) = split_separator(head)
+  var headers = mime.Headers.parse(message)
+  if not is_ordinary(headers.raw) { headers = read_unusual_header(file, edges) }
+  Summary.new(headers, delivery_time(separator), local)
+}
+
+// Whether a header is whole, and reads the same without the rest of its message. One that's in an
+// older charset, such as ISO-2022-JP with its escapes, may leave that charset for a part to name.
+fn is_ordinary(header: [u8]) -> Bool {
+  ends_with_blank_line(header)
+    and header.utf8() is not none
+    and not header.has(0x1b)
+    and not header.contains(">From ")
+}
+
+// Reads a header as `Index.load` and then an opened message do, which is slower.
+fn read_unusual_header(file: io.File, edges: [Size]) -> mime.Headers {
+  var head = List<u8>()
+  for at in 1..min(edges.size, max_header_mentions + 2) {
+    end = min(edges[at], edges[0] + max_header_bytes)
+    head.append(unquote(read_range(file, edges[at - 1], end)))
+
+    // An edge in the middle of a line may only be a mention of a separator.
+    if end < edges[at] or head.ends_with("\n") { break }
   }
 
-  (separator, message) = split_separator(head)
-  Summary.new(mime.Headers.parse(message), delivery_time(separator), local)
+  message = split_separator(head).1
+  (root, _) = mime.parse(message, mime.Limits {})
+  root.headers
 }
 
 fn delivery_time(separator: [u8]) -> Moment? {
