@@ -47,3 +47,7 @@ test "a picture shows its description, and a tracker shows nothing" {
 test "deep nesting is read like any other" {
   expect text_of("<ul><div>".repeat(20_000) + "<li>Hi").ends_with("• Hi")
 }
+
+test "an empty title doesn't hide the message" {
+  expect text_of("<html><head><title/></head><body>Hello</body></html>") == "Hello"
+}
