@@ -51,3 +51,10 @@ test "deep nesting is read like any other" {
 test "an empty title doesn't hide the message" {
   expect text_of("<html><head><title/></head><body>Hello</body></html>") == "Hello"
 }
+
+test "no element that closes itself hides the text after it, or shows its tags" {
+  names = "title style script textarea xmp iframe noembed noframes noscript plaintext svg a pre div"
+  name = each(names.words().list())
+  expect text_of("<{name}{each("/", " /", ` id="a"/`)}>One <b>two</b><style>three</style>")
+    == "One two"
+}
