@@ -15,6 +15,11 @@ table layout_of(tag: Str) -> Layout {
   else                           => :inline
 }
 
+fn holds_raw_text(tag: Str) -> Bool {
+  layout_of(tag) is :unseen
+    or tag is "textarea" | "xmp" | "iframe" | "noembed" | "noframes" | "plaintext"
+}
+
 // A list that's deeper than this isn't indented any further.
 const max_indent_levels = 8
 
@@ -34,10 +39,18 @@ type Writer {
 }
 
 pub fn read(source: Str) -> List<Line> {
-  var writer = Writer {}, tokens = html.tokenizer(source)
+  var writer = Writer {}, rest = source, tokens = html.tokenizer(source)
   while tokens.next() is some(token) {
     match token {
-      :start(tag) => writer.open(tag)
+      :start(tag) => {
+        writer.open(tag)
+
+        // After <title/> or <style/>, the tokenizer would take all the rest for their contents.
+        if tag.is_self_closing and not tag.foreign and holds_raw_text(tag.name) {
+          rest = rest[tokens.position..]
+          tokens = html.tokenizer(rest)
+        }
+      }
       :end(name) => writer.close(name)
       :text(text) => writer.add_text(text)
       :comment(_) => {}
@@ -51,7 +64,7 @@ pub fn read(source: Str) -> List<Line> {
 
 fn Writer.open(edit self, tag: html.Tag) {
   @separate(tag.name)
-  @is_unseen = layout_of(tag.name) is :unseen
+  @is_unseen = layout_of(tag.name) is :unseen and not tag.is_self_closing
   match tag.name {
     "br" => @break_line()
     "hr" => @add_rule()

@@ -58,3 +58,9 @@ test "no element that closes itself hides the text after it, or shows its tags" 
   expect text_of("<{name}{each("/", " /", ` id="a"/`)}>One <b>two</b><style>three</style>")
     == "One two"
 }
+
+test "a line break reads the same if it closes itself" (after: Text) {
+  expect text_of("a<br/>{after}") == text_of("a<br>{after}")
+}
+
+expect text_of("<br/>\u{feff}a") == "\u{feff}a"
