@@ -236,3 +236,8 @@ test "the screen has all the writer's own lines, and f brings back the rest" (wr
     if written is :quoted | :quoted_twice { expect unfolded.contains("theirs {at}.") }
   }
 }
+
+test "a message that's only a quotation and a signature opens unfolded" {
+  var reader = Reader.new("From a\nSubject: Hi\n\n> All quoted\n\n-- \nAnn\n\n")
+  expect reader.press("\r").contains("│ All quoted")
+}
