@@ -1,5 +1,6 @@
 // A message that's open, and how the user is looking at it.
 import ./folding { Row }
+import ./line
 import ./message { Message }
 import ./part { Part }
 
@@ -19,6 +20,10 @@ pub type Reading {
 
 // A message that would be nothing but folds opens unfolded.
 pub fn Reading.new(take message: Message) -> Reading {
+  claim result.is_folded == any at, role in result.message.roles {
+    role is :own and not line.is_blank(result.message.lines[at].text)
+  }
+
   can_fold = message.roles.any(role => role is not :own)
   is_folded = message.roles.has(:own)
   rows = folding.rows_of(message.roles, is_folded)
