@@ -25,10 +25,18 @@ pub fn Reading.new(take message: Message) -> Reading {
   }
 
   can_fold = message.roles.any(role => role is not :own)
-  is_folded = message.roles.has(:own)
+  is_folded = has_own_words(message)
   rows = folding.rows_of(message.roles, is_folded)
   selected_part = message.parts.find_where(inner => inner.is_attachment()) else 0
   Reading { message: Frozen.of(message), can_fold, is_folded, rows: Frozen.of(rows), selected_part }
+}
+
+fn has_own_words(message: Message) -> Bool {
+  for at, role in message.roles {
+    if role is :own and not line.is_blank(message.lines[at].text) { return true }
+  }
+
+  false
 }
 
 // Returns the selected part, if the parts are listed.
