@@ -1,4 +1,5 @@
 import system { FakeDisk }
+import time
 import ./samples
 
 with Fs, Disk, FileInfo, FileControl = FakeDisk.new()
@@ -208,4 +209,9 @@ test "whatever its header, a message's row agrees with the opened message" (head
   (opened, _) = mime.parse(source.bytes, mime.Limits {})
   expect entry.summary
     == Summary.new(opened.headers, delivery_time(split_separator(mail).0), Zone.new_utc())
+}
+
+test "a message with no Date goes by a separator that has a zone's name" {
+  index = index_of("From ann Thu Mar 14 10:00:00 PST 2019\nSubject: Hi\n\n")
+  expect index.entries[0].summary.sent_at == time.parse("2019-03-14T18:00:00Z")
 }
