@@ -215,3 +215,11 @@ test "a message with no Date goes by a separator that has a zone's name" {
   index = index_of("From ann Thu Mar 14 10:00:00 PST 2019\nSubject: Hi\n\n")
   expect index.entries[0].summary.sent_at == time.parse("2019-03-14T18:00:00Z")
 }
+
+test "a separator's date is read in each form that mail programs write" {
+  sender = each("ann@example.com", "-", `"Ann Lee"@example.com`, "")
+  clock = each("10:00:00", "10:00")
+  ending = each("2019", "+0000 2019", "GMT 2019", "XYZT 2019", "2019 +0000", "2019 remote from hub")
+  line = "From {sender} Thu Mar {each(" 4", "04")} {clock} {ending}{each("\n", "\r\n")}"
+  expect delivery_time(line) == time.parse("2019-03-04T10:00:00Z")
+}
