@@ -217,7 +217,13 @@ fn read_unusual_header(file: io.File, edges: [Size]) -> mime.Headers {
 
 fn delivery_time(separator: [u8]) -> Moment? {
   messages = mbox.parse(separator) catch mbox.FormatError {} { return none }
-  messages.first()?.received_at
+  if messages.first()?.received_at is some(moment) { return moment }
+
+  // extra/mbox doesn't read a date that has a zone's name or lacks its seconds.
+  (line, _) = separator.utf8_lossy().cut_text(" remote from ")
+  words = line.words().list()
+  start = try words.find_last_where(word => separators.weekdays.any(name => word.starts_with(name)))
+  summary.parse_date(words[start..].join(" "))
 }
 
 // Whether `stored` is how a mailbox keeps this message: a separator line, the message with its

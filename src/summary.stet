@@ -45,7 +45,7 @@ fn sender_of(headers: mime.Headers) -> (Text, Text) {
 }
 
 // RFC 5322 says to read a time whose zone is unknown as UTC.
-fn parse_date(text: Str) -> Moment? {
+pub fn parse_date(text: Str) -> Moment? {
   parsed = try zone.parse_email_date(text)
   written = parsed.local_time()
   parsed.moment() else written.date.at(written.time)
