@@ -38,10 +38,13 @@ fn sender_of(headers: mime.Headers) -> (Text, Text) {
 
   // Older mail has the name after the address, in parentheses.
   name = one_line(written.strip_prefix("{address} (")?.strip_suffix(")") else first.name)
-  is_complete =
-    written.split_in(address_punctuation).all(word => name.contains(word) or address.contains(word))
-  if not is_complete { return (written, address) }
+  kept = Set.of(words_in("{name} {address}"))
+  if not words_in(written).all(word => kept.has(word)) { return (written, address) }
   (if name.is_empty() { address } else { name }, address)
+}
+
+fn words_in(field: Str) -> List<Text> {
+  field.split_in(address_punctuation).filter(word => not word.is_empty()).map(word => Text(word))
 }
 
 // RFC 5322 says to read a time whose zone is unknown as UTC.
