@@ -8,13 +8,28 @@
   keeps the line endings that the mailbox has, which may be LF where CR LF was sent. A line that
   begins ">From ", with any number of marks, loses one. That's right for Gmail's format (mboxrd),
   but an older program (mboxo) doesn't add a mark to a line that already had one. And a message
-  with no parts looks whole if it was cut off just after a blank line in its body.
-  A CR at the very end of an unencoded part is lost, if the mailbox's lines end in LF.
+  with no parts looks whole if it was cut off just after a blank line in its body, or if it was cut
+  off and then forwarded. A CR at the very end of an unencoded part is lost, if the mailbox's lines
+  end in LF. In each case the file is saved with no warning.
+- **Is a missing blank line or closing boundary a cut, or a careless mail program?** The reader
+  assumes a cut, so a whole attachment from such a program may only be saved as NAME.damaged. The
+  alternative is to save some cut-off files with no warning.
 - **Is it a quotation of a separator, or a message after one that was cut off?** ">From ann Thu …"
   is how a mailbox stores a line of text, and also what's left if a message stops just after a ">".
   The reader takes it for text, so after a cut at one of the places that count as quoting (see The
   mailbox), the next message has no row. Nor does one with an odd separator, after a cut in the
-  middle of any line. Either is then read as the end of the message before.
+  middle of any line. Either is then read as the end of the message before, and if that one is just
+  an unencoded attachment, it's saved with it. The alternative is an extra row, and a damaged part,
+  wherever a message quotes a separator.
+- **Should a message that's cut off in the middle of a line show the next one too?** The separator
+  there may only be a mention, so the reader warns and reads on. If the message has no parts, or the
+  next uses the same boundary, it then shows the next one's text and attachments as well. Stopping
+  there would cut short any message that mentions a separator.
+- **Should these be saved as one file?** An attachment that has parts of its own, such as a web page
+  sent as multipart/related, is shown in the text and saved a part at a time. A message that's only
+  an unnamed invitation is shown, and can't be saved.
+- **Is a plain version still a version if it's marked as an attachment?** The reader says no, so it
+  shows the formatted one, and lists the plain one with the parts.
 - **Does "words" include a message's text?** The reader follows "names, dates or subject words", and
   searches the sender, the date and the subject. It doesn't search recipients.
 

@@ -40,10 +40,10 @@ reader doesn't panic on odd mail, and that it notices a changed file, are only t
   subject, and the order of the entries.
 - **Searching.** The list has exactly the messages that match the search as it's typed now, once
   each and in the index's order. A word matches if it's inside the sender's name, their address or
-  the subject, or begins the date or its month's name, and a day goes with the month beside it. No
-  typed word is dropped or made up. Only tested: splitting the search into words, ignoring case and
-  accents, the months' names, and telling when two words are a day and a month. That a word has no
-  line break in it is checked at run time.
+  the subject, or begins the date or its month's name, and a day goes with a month on either side of
+  it. Only tested: splitting the search into words, ignoring case and accents, the months' names,
+  and which words can be a day or a month. That a word has no line break in it is checked at run
+  time.
 - **Versions.** However its parts nest, an opened message shows plain text if its body has any that
   isn't empty. It shows HTML only if it has some with no plain version, and it isn't blank if it has
   either. Its lines are the whole texts of some of its own parts. Only tested: splitting a message
@@ -52,14 +52,15 @@ reader doesn't panic on odd mail, and that it notices a changed file, are only t
 - **Folding.** In an opened message, a folded line is quoted, is at or below Outlook's heading, is
   blank, or is in a signature: a line of two dashes and at most 20 more, before the next quotation
   or the end of the part. Every line is in exactly one row, and unfolding gives each line a row of
-  its own. In plain text that isn't format=flowed, a line with no > before it is read as unquoted.
-  Only tested: what's quoted in HTML and flowed text, the words of Outlook's "Original Message"
-  line, and that signatures are found at all.
+  its own. A message opens unfolded if folding would leave only blank lines. In plain text that
+  isn't format=flowed, a line with no > before it is read as unquoted. Only tested: what's quoted in
+  HTML and flowed text, the words of Outlook's "Original Message" line, and that signatures are
+  found at all.
 - **Reading a message back.** A message that ends in a line break, and was stored with a separator,
   a mark added to each From line and a blank line after it, is read back byte for byte. The
   exception is one whose Content-Length leads exactly to the end of a message, which is read as it's
-  stored. Any other that has no blank line after it is marked as in doubt. Reading on past a cut in
-  the middle of a line is only tested.
+  stored. Any other that has no blank line after it is marked as in doubt. Only tested: warning
+  of that doubt, and reading on past a cut in the middle of a line.
 - **Saving.** If a part's body is some bytes as they are, or their Base64 in lines of any length, an
   ordinary save writes exactly those bytes, and fails only if the disk does or the part was found to
   be damaged. It never writes a part that was. Only tested: where a part begins and ends, opening a
