@@ -5,7 +5,7 @@ import zone { Zone }
 import extra/term_ui as ui
 import extra/tui { Frame }
 import ./mailbox { Index }
-import ./samples { multipart, part }
+import ./samples { attachment, from_ann, multipart, part, separator, stored_invoice }
 
 with Fs, Disk, FileInfo, FileControl = FakeDisk.new()
 
@@ -32,13 +32,14 @@ fn Reader.frame_after(edit self, keys: Str) -> Frame {
 // Returns the text on the screen after these keys.
 fn Reader.press(edit self, keys: Str) -> Text { @frame_after(keys).text() }
 
+// Returns the list's dated rows after these keys.
+fn Reader.rows_after(edit self, keys: Str) -> List<Text> {
+  @press(keys).lines().filter(row => row.starts_with("20")).map(row => row.words().list().join(" "))
+}
+
 test "the list has each message's date, sender and subject, the newest first" {
   var reader = Reader.new()
-  rows = reader.press("")
-    .lines()
-    .filter(row => row.starts_with("20"))
-    .map(row => row.words().list().join(" "))
-  expect rows == [
+  expect reader.rows_after("") == [
     "2021-07-20 Renée Dubois Fwd: Café booking",
     "2020-11-02 Bob Stone Photo (this message was cut off)",
     "2020-06-06 Allotment Society June newsletter",
@@ -240,4 +241,38 @@ test "the screen has all the writer's own lines, and f brings back the rest" (wr
 test "a message that's only a quotation and a signature opens unfolded" {
   var reader = Reader.new("From a\nSubject: Hi\n\n> All quoted\n\n-- \nAnn\n\n")
   expect reader.press("\r").contains("│ All quoted")
+}
+
+const invoice_row = "2019-03-15 Bob Stone Invoice"
+
+test "a message after one that was cut off at a quote mark is listed, opens and saves" {
+  marks = each(">", "> ", ">>", " ", "`", "'''", `"""`)
+  in_parts = part("multipart/mixed; boundary=ann", "--ann\n\nHi\n--ann\n")
+  var reader = Reader.new(
+    "{from_ann}Subject: Re: Lunch\n{each("", in_parts)}\nYes.\n\n{marks}{stored_invoice()}"
+  )
+  expect reader.rows_after("") == [invoice_row, "2019-03-14 Ann Lee Re: Lunch"]
+  expect reader.rows_after("invoice") == [invoice_row]
+  screen = reader.press("\r")
+  expect screen.contains("Bob's words") and not screen.contains("Problem")
+  expect reader.press("s").contains("Saved bill.pdf") and io.read("out/bill.pdf") == "1234"
+}
+
+test "a patch that quotes a separator gets an extra row, and still saves exactly" {
+  patch = "From 1a2b Mon Sep 17 00:00:00 2001\nFrom: Dev <d@ex.org>\nSubject: Fix\n\ndiff"
+  parts = [part("text/plain", "Here it is."), attachment("fix.patch", "7bit", ">{patch}")]
+  var reader = Reader.new("{from_ann}Subject: Patch\n{multipart("mixed", parts)}\n")
+  expect reader.rows_after("") == ["2019-03-14 Ann Lee Patch", "2001-09-17 Dev Fix"]
+  expect not reader.press("\r").contains("Problem")
+  expect reader.press("s").contains("Saved fix.patch") and io.read("out/fix.patch") == patch
+}
+
+test "a quoted separator directly under a separator line begins no second message" {
+  var reader = Reader.new(
+    "{separator}{each(">", "> ", ">>", " ", "`")}From ann@ex.org Thu Mar 14 10:00:00 2019\n"
+      + "From: Ann Lee <ann@ex.org>\nSubject: Lunch\n\nYes.\n\n"
+  )
+  expect reader.rows_after("") == ["2019-03-14 Ann Lee Lunch"]
+  screen = reader.press("\r")
+  expect screen.contains("Yes.") and not screen.contains("Problem")
 }
