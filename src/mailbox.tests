@@ -223,3 +223,27 @@ test "a separator's date is read in each form that mail programs write" {
   line = "From {sender} Thu Mar {each(" 4", "04")} {clock} {ending}{each("\n", "\r\n")}"
   expect delivery_time(line) == time.parse("2019-03-04T10:00:00Z")
 }
+
+// Whether Bob's message has a row, and opens whole, after these bytes. It quotes a separator too.
+fn is_read_after(cut_off: [u8]) -> Bool {
+  sent = "From: Bob <bob@ex.org>\nSubject: Invoice\n\n{separator}To: Cy\n\nThe end\n"
+  index = index_of(concat([cut_off, separator, sent.replace("\nFrom ", "\n>From "), "\n"]))
+  file = io.open("mail")
+  index.entries.any(entry => {
+    source = index.load(file, entry)
+    entry.summary.sender == "Bob"
+      and entry.summary.subject == "Invoice"
+      and source.doubt is none
+      and source.bytes.ends_with(sent)
+  })
+}
+
+test "wherever a message is cut off, the next is listed and opens whole" {
+  whole = "{separator}{each("", ">", ">>", "> ")}{separator}From: <ann@ex.org>\nTo: `Al`,\n Di\n\n"
+    + "> Lunch?\n>>> Yes\n>From me\n ''' \"\"\" ```\n>{separator}To: Al\n\n"
+  expect is_read_after(whole[..each(0..=whole.size)])
+}
+
+test "no bytes hide the message that comes straight after them" (pieces: List<Piece>) {
+  expect is_read_after(concat([each("", separator), joined(pieces)]))
+}

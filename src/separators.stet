@@ -101,22 +101,18 @@ pub proof fn damage_hides_nothing(mail: [u8], line_start: Size, at: Size) {
   claim is_separator_at(mail, at) == is_separator_at(mail[line_start..], at - line_start)
 }
 
-// A message that has a dated separator and a header is found after any bytes at all, unless they
-// end as a quotation of it would begin.
+// A message that has a dated separator and a header is found after any bytes at all. If those end
+// with a separator line and a few quote marks, it's found at that line.
 pub proof fn a_cut_hides_nothing(mail: [u8], cut: Size) {
-  require 3 <= cut <= mail.size, mail[cut..].starts_with("From ")
+  require cut <= mail.size, mail[cut..].starts_with("From ")
   require likeness(mail[cut..min(cut + reach, mail.size)][5..]) is :dated_before_header
-  claim is_separator_at(mail, cut) or ends_with_quote_marks(mail[..cut])
+  claim is_separator_at(mail, cut)
+    or any above in 0..cut { is_separator_at(mail, above) and is_line_and_marks(mail[above..cut]) }
 }
 
-spec fn ends_with_quote_marks(bytes: [u8]) -> Bool {
-  bytes.ends_with("\n>")
-    or bytes.ends_with("\n ")
-    or bytes.ends_with("\n> ")
-    or bytes.ends_with(">>")
-    or bytes.ends_with("'''")
-    or bytes.ends_with(`"""`)
-    or bytes.ends_with("`")
+spec fn is_line_and_marks(bytes: [u8]) -> Bool {
+  bytes.find('\n') is some(end)
+    and every at in end + 1..bytes.size { bytes[at] is '>' | ' ' | '`' | '\'' | '"' }
 }
 
 // In order, and with none twice.
