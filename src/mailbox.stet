@@ -4,7 +4,7 @@ import zone { Zone }
 import extra/mbox
 import extra/mime
 import ./from_quoting { first_line_size, quoted, unquote }
-import ./separators { is_rising, is_separator_at }
+import ./separators { is_quoted_after, is_rising, is_separator_at }
 import ./summary { Summary }
 
 // Nearly every header fits in the first of these, so the rest of a message isn't read.
@@ -12,11 +12,13 @@ const usual_header_bytes = 16 << 10
 const max_header_bytes = 1 << 20
 
 // Each mention of a separator gets an entry, so without a limit, many would take quadratic time.
+// A quoted one only has to count for the entries that begin at a quoted one.
 const max_header_mentions = 8
 
 const byte_order_mark = "\u{feff}"
 
-// A message that's at `start..end` in the file, with its separator line.
+// A message that's at `start..end` in the file, with its separator line. If the separator at `end`
+// is in the middle of a line, the message may go on past it.
 pub data Entry { start: Size, end: Size, summary: Summary }
 
 pub type Index {
@@ -172,11 +174,23 @@ fn has_text_before(file: io.File, end: Size) -> Bool {
 
 // Returns the separator line, which is empty if it was lost, and what follows it.
 fn split_separator(stored: [u8]) -> ([u8], [u8]) {
-  if stored.starts_with("From ") and stored.find('\n') is some(end) {
-    return (stored[..end + 1], stored[end + 1..])
+  if not stored.starts_with("From ") { return ([], stored) }
+  var size = (stored.find('\n') else return ([], stored)) + 1
+  if has_stray_separator(stored) {
+    size += min(stored[size..].find_or_end('\n') + 1, stored.size - size)
   }
 
-  ([], stored)
+  (stored[..size], stored[size..])
+}
+
+// Whether a second separator line would be read as the body, and the header along with it. One with
+// a single > doesn't count, since it loses that mark, and extra/mime then reads past it.
+fn has_stray_separator(stored: [u8]) -> Bool {
+  separators.second_separator_marks(stored) is some(marks) and marks != ">"
+}
+
+fn is_quoted_edge(file: io.File, edge: Size) -> Bool {
+  is_quoted_after(read_range(file, max(edge - 3, 0), edge))
 }
 
 // Summarizes the message from the first of `edges` to the second.
@@ -201,16 +215,18 @@ fn is_ordinary(header: [u8]) -> Bool {
 
 // Reads a header as `Index.load` and then an opened message do, which is slower.
 fn read_unusual_header(file: io.File, edges: [Size]) -> mime.Headers {
-  var head = List<u8>()
-  for at in 1..min(edges.size, max_header_mentions + 2) {
+  var head = List<u8>(), mentions = 0
+  for at in 1..edges.size {
     end = min(edges[at], edges[0] + max_header_bytes)
-    head.append(unquote(read_range(file, edges[at - 1], end)))
+    head.append(read_range(file, edges[at - 1], end))
 
     // An edge in the middle of a line may only be a mention of a separator.
     if end < edges[at] or head.ends_with("\n") { break }
+    if not is_quoted_after(head) or is_quoted_edge(file, edges[0]) { mentions += 1 }
+    if mentions > max_header_mentions { break }
   }
 
-  message = split_separator(head).1
+  message = unquote(split_separator(head).1)
   (root, _) = mime.parse(message, mime.Limits {})
   root.headers
 }
@@ -235,12 +251,23 @@ spec fn stores(stored: [u8], message: [u8]) -> Bool {
     and (rest == quoted(message) + ['\n'] or rest == quoted(message) + ['\r', '\n'])
 }
 
-// Whether `bytes` are the file's own from the entry's header on, with as long a body as that header
-// says, and only a blank line between them and an edge.
-spec fn Index.is_counted(self, mail: [u8], entry: Entry, bytes: [u8]) -> Bool {
-  require entry.start <= entry.end <= mail.size <= 1 << 48
+// Whether a message that reaches `first` goes on to `end`, since the edges before that are quoted.
+spec fn Index.goes_on(self, mail: [u8], first: Size, end: Size) -> Bool {
+  require mail.size <= 1 << 48
 
-  (separator, message) = split_separator(mail[entry.start..entry.end])
+  first <= end <= mail.size
+    and (end == first or (@edges.has(end) and is_quoted_after(mail[..first])))
+    and every edge in @edges {
+      if first <= edge < end { is_quoted_after(mail[..edge]) }
+    }
+}
+
+// Whether `bytes` are the file's own from the header of the message at `entry.start..stored_end`
+// on, with as long a body as that header says, and only a blank line between them and an edge.
+spec fn Index.is_counted(self, mail: [u8], entry: Entry, stored_end: Size, bytes: [u8]) -> Bool {
+  require entry.start <= stored_end <= mail.size <= 1 << 48
+
+  (separator, message) = split_separator(mail[entry.start..stored_end])
   headers = mime.Headers.parse(message)
   start = entry.start + separator.size
   end = start + bytes.size
@@ -257,12 +284,18 @@ pub fn Index.load(self, file: io.File, entry: Entry) -> Source {
   require entry.start < entry.end
   claim never uses files except [files.read]
 
-  // A message is read back exactly as it was before it was put in the mailbox.
+  // A message is read back exactly as it was before it was put in the mailbox, however many
+  // separators it quotes.
   claim every mail: List<u8> {
     if succeeds and io.holds(file.name, mail) {
-      entry.end <= mail.size and every sent: List<u8> {
-        if stores(mail[entry.start..entry.end], sent) {
-          result.doubt is none and (result.bytes == sent or @is_counted(mail, entry, result.bytes))
+      entry.end <= mail.size and every end in entry.end..=mail.size {
+        every sent: List<u8> {
+          if @goes_on(mail, entry.end, end)
+              and stores(mail[entry.start..end], sent)
+              and not has_stray_separator(mail[entry.start..end]) {
+            result.doubt is none
+              and (result.bytes == sent or @is_counted(mail, entry, end, result.bytes))
+          }
         }
       }
     }
@@ -271,13 +304,17 @@ pub fn Index.load(self, file: io.File, entry: Entry) -> Source {
   // One that lacks the mailbox's blank line after it is never passed off as whole.
   claim every mail: List<u8> {
     if succeeds and io.holds(file.name, mail) and result.doubt is none {
-      mail[..entry.end].ends_with("\n\n")
-        or mail[..entry.end].ends_with("\n\r\n")
-        or @is_counted(mail, entry, result.bytes)
+      any end in entry.end..=mail.size {
+        @goes_on(mail, entry.end, end)
+          and (mail[..end].ends_with("\n\n")
+            or mail[..end].ends_with("\n\r\n")
+            or @is_counted(mail, entry, end, result.bytes))
+      }
     }
   }
 
-  stored = read_range(file, entry.start, entry.end)
+  stored_end = @skip_quoted(file, entry.end)
+  stored = read_range(file, entry.start, stored_end)
   (separator, message) = split_separator(stored)
   start = entry.start + separator.size
   source = if @counted_end(file, start, mime.Headers.parse(message)) is some(end) {
@@ -289,7 +326,7 @@ pub fn Index.load(self, file: io.File, entry: Entry) -> Source {
     bytes = unquote(message)
     Source { bytes, doubt: Span { first: bytes.size, last: bytes.size } }
   } else {
-    @read_past_cut(file, unquote(message), entry.end)
+    @read_past_cut(file, unquote(message), stored_end)
   }
 
   if file.stat() != @stat { fail file.error(:changed) }
@@ -300,6 +337,14 @@ fn Index.edge_after(self, at: Size) -> Size? {
   @edges.get(@edges.partition_point(edge => edge <= at))
 }
 
+// A message is read straight past a quoted separator, so this returns the first edge from `edge` on
+// that isn't one.
+fn Index.skip_quoted(self, file: io.File, edge: Size) -> Size {
+  var at = edge
+  while is_quoted_edge(file, at) { at = @edge_after(at) else break }
+  at
+}
+
 // `bytes` stop in the middle of a line, at `cut` in the file. Either the message was cut off there,
 // or it only mentions a separator. So this reads on, unless the message's parts never close anyway.
 fn Index.read_past_cut(self, file: io.File, take bytes: List<u8>, cut: Size) -> Source {
@@ -307,7 +352,7 @@ fn Index.read_past_cut(self, file: io.File, take bytes: List<u8>, cut: Size) -> 
   var last = first, at = cut
   while not bytes.ends_with("\n") {
     last = bytes.size
-    next = @edge_after(at) else break
+    next = @skip_quoted(file, @edge_after(at) else break)
     bytes.append(unquote(without_last_blank_line(read_range(file, at, next))))
     at = next
   }

@@ -247,3 +247,8 @@ test "wherever a message is cut off, the next is listed and opens whole" {
 test "no bytes hide the message that comes straight after them" (pieces: List<Piece>) {
   expect is_read_after(concat([each("", separator), joined(pieces)]))
 }
+
+test "a row is read past any number of quoted separators in its header" {
+  quoting = "X-Was:\n {separator}".repeat(20)
+  expect subjects("{separator}{quoting}Subject: late\n\n").last() == "late"
+}

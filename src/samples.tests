@@ -22,10 +22,10 @@ pub const from_ann =
 // A whole message from Bob, as it was sent. Its boundary is that of a multipart/mixed.
 pub fn invoice() -> Text {
   "From: Bob Stone <bob@ex.org>\nDate: Fri, 15 Mar 2019 10:00:00 +0000\nSubject: Invoice\n"
-    + multipart(
-      "mixed",
-      [part("text/plain", "Bob's words"), attachment("bill.pdf", "base64", "MTIzNA==")],
-    )
+    + multipart("mixed", [
+      part("text/plain", "Bob's words"),
+      attachment("bill.pdf", "base64", "MTIzNA=="),
+    ])
 }
 
 pub fn stored_invoice() -> Text { "{separator}{invoice()}\n" }

@@ -5,12 +5,14 @@
 // reader, which gives up on a file with a damaged start and misses a message after a cut-off line.
 import io
 
-// How many bytes decide whether there's a separator: room for its line and the next field's name.
+// How many bytes on each side decide whether there's a separator: room for its line and the next
+// field's name, or for the line above.
 const reach = 1024
 
 pub const weekdays = ["Mon", "Tue", "Wed", "Thu", "Fri", "Sat", "Sun"]
 const months = ["Jan", "Feb", "Mar", "Apr", "May", "Jun", "Jul", "Aug", "Sep", "Oct", "Nov", "Dec"]
 const field_name_bytes = ascii_set_where(c => c is 'a'..='z' | 'A'..='Z' | '0'..='9' | '-')
+const quote_marks = ascii_set("> `'\"")
 
 fn is_number(word: [u8]) -> Bool { not word.is_empty() and word.all(byte => byte.is_digit()) }
 
@@ -59,8 +61,8 @@ fn likeness(ahead: [u8]) -> Likeness {
   :unlike
 }
 
-// Whether "From " that comes after these bytes is being quoted, in a message or in source code.
-// A message that was cut off just after them hides the next, so each row has to be rare in mail.
+// Whether "From " that comes after these bytes may be quoted, in a message or in source code. It
+// may also follow a message that was cut off just there.
 table is_quoted(three_back: u8, two_back: u8, previous: u8) -> Bool {
   _    | '\n' | '>' or ' ' => true
   _    | '>'  | '>'        => true
@@ -71,34 +73,55 @@ table is_quoted(three_back: u8, two_back: u8, previous: u8) -> Bool {
   _    | _    | _          => false
 }
 
-fn is_separator(three_back: u8, two_back: u8, previous: u8, ahead: [u8]) -> Bool {
-  if not ahead.starts_with("From ") { return false }
-  found = likeness(ahead[5..])
-  if previous == '\n' { return found is not :unlike }
+// The start of the file counts as the start of a line.
+fn byte_back(behind: [u8], distance: Int) -> u8 { behind.get(behind.size - distance) else '\n' }
 
-  // The message before was cut off in the middle of a line.
-  found is :dated_before_header and not is_quoted(three_back, two_back, previous)
+// Whether a separator that came after these bytes would count as quoted. The last three decide.
+pub fn is_quoted_after(behind: [u8]) -> Bool {
+  is_quoted(byte_back(behind, 3), byte_back(behind, 2), byte_back(behind, 1))
 }
 
-// The start of the file counts as the start of a line.
-fn byte_before(bytes: [u8], at: Size, distance: Int) -> u8 { bytes.get(at - distance) else '\n' }
+// Whether these bytes end with a separator line, and then the marks that would quote a second one.
+fn opens_second_separator(behind: [u8]) -> Bool {
+  end = behind.find_last('\n') else return false
+  start = (behind[..end].find_last('\n') else -1) + 1
+  is_quoted_after(behind)
+    and behind[end + 1..].all(byte => quote_marks.has(byte))
+    and (start > 0 or behind.size < reach)  // Otherwise that line may have begun out of reach.
+    and behind[start..].starts_with("From ")
+    and likeness(behind[start..][5..]) is :dated
+}
+
+fn is_separator(behind: [u8], ahead: [u8]) -> Bool {
+  if not ahead.starts_with("From ") { return false }
+  found = likeness(ahead[5..])
+  if byte_back(behind, 1) == '\n' { return found is not :unlike }
+
+  // The message before may have been cut off in the middle of a line.
+  found is :dated_before_header and not opens_second_separator(behind)
+}
 
 pub fn is_separator_at(bytes: [u8], at: Size) -> Bool {
   require at <= bytes.size
 
-  ahead = bytes[at..min(at + reach, bytes.size)]
-  is_separator(
-    byte_before(bytes, at, 3),
-    byte_before(bytes, at, 2),
-    byte_before(bytes, at, 1),
-    ahead,
-  )
+  is_separator(bytes[max(at - reach, 0)..at], bytes[at..min(at + reach, bytes.size)])
+}
+
+// Returns the marks before a message's second separator line, if it has one under its first.
+pub fn second_separator_marks(stored: [u8]) -> [u8]? {
+  start = (try stored.find('\n')) + 1
+  at = stored.skip(start, quote_marks)
+  ahead = try stored[at..].first_items(reach).strip_prefix("From ")
+  is_second = likeness(ahead) is :dated_before_header and opens_second_separator(stored[..at])
+  if is_second { stored[start..at] } else { none }
 }
 
 // Whatever comes before a line, and however malformed it is, the separators from there on stand.
+// Only a quoted one may turn out to be the second of a message that's already begun.
 pub proof fn damage_hides_nothing(mail: [u8], line_start: Size, at: Size) {
   require 1 <= line_start <= at <= mail.size, mail[line_start - 1] == '\n'
   claim is_separator_at(mail, at) == is_separator_at(mail[line_start..], at - line_start)
+    or is_quoted_after(mail[..at])
 }
 
 // A message that has a dated separator and a header is found after any bytes at all. If those end
@@ -106,8 +129,9 @@ pub proof fn damage_hides_nothing(mail: [u8], line_start: Size, at: Size) {
 pub proof fn a_cut_hides_nothing(mail: [u8], cut: Size) {
   require cut <= mail.size, mail[cut..].starts_with("From ")
   require likeness(mail[cut..min(cut + reach, mail.size)][5..]) is :dated_before_header
-  claim is_separator_at(mail, cut)
-    or any above in 0..cut { is_separator_at(mail, above) and is_line_and_marks(mail[above..cut]) }
+  claim is_separator_at(mail, cut) or any above in 0..cut {
+    is_separator_at(mail, above) and is_line_and_marks(mail[above..cut])
+  }
 }
 
 spec fn is_line_and_marks(bytes: [u8]) -> Bool {
@@ -140,7 +164,7 @@ fn find_in(window: [u8], first: Size, end: Size) -> List<Size> {
 }
 
 // Where a block's window begins and ends. It has all the bytes that its separators are judged by.
-fn window_start(first: Size) -> Size { max(first - 3, 0) }
+fn window_start(first: Size) -> Size { max(first - reach, 0) }
 fn window_end(end: Size, file_size: Size) -> Size { min(end + reach, file_size) }
 
 // Returns the offsets of the separators that begin at `first..end` in a file of this size.

@@ -33,18 +33,24 @@ test "text that mentions From isn't a separator" {
     "From 10:30 on 3 Mar 2020 we're closed.\n\n",
     "From Ann\n\n",
     "From : ann@example.com\nTo : bob@example.com\n",
-    ">" + next_message,
-    ">>" + next_message,
-    "> " + next_message,
-    " " + next_message,
-    ">>>>" + next_message,
-    "sample = '''" + next_message,
-    `sample = """` + next_message,
-    "sample := `" + next_message,
     "> " + next_message.replace("\n", "\n> "),
     "    " + next_message.replace("\n", "\n    "),
   )
   expect offsets("Subject: Hi\n\n" + text) == []
+}
+
+test "a quoted separator above a header is found, and is known to be quoted" {
+  marks = each(">", ">>", "> ", " ", ">>>>", "sample = '''", `sample = """`, "sample := `")
+  before = "Subject: Hi\n\n{marks}"
+  expect offsets(before + next_message) == [before.size] and is_quoted_after(before)
+}
+
+test "only a quoted separator that's alone on the line under a separator is passed over" {
+  first = "From bob Wed Mar 13 09:00:00 2019{each("\n", "\r\n")}"
+  expect offsets(first + each(">", ">>>", "> ", " ", "`") + next_message) == [0]
+  before =
+    each("{first}To: `", "{first}\n>", "{first}  ", "cut{first}>", ">{first}>", "From bob\n>")
+  expect offsets(before + next_message).has(before.size)
 }
 
 test "a message that's cut off at any byte doesn't hide the next" {
@@ -58,8 +64,10 @@ test "no bytes hide the message on the line after them" (damage: List<u8>) {
 }
 
 test "the size of a block makes no difference" {
-  mail = next_message + ">" + next_message + "x".repeat(1500) + next_message
-  expect offsets(mail, each(1, 2, 3, 7, 67, 68, 69, 1024)) == [0, mail.size - next_message.size]
+  doubled = "From bob Wed Mar 13 09:00:00 2019\n>" + next_message
+  mail = doubled + ">" + next_message + "x".repeat(1500) + next_message
+  expect offsets(mail, each(1, 2, 3, 7, 67, 68, 69, 1024))
+    == [0, doubled.size + 1, mail.size - next_message.size]
 }
 
 test "mail that arrives after the file's size was taken is left out" {
