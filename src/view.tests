@@ -276,3 +276,12 @@ test "a quoted separator directly under a separator line begins no second messag
   screen = reader.press("\r")
   expect screen.contains("Yes.") and not screen.contains("Problem")
 }
+
+test "a lone file that may have the next message in it is damaged" {
+  notes = attachment("notes.txt", "7bit", "a\n>")
+  var reader = Reader.new("{from_ann}Subject: Notes\n{notes}{stored_invoice()}")
+  expect reader.rows_after("") == [invoice_row, "2019-03-14 Ann Lee Notes"]
+  expect not reader.press("notes\r").contains("Problem")
+  expect reader.press("s").contains("This attachment is damaged")
+  expect not reader.press("n").contains("This attachment is damaged") and not io.exists("out")
+}
