@@ -5,17 +5,17 @@ import zone { Zone }
 import extra/mbox
 import ./mailbox { Index }
 import ./message { Message }
-import ./samples { attachment, multipart }
+import ./samples { attachment, multipart, separator }
 
 with Fs, Disk, FileInfo, FileControl = FakeDisk.new()
 
-// Returns the last part of the first message, by the whole way from the file.
-fn last_part_in(mail: [u8]) -> Part {
+// Returns the last part of the message at `start`, by the whole way from the file.
+fn last_part_in(mail: [u8], start: Size = 0) -> Part {
   Fs.files["mail"] = copy mail
   file = io.open("mail")
   index = Index.new(file, Zone.new_utc())
-  first = index.entries.first_where(entry => entry.start == 0) else panic("there's no message")
-  parts = Message.new(index.load(file, first)).parts
+  found = index.entries.first_where(entry => entry.start == start) else panic("there's no message")
+  parts = Message.new(index.load(file, found)).parts
   parts[parts.size - 1]
 }
 
@@ -272,15 +272,70 @@ test "wherever a message that's just an attachment is cut off, that's either exa
   mbox.write(mbox.Message { bytes: message }, edit mail)
   cut = each((try mail.find_bytes("Content-Disposition")) + 1..=mail.size)
   next = each("", "From b Thu Mar 14 10:00:00 2019\nSubject: Next\n\nHi\n\n")
-
-  // This is also how a whole message that quotes the next is stored. NOTES.md asks about it.
-  is_at_quote_marks = ["\n>", "\n>>", "\n "].any(marks => mail[..cut].ends_with(marks))
-  if is_at_quote_marks and next != "" { return }
-
   name = save("out", last_part_in(mail[..cut] + next)) catch Damaged {} {
     expect cut < mail.size
     return
   }
 
   expect io.read("out/{name}") == sent
+}
+
+// Text that has a separator and a header in it, after any of the marks that count as quoting.
+fn quoting_text() -> Text {
+  "Before\n{each("", ">", "> ", " ", "x = `", "x = '''")}{separator}To: Cy\n\nAfter\n"
+}
+
+fn mailbox_of(message: [u8]) -> List<u8> {
+  var mail = List<u8>()
+  mbox.write(mbox.Message { bytes: copy message }, edit mail)
+  mail
+}
+
+fn forward_of(message: [u8]) -> List<u8> { concat([samples.part("message/rfc822", ""), message]) }
+
+test "a file that quotes a separator saves exactly if a boundary ends it, or else is refused" {
+  sent = quoting_text()
+  file = encoded_part(sent, :none_at_all)
+  (message, is_bounded) = each(
+    (file, false),
+    (forward_of(file), false),
+    (enclosed(file), true),
+    (enclosed(forward_of(file)), true),
+    (forward_of(enclosed(file)), true),
+  )
+  name = save("out", innermost_part_in(mailbox_of(message))) catch Damaged {} {
+    expect not is_bounded
+    return
+  }
+
+  expect is_bounded and io.read("out/{name}") == sent
+}
+
+test "a lone file that quotes a separator is refused, even if it's a message or has a length" {
+  sent = "Before\n>{separator}To: Cy\n\nAfter\n"
+  header = each("Content-Type: message/rfc822", "Content-Length: {sent.size}")
+  expect save("out", last_part_in("{separator}{header}\n\n{sent}\n")) fails Damaged {}
+}
+
+test "a lone file is refused if its message begins at a quoted separator, and only then" {
+  (ending, is_quoted) = each((">", true), (" ", true), ("x = `", true), ("x", false), ("", false))
+  before = "{separator}Subject: Hi\n\n{ending}"
+  found = last_part_in("{before}{separator}{attachment("a", "base64", "QUJD")}\n\n", before.size)
+  expect found.is_damaged == is_quoted
+}
+
+test "a lone file saves exactly if only its header quotes a separator" {
+  header = each(">{separator}", "X-Was:\n {separator}", ">{separator}X-Was: `{separator}")
+  name = save("out", last_part_in("{separator}{header}{attachment("a", "7bit", "ABC\n")}\n"))
+  expect io.read("out/{name}") == "ABC\n"
+}
+
+test "wherever a text is cut off, a file that's uuencoded in it is either exact or refused" {
+  sent = List.filled(50, u8(0))  // These are encoded as backticks.
+  whole = "{separator}Subject: Hi\n\nText\n{uuencoded(sent)}\n"
+  next = "{separator}Subject: Next\n\n{uuencoded("Bob's").replace("644 a", "644 b")}\n"
+  found = last_part_in(
+    whole[..each(separator.size..=whole.size)] + each("", next, "{separator}To: Cy\n\n`\nend\n\n")
+  )
+  if found.title == "a" and not found.is_damaged { expect found.exact_bytes() == sent }
 }
