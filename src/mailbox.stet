@@ -51,7 +51,9 @@ spec fn is_padding(mail: [u8], at: Int) -> Bool {
 pub data Span { first: Size, last: Size }
 
 // A message as it was delivered. Within `doubt`, some of its bytes may be missing or not its own.
-pub data Source { bytes: List<u8>, doubt: Span? = none }
+// It's open-ended if it begins at a quoted separator or has one in its body, since that may be
+// where a message really begins, or may not.
+pub data Source { bytes: List<u8>, doubt: Span? = none, is_open_ended: Bool = false }
 
 pub data NotAMailbox {}
 
@@ -317,7 +319,8 @@ pub fn Index.load(self, file: io.File, entry: Entry) -> Source {
   stored = read_range(file, entry.start, stored_end)
   (separator, message) = split_separator(stored)
   start = entry.start + separator.size
-  source = if @counted_end(file, start, mime.Headers.parse(message)) is some(end) {
+  counted_end = @counted_end(file, start, mime.Headers.parse(message))
+  var source = if counted_end is some(end) {
     Source { bytes: read_range(file, start, end) }
   } else if ends_with_blank_line(stored) {
     Source { bytes: unquote(without_last_blank_line(message)) }
@@ -329,6 +332,8 @@ pub fn Index.load(self, file: io.File, entry: Entry) -> Source {
     @read_past_cut(file, unquote(message), stored_end)
   }
 
+  source.is_open_ended = is_quoted_edge(file, entry.start)
+    or @has_quoted_in_body(file, start, counted_end else stored_end, source.bytes)
   if file.stat() != @stat { fail file.error(:changed) }
   source
 }
@@ -343,6 +348,18 @@ fn Index.skip_quoted(self, file: io.File, edge: Size) -> Size {
   var at = edge
   while is_quoted_edge(file, at) { at = @edge_after(at) else break }
   at
+}
+
+// Whether the message that's at `start..end`, and reads as `bytes`, quotes a separator in its body.
+fn Index.has_quoted_in_body(self, file: io.File, start: Size, end: Size, bytes: [u8]) -> Bool {
+  for edge in reverse @edges[..@edges.partition_point(edge => edge < end)] {
+    if edge <= start { break }
+    if is_quoted_edge(file, edge) {
+      return unquote(read_range(file, start, edge)).size >= mime.Headers.parse(bytes).raw.size
+    }
+  }
+
+  false
 }
 
 // `bytes` stop in the middle of a line, at `cut` in the file. Either the message was cut off there,

@@ -112,8 +112,11 @@ test "a length that leads nowhere is ignored" {
 
 test "a message that mentions a separator in the middle of a line is read whole" {
   message = "Subject: Hi\n\nFrom From Thu Mar 0 0:0 0000\na:\n"
-  expect sources("{separator}{message.replace("\nFrom", "\n>From")}\n")[0]
-    == Source { bytes: copy message.bytes, doubt: Span { first: 18, last: 18 } }
+  expect sources("{separator}{message.replace("\nFrom", "\n>From")}\n")[0] == Source {
+    bytes: copy message.bytes,
+    doubt: Span { first: 18, last: 18 },
+    is_open_ended: true,
+  }
 }
 
 test "a message that's cut off inside a part ends there" {

@@ -15,6 +15,7 @@ pub type Part {
   pub readonly title: Text,  // its file name, a forwarded message's subject, or empty
   pub readonly size: Size,   // once it's decoded
   pub readonly is_damaged: Bool,
+  is_only_open_ended: Bool = false,  // whether the only damage is that its end is unknown
   encoded: List<u8>,
 }
 
@@ -50,7 +51,8 @@ fn add_parts(
 
   // The field that names its encoding may be past the limit on a header.
   is_header_unread = found.headers.raw.size < found.body_start - found.start
-  parts.push(leaf(found, depth, is_cut_off or is_header_unread or is_in_doubt(found, source)))
+  is_suspect = is_cut_off or is_header_unread or is_in_doubt(found, source)
+  parts.push(leaf(found, depth, is_suspect, is_open_ended: depth == 0 and source.is_open_ended))
   for file in body.files_within_text(found) {
     parts.push(leaf(file, depth + 1, is_in_doubt(file, source)))
   }
@@ -72,13 +74,14 @@ fn group(found: mime.Part, depth: Size) -> Part {
   }
 }
 
-fn leaf(found: mime.Part, depth: Size, is_suspect: Bool) -> Part {
+fn leaf(found: mime.Part, depth: Size, is_suspect: Bool, is_open_ended: Bool = false) -> Part {
   claim result.encoded == found.body and identical(result.headers, found.headers)
-  claim if is_suspect { result.is_damaged }
+  claim if is_suspect { result.is_damaged and not result.is_only_open_ended }
+  claim if is_open_ended { result.is_damaged }
 
-  var is_damaged = is_suspect
+  var is_broken = is_suspect
   decoded = found.decoded_body_strict() catch _ {
-    is_damaged = true
+    is_broken = true
     found.decoded_body_lossy()
   }
 
@@ -96,7 +99,8 @@ fn leaf(found: mime.Part, depth: Size, is_suspect: Bool) -> Part {
     headers: found.headers,
     title,
     size: decoded.size,
-    is_damaged,
+    is_damaged: is_broken or is_open_ended,
+    is_only_open_ended: is_open_ended and not is_broken,
     encoded: copy found.body,
   }
 }
@@ -161,14 +165,20 @@ pub fn Part.exact_bytes(self) -> List<u8>? {
   @as_mime().decoded_body_strict() catch _ { none }
 }
 
-// Returns the message in a forwarded part. If that part is damaged, any of the message may be.
+// Returns the message in a forwarded part. If that part is damaged, any of the message may be. But
+// if only its end is unknown, the message's own boundaries still show which of its parts are whole.
 pub fn Part.forwarded_source(self) -> Source {
-  claim if @is_damaged { result.doubt == Span { first: 0, last: result.bytes.size } }
+  claim if @is_damaged {
+    result.doubt == Span { first: 0, last: result.bytes.size }
+      or (@is_only_open_ended and result.is_open_ended)
+  }
+
   claim every sent: List<u8> {
     if @carries(sent) and not @is_damaged { result.bytes == sent and result.doubt is none }
   }
 
   if @exact_bytes() is some(bytes) { return Source { bytes } }
   bytes = @as_mime().decoded_body_lossy()
+  if @is_only_open_ended { return Source { bytes, is_open_ended: true } }
   Source { bytes, doubt: Span { first: 0, last: bytes.size } }
 }
