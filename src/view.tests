@@ -285,3 +285,18 @@ test "a lone file that may have the next message in it is damaged" {
   expect reader.press("s").contains("This attachment is damaged")
   expect not reader.press("n").contains("This attachment is damaged") and not io.exists("out")
 }
+
+test "a message that's cut off in its header gets nothing of the next one's" {
+  var reader = Reader.new("{separator}From: Ann Lee <ann@ex.org>\nTo: M{stored_invoice()}")
+  expect reader.rows_after("") == [invoice_row, "2019-03-14 Ann Lee (no subject)"]
+  expect reader.rows_after("ann invoice") == []
+  screen = reader.press("\x15ann\r")
+  expect screen.contains("Ann Lee") and screen.contains("it may have been cut off")
+  expect not screen.contains("Bob's words") and not screen.contains("bill.pdf")
+}
+
+test "a subject that mentions a separator is whole, if the header has one From field" {
+  subject = "Voicemail From 555 Thu Mar 14 10:00:00 2019"
+  var reader = Reader.new("{from_ann}Subject: {subject}\nTo: Bob\n\nHi\n\n", (120, 24))
+  expect reader.rows_after("ann") == ["2019-03-14 Ann Lee {subject}"]
+}
