@@ -228,9 +228,48 @@ fn read_unusual_header(file: io.File, edges: [Size]) -> mime.Headers {
     if mentions > max_header_mentions { break }
   }
 
+  // With a From field in `head`, the search ends by the next one, so indexing stays linear.
+  if head.size > edges[1] - edges[0]
+      and has_from_field(head)
+      and find_cut_in_header(file, edges) is some(cut) {
+    head.truncate(cut - edges[0])
+  }
+
   message = unquote(split_separator(head).1)
   (root, _) = mime.parse(message, mime.Limits {})
   root.headers
+}
+
+// Returns the separator at which the message at the first of `edges` stops, if its header has a
+// From field on both sides of one. Before `counted_end`, even one that begins a line is in the
+// message.
+fn find_cut_in_header(file: io.File, edges: [Size], counted_end: Size = 0) -> Size? {
+  var cut: Size? = none
+  for at in 1..edges.size {
+    piece = read_range(file, edges[at - 1], edges[at])
+    if has_from_field(piece) {
+      if cut is not none { return cut }
+      cut = edges[at]
+    }
+
+    if header_size(piece) < piece.size { break }
+    if piece.ends_with("\n") and edges[at] >= counted_end { break }
+  }
+
+  none
+}
+
+// This goes by the first blank line alone. extra/mime may also end a header at a line that isn't a
+// field, and a cut often leaves one of those.
+fn header_size(stored: [u8]) -> Size {
+  size = stored.find_bytes("\n\n") else stored.size
+  stored[..size].find_bytes("\n\r\n") else size
+}
+
+fn has_from_field(stored: [u8]) -> Bool {
+  split_separator(stored[..header_size(stored)]).1.split('\n').any(line => {
+    line.cut(':') is (name, some(_)) and name.trim_end().equals_no_case_ascii("from")
+  })
 }
 
 fn delivery_time(separator: [u8]) -> Moment? {
@@ -279,6 +318,25 @@ spec fn Index.is_counted(self, mail: [u8], entry: Entry, stored_end: Size, bytes
     and any edge in @edges { end < edge <= mail.size and is_blank_line(mail[end..edge]) }
 }
 
+// Whether the header at the first of `edges` has a From field on both sides of another.
+spec fn has_two_senders(mail: [u8], edges: [Size]) -> Bool {
+  require mail.size <= 1 << 48
+
+  any second in 1..edges.size {
+    has_from_field(piece_before(mail, edges, second))
+      and (any first in 1..second { has_from_field(piece_before(mail, edges, first)) })
+      and every at in 1..second {
+        header_size(piece_before(mail, edges, at)) == piece_before(mail, edges, at).size
+      }
+  }
+}
+
+spec fn piece_before(mail: [u8], edges: [Size], at: Int) -> [u8] {
+  claim result.size <= mail.size
+
+  mail.slice(edges.get(at - 1) else 0, edges.get(at) else 0) else []
+}
+
 spec fn is_blank_line(bytes: [u8]) -> Bool { bytes == "\n" or bytes == "\r\n" }
 
 // Reads one message in full. It fails if the file has changed, since the index would be wrong.
@@ -294,7 +352,8 @@ pub fn Index.load(self, file: io.File, entry: Entry) -> Source {
         every sent: List<u8> {
           if @goes_on(mail, entry.end, end)
               and stores(mail[entry.start..end], sent)
-              and not has_stray_separator(mail[entry.start..end]) {
+              and not has_stray_separator(mail[entry.start..end])
+              and not has_two_senders(mail, @edges_from(entry.start)) {
             result.doubt is none
               and (result.bytes == sent or @is_counted(mail, entry, end, result.bytes))
           }
@@ -320,22 +379,33 @@ pub fn Index.load(self, file: io.File, entry: Entry) -> Source {
   (separator, message) = split_separator(stored)
   start = entry.start + separator.size
   counted_end = @counted_end(file, start, mime.Headers.parse(message))
-  var source = if counted_end is some(end) {
+  cut = find_cut_in_header(file, @edges_from(entry.start), counted_end else 0)
+  var source = if cut is some(end) {
+    cut_off(split_separator(read_range(file, entry.start, end)).1)
+  } else if counted_end is some(end) {
     Source { bytes: read_range(file, start, end) }
   } else if ends_with_blank_line(stored) {
     Source { bytes: unquote(without_last_blank_line(message)) }
   } else if stored.ends_with("\n") {
     // No blank line follows it, so it may have been cut off at the end of a line.
-    bytes = unquote(message)
-    Source { bytes, doubt: Span { first: bytes.size, last: bytes.size } }
+    cut_off(message)
   } else {
     @read_past_cut(file, unquote(message), stored_end)
   }
 
   source.is_open_ended = is_quoted_edge(file, entry.start)
-    or @has_quoted_in_body(file, start, counted_end else stored_end, source.bytes)
+    or @has_quoted_in_body(file, start, cut else counted_end else stored_end, source.bytes)
   if file.stat() != @stat { fail file.error(:changed) }
   source
+}
+
+fn cut_off(message: [u8]) -> Source {
+  bytes = unquote(message)
+  Source { bytes, doubt: Span { first: bytes.size, last: bytes.size } }
+}
+
+fn Index.edges_from(self, at: Size) -> [Size] {
+  @edges[@edges.partition_point(edge => edge < at)..]
 }
 
 fn Index.edge_after(self, at: Size) -> Size? {
