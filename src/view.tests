@@ -300,3 +300,13 @@ test "a subject that mentions a separator is whole, if the header has one From f
   var reader = Reader.new("{from_ann}Subject: {subject}\nTo: Bob\n\nHi\n\n", (120, 24))
   expect reader.rows_after("ann") == ["2019-03-14 Ann Lee {subject}"]
 }
+
+test "a message that's only an invitation is shown, and can be saved" {
+  invitation = "BEGIN:VCALENDAR\nEND:VCALENDAR\n"
+  var reader = Reader.new("{from_ann}{part("text/calendar", invitation)}\n")
+  expect reader.press("\r").contains(invitation)
+  expect reader.press("s").contains("Saved attachment.ics")
+  expect reader.press("s").contains("Saved attachment (2).ics")
+  expect io.read("out/attachment.ics") == invitation
+    and io.read("out/attachment (2).ics") == invitation
+}
