@@ -310,3 +310,28 @@ test "a message that's only an invitation is shown, and can be saved" {
   expect io.read("out/attachment.ics") == invitation
     and io.read("out/attachment (2).ics") == invitation
 }
+
+test "a lone body can be saved, even if it's forwarded, unless it's the message's own words" {
+  (content_type, name) = each(
+    ("TEXT/Calendar; method=REQUEST", "attachment.ics"),
+    ("text/vcard", "attachment.bin"),
+    ("text/csv", "attachment.bin"),
+    ("message/delivery-status", "attachment.bin"),
+    ("image/png", "attachment.png"),
+    ("text/plain", ""),
+    ("text/html", ""),
+    ("multipart/mixed", ""),
+  )
+  lone = part(content_type, "Hi\n")
+  (message, keys) = each((lone, "\rs"), (multipart("digest", ["\n{lone}"]), "\r\rs"))
+  var reader = Reader.new("{from_ann}{message}\n")
+  expect reader.press(keys).contains("This message has no attachments.") == name.is_empty()
+  if not name.is_empty() { expect io.read("out/{name}") == "Hi\n" }
+}
+
+test "an invitation that's a version of the text isn't selected ahead of an attachment" {
+  versions = multipart("alternative", [part("text/plain", "Come"), part("text/calendar", "BEGIN")])
+  message = multipart("mixed", [versions, attachment("map.png", "7bit", "PNG")])
+  var reader = Reader.new("{from_ann}{message}\n")
+  expect reader.press("\rs").contains("Saved map.png")
+}
