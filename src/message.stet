@@ -85,9 +85,9 @@ pub fn Message.from_part(inner: Part) -> Message? {
   }
 }
 
-// Whether there's more to it than the text that's shown.
+// Whether there's more to it than the text that's shown, or that text is worth saving.
 pub fn Message.has_other_parts(self) -> Bool {
-  @parts.size > 1 or @parts.any(inner => inner.is_attachment())
+  @parts.size > 1 or @parts.any(inner => inner.is_attachment() or inner.is_other_text())
 }
 
 fn fields_of(headers: mime.Headers) -> List<Field> {

@@ -117,6 +117,12 @@ pub fn Part.is_attachment(self) -> Bool {
   @kind is :file | :forwarded or not @title.is_empty() or body.is_attached(@headers)
 }
 
+// Whether it's text that's neither plain nor HTML, such as an invitation.
+pub fn Part.is_other_text(self) -> Bool {
+  content_type = @headers.content_type()
+  body.format_of(content_type) is some(:other) and not content_type.starts_with("multipart/")
+}
+
 // Returns a part that isn't a group, in the form that extra/mime decodes.
 pub fn Part.as_mime(self) -> mime.Part {
   mime.Part {
