@@ -192,6 +192,12 @@ fn has_stray_separator(stored: [u8]) -> Bool {
 }
 
 fn is_quoted_edge(file: io.File, edge: Size) -> Bool {
+  claim every mail: List<u8> {
+    if succeeds and io.holds(file.name, mail) and edge > 0 {
+      edge <= mail.size and result == is_quoted_after(mail[..edge])
+    }
+  }
+
   is_quoted_after(read_range(file, max(edge - 3, 0), edge))
 }
 
@@ -244,8 +250,23 @@ fn read_unusual_header(file: io.File, edges: [Size]) -> mime.Headers {
 // From field on both sides of one. Before `counted_end`, even one that begins a line is in the
 // message.
 fn find_cut_in_header(file: io.File, edges: [Size], counted_end: Size = 0) -> Size? {
+  claim every mail: List<u8> {
+    if succeeds and io.holds(file.name, mail) and result is not none {
+      has_two_senders(mail, edges)
+    }
+  }
+
   var cut: Size? = none
   for at in 1..edges.size {
+    invariant every mail: List<u8> {
+      if io.holds(file.name, mail) {
+        (cut is none or any first in 1..at { has_from_field(piece_before(mail, edges, first)) })
+          and every done in 1..at {
+            header_size(piece_before(mail, edges, done)) == piece_before(mail, edges, done).size
+          }
+      }
+    }
+
     piece = read_range(file, edges[at - 1], edges[at])
     if has_from_field(piece) {
       if cut is not none { return cut }
@@ -415,8 +436,26 @@ fn Index.edge_after(self, at: Size) -> Size? {
 // A message is read straight past a quoted separator, so this returns the first edge from `edge` on
 // that isn't one.
 fn Index.skip_quoted(self, file: io.File, edge: Size) -> Size {
+  require edge > 0
+  claim if succeeds { result >= edge }
+  claim every mail: List<u8> {
+    if succeeds and io.holds(file.name, mail) {
+      @goes_on(mail, edge, result) and every end in edge..=mail.size {
+        if @goes_on(mail, edge, end) and mail[end - 1] == '\n' { result == end }
+      }
+    }
+  }
+
   var at = edge
-  while is_quoted_edge(file, at) { at = @edge_after(at) else break }
+  while is_quoted_edge(file, at) {
+    invariant at >= edge
+    invariant every mail: List<u8> {
+      if io.holds(file.name, mail) and at <= mail.size { @goes_on(mail, edge, at) }
+    }
+
+    at = @edge_after(at) else break
+  }
+
   at
 }
 

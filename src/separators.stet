@@ -117,11 +117,11 @@ pub fn second_separator_marks(stored: [u8]) -> [u8]? {
 }
 
 // Whatever comes before a line, and however malformed it is, the separators from there on stand.
-// Only a quoted one may turn out to be the second of a message that's already begun.
+// Only a quoted one on that line may turn out to be the second of a message that's already begun.
 pub proof fn damage_hides_nothing(mail: [u8], line_start: Size, at: Size) {
   require 1 <= line_start <= at <= mail.size, mail[line_start - 1] == '\n'
   claim is_separator_at(mail, at) == is_separator_at(mail[line_start..], at - line_start)
-    or is_quoted_after(mail[..at])
+    or (is_quoted_after(mail[..at]) and not mail[line_start..at].has('\n'))
 }
 
 // A message that has a dated separator and a header is found after any bytes at all. If those end
@@ -132,6 +132,18 @@ pub proof fn a_cut_hides_nothing(mail: [u8], cut: Size) {
   claim is_separator_at(mail, cut) or any above in 0..cut {
     is_separator_at(mail, above) and is_line_and_marks(mail[above..cut])
   }
+
+  if is_separator_at(mail, cut) { return }
+  first = max(cut - reach, 0)
+  behind = mail[first..cut]
+  prove opens_second_separator(behind)
+  end = behind.find_last('\n') else return
+  above = first + (behind[..end].find_last('\n') else -1) + 1
+  prove mail[above..cut].find('\n') == some(first + end - above)
+  prove is_line_and_marks(mail[above..cut])
+  prove mail[above..cut][5..].cut('\n').0
+    == mail[above..min(above + reach, mail.size)][5..].cut('\n').0
+  prove is_separator_at(mail, above)
 }
 
 spec fn is_line_and_marks(bytes: [u8]) -> Bool {
