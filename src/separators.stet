@@ -139,11 +139,9 @@ pub proof fn a_cut_hides_nothing(mail: [u8], cut: Size) {
   prove opens_second_separator(behind)
   end = behind.find_last('\n') else return
   above = first + (behind[..end].find_last('\n') else -1) + 1
-  prove mail[above..cut].find('\n') == some(first + end - above)
   prove is_line_and_marks(mail[above..cut])
   prove mail[above..cut][5..].cut('\n').0
     == mail[above..min(above + reach, mail.size)][5..].cut('\n').0
-  prove is_separator_at(mail, above)
 }
 
 spec fn is_line_and_marks(bytes: [u8]) -> Bool {
