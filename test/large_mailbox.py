@@ -17,6 +17,10 @@ FILLER = (
     b"From someone@example.com Thu Mar 14 10:00:00 2019\n"
     b"From: Someone <someone@example.com>\nSubject: Filler\n\n" + b"Some text.\n" * 50 + b"\n"
 )
+
+# Each of these gets a row. They make one long header, which mustn't be read again for each.
+QUOTED_SEPARATORS = 50_000
+QUOTED = b">From x Thu Mar 14 10:00:00 2019\nTo: y\n"
 CUT_OFF = b"From x Thu Mar 14 10:00:00 2019\nContent-Type: multipart/mixed; boundary=b\n\n--b\n\nQUJ"
 
 # Each is a subject, a file's name, its transfer encoding and its bytes.
@@ -38,7 +42,8 @@ def write_mailbox():
         box.add(message)
     box.close()
     wanted = pathlib.Path("attachments.mbox").read_bytes()
-    pathlib.Path("large.mbox").write_bytes(FILLER * FILLER_MESSAGES + CUT_OFF + wanted)
+    before = FILLER * FILLER_MESSAGES + QUOTED * QUOTED_SEPARATORS + CUT_OFF
+    pathlib.Path("large.mbox").write_bytes(before + wanted)
 
 
 def wait_until(terminal, what, is_done):
@@ -56,7 +61,7 @@ def main():
         fcntl.ioctl(0, termios.TIOCSWINSZ, struct.pack("HHHH", 24, 80, 0, 0))
         os.execv(os.environ["PROGRAM"], ["mailreader", "large.mbox", "--save-to", "saved"])
 
-    total = FILLER_MESSAGES + 1 + len(ATTACHMENTS)
+    total = FILLER_MESSAGES + QUOTED_SEPARATORS + 1 + len(ATTACHMENTS)
     wait_until(terminal, "the list", lambda output: f"of {total:,}".encode() in output)
     for subject, name, _, contents in ATTACHMENTS:
         saved = pathlib.Path("saved", name)
