@@ -28,16 +28,31 @@ A message is listed if every word that you type is in its sender's name, their a
 subject, or describes its date. Case and accents don't matter. In the sample, try `renee`,
 `lunch ann`, `2020`, `2020-06`, `june` or `14 march 2019`.
 
+## Limits
+Each message in an mbox file begins at a separator, which is a line such as
+`From ann Thu Mar 14 10:00:00 2019`.
+
+- **There can be an extra row** wherever a message quotes or mentions a dated separator with a
+  header field under it, as an attached patch does. A message after a cut looks just the same.
+- **A message can still be missed** if the one before it was cut off in the middle of a line, and
+  its own separator has no date, or no header field under it. It's then read as the end of that one.
+- **A saved file can differ with no warning** where the mailbox kept no trace of the change. A file
+  that isn't in Base64 may have LF where CR LF was sent, lose a final CR, or lose the > of a
+  ">From " line that an older (mboxo) program stored. A file that's a message's whole body looks
+  whole if it was cut off just after a blank line, or before it was forwarded. And a file that was
+  cut off can take in the next message if that one is missed, or if the cut was just after a quote
+  mark and both messages use the same boundary.
+
 ## What's proved
 The proofs are about calls that finish, and a mailbox that doesn't change while it's read. That the
 reader doesn't panic on odd mail, and that it notices a changed file, are only tested.
 
 - **Finding messages.** Each separator in the file begins exactly one entry of the index. Every byte
   is in exactly one entry, apart from blank space before the first. Nothing that comes before a
-  line, however malformed, changes which separators are found from there on. A dated separator above
-  a header is found in the middle of a line too, unless it follows one of the quote marks that
-  NOTES.md lists. Only tested: which lines look like a separator, each entry's sender, date and
-  subject, and the order of the entries.
+  line, however malformed, changes which separators are found from there on, apart from a quoted one
+  on that line. A dated separator above a header is found whatever is before it on its line, unless
+  that's only quote marks and the line above has a separator. Only tested: which lines look like a
+  separator or count as quoted, each entry's sender, date and subject, and the order of the entries.
 - **Searching.** The list has exactly the messages that match the search as it's typed now, once
   each and in the index's order. A word matches if it's inside the sender's name, their address or
   the subject, or begins the date or its month's name, and a day goes with a month on either side of
@@ -57,10 +72,13 @@ reader doesn't panic on odd mail, and that it notices a changed file, are only t
   HTML and flowed text, the words of Outlook's "Original Message" line, and that signatures are
   found at all.
 - **Reading a message back.** A message that ends in a line break, and was stored with a separator,
-  a mark added to each From line and a blank line after it, is read back byte for byte. The
-  exception is one whose Content-Length leads exactly to the end of a message, which is read as it's
-  stored. Any other that has no blank line after it is marked as in doubt. Only tested: warning
-  of that doubt, and reading on past a cut in the middle of a line.
+  a mark added to each From line and a blank line after it, is read back byte for byte, if any
+  separators in it are quoted. There are three exceptions. One whose Content-Length leads exactly to
+  the end of a message is read as it's stored. The proof leaves out one whose header has a From
+  field on both sides of a separator, and one whose own first line is a quoted separator. Without
+  such a length, a message that has no blank line after it is marked as in doubt. Only tested:
+  recognizing those last two exceptions and how they're read, warning of that doubt, and reading on
+  past a cut in the middle of a line.
 - **Saving.** If a part's body is some bytes as they are, or their Base64 in lines of any length, an
   ordinary save writes exactly those bytes, and fails only if the disk does or the part was found to
   be damaged. It never writes a part that was. Only tested: where a part begins and ends, opening a
