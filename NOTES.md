@@ -8,7 +8,8 @@ None.
 2. A saved attachment has exactly the bytes that were sent.
 3. When a message offers both plain and formatted versions, I see the plain one unless it's empty.
 4. Nothing of mine is overwritten: not the mailbox, and not a file that has an attachment's name.
-5. The list shows every message that matches what I typed, and no others.
+5. The list shows every message that matches what I typed, or else says that it may still be
+   missing some. It never has a message that doesn't match what's typed now.
 6. Folding only hides quotations and signatures, and I can always get them back.
 7. A message with a dated separator and a header is listed and opens whole, wherever the one before
    it was cut off.
@@ -16,6 +17,8 @@ None.
    question.
 9. A header that's cut off after its From field never gets the next sender's subject, words or
    attachments.
+10. text: searches the very text that a message and its forwards show me when they're unfolded,
+    however it was encoded.
 
 README.md gives the limits of these, where the mailbox's bytes can't tell.
 
@@ -56,6 +59,31 @@ README.md gives the limits of these, where the mailbox's bytes can't tell.
 - A number from 1 to 31 that's next to a month is that day, or else has to be in the sender or the
   subject. The month may be on either side, as in "marc 14 june". The number isn't the start of a
   year, so "march 20" doesn't list all of March 2019, unless it follows both a day and a month.
+
+### Prefixes
+- What follows a prefix is taken as it's typed, even a comma at its end. A phrase may follow any
+  prefix, an empty one is like none, and whatever follows its closing quote is another word.
+- Invisible characters, such as a space with no width, are ignored after a prefix and in what it
+  names.
+- from: looks in the sender's name and in their address, one at a time. to: looks in the To, Cc and
+  Bcc that the open message shows.
+- A forwarded message's subject isn't a file name. In its header, text: looks at the values of From,
+  To, Cc, Bcc, Reply-To, Date and Subject.
+- Where a line is shown with > at its start, as in HTML, a phrase may either skip such marks or
+  have them. Any other > is ordinary text.
+- to:, text: and file: read the mailbox, so they say "Searching", and stop if it has changed. The
+  other terms only use the list. A search goes on while a message is open, and one that has stopped
+  keeps what it had found.
+- "Searching" is followed by the share that's been read of the messages that fit the other terms.
+- text: is suggested whenever a search that has a plain word is complete and lists nothing.
+
+### Opening a result
+- A message that opens at a match is scrolled no further than puts the match halfway down the
+  screen. It's unfolded if any of that match is in a fold.
+- A forward's header comes before its text, and matches in it are highlighted too. The message's own
+  header isn't searched by text:, so nothing in it is.
+- A text part that's opened by itself, or a forward more than 20 deep, opens as if nothing were
+  sought.
 
 ### A message
 - A version is empty if it has only white space, invisible characters and the > marks of quoting.
