@@ -1,7 +1,9 @@
 // The state of the interface, and what the user can do to it. It knows nothing about the screen.
 import io
+import ./filters
 import ./mailbox { Entry, Index }
 import ./message { Message }
+import ./prefixes { Query }
 import ./reading { Reading }
 import ./saving
 import ./search
@@ -20,19 +22,29 @@ pub type App {
   // The list is never out of date, and each message is searched by its own key.
   claim @keys.value.size == @index.entries.size
     and every at, entry in @index.entries { @keys.value[at].summary == entry.summary }
-  claim @matches.value == search.find(@keys.value, search.parse(@query))
+  claim @matches.value == find(@index.entries, @keys.value, prefixes.parse(@query))
 
   // So it has just the messages that fit every term.
-  claim if search.parse(@query) returns terms {
+  claim if prefixes.parse(@query) returns query and search.parse(query.words) returns terms {
     every at, entry in @index.entries {
-      @matches.value.has(at) == every term in terms { search.fits(entry.summary, term) }
+      @matches.value.has(at)
+        == ((every term in terms { search.fits(entry.summary, term) })
+          and every filter in query.filters { filters.fits(entry.summary, filter) })
     }
   }
 
 pub fn App.new(take index: Index) -> App {
   keys = index.entries.map(entry => search.Key.new(entry.summary))
-  matches = search.find(keys, search.parse(""))
+  matches = find(index.entries, keys, prefixes.parse(""))
   App { index: Frozen.of(index), keys: Frozen.of(keys), matches: Frozen.of(matches) }
+}
+
+// Returns the positions of the entries whose rows fit the query.
+fn find(entries: [Entry], keys: [search.Key], query: Query) -> List<Size> {
+  require keys.size == entries.size
+
+  search.find(keys, search.parse(query.words))
+    .filter(at => query.filters.all(filter => filters.fits(entries[at].summary, filter)))
 }
 
 pub fn App.entry_at(self, row: Size) -> read Entry { @index.entries[@matches.value[row]] }
@@ -41,7 +53,7 @@ pub fn App.entry_at(self, row: Size) -> read Entry { @index.entries[@matches.val
 pub fn App.search(edit self, query: Str) {
   claim @query == query
 
-  @matches = Frozen.of(search.find(@keys.value, search.parse(query)))
+  @matches = Frozen.of(find(@index.entries, @keys.value, prefixes.parse(query)))
   @query = query
   @selected = 0
 }

@@ -1,4 +1,5 @@
 // Builds the parts of messages for tests.
+import codec
 
 pub fn part(content_type: Str, body: Str) -> Text { "Content-Type: {content_type}\n\n{body}" }
 
@@ -29,3 +30,39 @@ pub fn invoice() -> Text {
 }
 
 pub fn stored_invoice() -> Text { "{separator}{invoice()}\n" }
+
+pub fn forward(message: Str) -> Text { part("message/rfc822", message) }
+
+// Four messages, which are listed as C, B, A and D.
+pub fn four_letters() -> Text {
+  to_maya = "To: Maya <maya@ex.org>\n"
+  heating = "The new\nboiler is at the caf=C3=A9.\n\n> Does the old\n> tank leak?"
+  a = "{from_ann}{to_maya}Subject: Re: Heating\n" + multipart("alternative", [
+    "Content-Transfer-Encoding: quoted-printable\n" + part("text/plain; charset=utf-8", heating),
+    part("text/html", "<p>Voucher</p>"),
+  ])
+  b = "{separator}From: Maya <maya@ex.org>\nTo: Bob Stone <bob@ex.org>\n"
+    + "Cc: =?utf-8?Q?Ren=C3=A9e?= <rd@ex.fr>\nDate: 31 Dec 2019 23:00 +0000\nSubject: Papers\n"
+    + multipart("mixed", [
+      part("text/plain", "Both attached."),
+      "Content-Disposition: attachment; filename=notes.txt\n" + part("text/plain", "boiler"),
+      attachment("Tax Return.pdf", "base64", "MTIzNA=="),
+    ])
+  due = codec.base64(`<p class="tank">Your <b>boi</b>ler is due.</p>`)
+  visit = "From: Heat Ltd <info@heat.example>\nSubject: Visit\n" + multipart("related", [
+    multipart("alternative", [
+      part("text/plain", ""),
+      "Content-Transfer-Encoding: base64\n" + part("text/html", due),
+    ]),
+    attachment("quote.pdf", "base64", "NTY3OA=="),
+  ])
+  c = "{separator}From: Bob Stone <bob@ex.org>\n{to_maya}Date: 1 Jan 2020 10:00 +0000\n"
+    + "Subject: Fwd: Visit\n"
+    + multipart("mixed", [
+      part("text/plain", "See below."),
+      attachment("map.png", "7bit", "PNG"),
+      forward(visit),
+    ])
+  d = "From news\nFrom: News <news@ex.org>\n{to_maya}Subject: Boiler offers\n\nSale\n"
+  "{a}\n{b}\n{c}\n{d}\n"
+}

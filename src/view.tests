@@ -5,7 +5,7 @@ import zone { Zone }
 import extra/term_ui as ui
 import extra/tui { Frame }
 import ./mailbox { Index }
-import ./samples { attachment, from_ann, multipart, part, separator, stored_invoice }
+import ./samples { attachment, four_letters, from_ann, multipart, part, separator, stored_invoice }
 
 with Fs, Disk, FileInfo, FileControl = FakeDisk.new()
 
@@ -334,4 +334,32 @@ test "an invitation that's a version of the text isn't selected ahead of an atta
   message = multipart("mixed", [versions, attachment("map.png", "7bit", "PNG")])
   var reader = Reader.new("{from_ann}{message}\n")
   expect reader.press("\rs").contains("Saved map.png")
+}
+
+// Returns which of `four_letters` are on the screen, in order.
+fn letters_on(screen: Str) -> Text {
+  subjects = [("Re: Heating", "A"), ("Papers", "B"), ("Fwd: Visit", "C"), ("Boiler offers", "D")]
+  screen.lines()
+    .filter_map(row => subjects.first_where(((subject, _)) => row.contains(subject))?.1)
+    .join("")
+}
+
+fn listed(query: Str) -> Text {
+  var reader = Reader.new(four_letters())
+  letters_on(reader.press(query))
+}
+
+test "words with no prefix look in the sender, the subject and the date" {
+  expect listed("") == "CBAD" and listed("boiler") == "D" and listed("re:") == "A"
+}
+
+test "from: looks in the sender's name and address, and subject: in the subject" {
+  expect listed("from:maya") == "B" and listed("subject:boiler") == "D"
+  expect listed(each("from:ANN@", `from:"nn le`)) == "A" and listed(`subject:"re: heat"`) == "A"
+  expect listed(each("from:boiler", "subject:maya", "from:2019", `from:"lee ann"`)) == ""
+}
+
+test "a minus lists the other messages, and every term has to match" {
+  expect listed("-from:news") == "CBA" and listed("from:ex.org -from:news -subject:fwd") == "BA"
+  expect listed("14 from:ann march") == "A" and listed("boiler from:ann") == ""
 }

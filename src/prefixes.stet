@@ -1,0 +1,54 @@
+// Splits a search into its prefixed terms and its plain words.
+import unicode
+import ./filters { Filter }
+import ./phrases
+
+type Prefix = from | subject
+
+pub data Query {
+  words: Text = "",  // the search as if its prefixed terms weren't there
+  filters: List<Filter> = [],
+}
+
+pub fn parse(typed: Str) -> Query {
+  var query = Query {}, rest = unicode.trim(typed)
+  while not rest.is_empty() {
+    (word, after_word) = cut_word(rest)
+    if word.cut(':') is (name, some(_))
+        and Prefix.from_name(name.trim_prefix("-").lower_ascii()) is some(prefix) {
+      (value, after_value) = cut_value(rest[name.size + 1..])
+      query.add(prefix, phrases.normalize(value), is_negated: name.starts_with("-"))
+      rest = unicode.trim(after_value)
+    } else {
+      query.words.add("{word} ")
+      rest = unicode.trim(after_word)
+    }
+  }
+
+  query
+}
+
+fn cut_word(text: Str) -> (Str, Str) {
+  for (at, char) in unicode.char_indices(text) {
+    if char.is_space() { return (text[..at], text[at..]) }
+  }
+
+  (text, "")
+}
+
+// Returns the word or the phrase at the start of `text`, and what's after it.
+fn cut_value(text: Str) -> (Str, Str) {
+  quoted = text.strip_prefix("\"") else return cut_word(text)
+  (phrase, after) = quoted.cut('"')
+  (phrase, after else "")
+}
+
+fn Query.add(edit self, prefix: Prefix, phrase: Str, is_negated: Bool) {
+  // The rest is still being typed.
+  if phrase.is_empty() { return }
+
+  match prefix {
+    :from => @filters.push(Filter { condition: :sender(phrase), is_negated })
+    :subject => @filters.push(Filter { condition: :subject(phrase), is_negated })
+  }
+}
