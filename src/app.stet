@@ -13,6 +13,7 @@ pub type App {
   pub readonly index: Frozen<Index>,
   keys: Frozen<List<search.Key>>,
   pub readonly query: Text = "",
+  pub readonly has_bad_date: Bool = false,
   pub readonly matches: Frozen<List<Size>>,  // the positions in the index of the listed messages
   pub selected: Size = 0,  // a row of the list
   pub trail: List<Reading> = [],  // the open message, and then each that was opened inside the last
@@ -28,7 +29,8 @@ pub type App {
   claim if prefixes.parse(@query) returns query and search.parse(query.words) returns terms {
     every at, entry in @index.entries {
       @matches.value.has(at)
-        == ((every term in terms { search.fits(entry.summary, term) })
+        == (not query.has_bad_date
+          and (every term in terms { search.fits(entry.summary, term) })
           and every filter in query.filters { filters.fits(entry.summary, filter) })
     }
   }
@@ -43,6 +45,7 @@ pub fn App.new(take index: Index) -> App {
 fn find(entries: [Entry], keys: [search.Key], query: Query) -> List<Size> {
   require keys.size == entries.size
 
+  if query.has_bad_date { return [] }
   search.find(keys, search.parse(query.words))
     .filter(at => query.filters.all(filter => filters.fits(entries[at].summary, filter)))
 }
@@ -53,7 +56,9 @@ pub fn App.entry_at(self, row: Size) -> read Entry { @index.entries[@matches.val
 pub fn App.search(edit self, query: Str) {
   claim @query == query
 
-  @matches = Frozen.of(find(@index.entries, @keys.value, prefixes.parse(query)))
+  parsed = prefixes.parse(query)
+  @matches = Frozen.of(find(@index.entries, @keys.value, parsed))
+  @has_bad_date = parsed.has_bad_date
   @query = query
   @selected = 0
 }

@@ -1,9 +1,23 @@
 // The prefixed terms that a message's row is enough to judge.
+import time
 import ./phrases
 import ./summary { Summary }
 
-pub type Condition = sender(Text) | subject(Text)
+pub type Condition = sender(Text) | subject(Text) | since(Period) | until(Period)
 pub data Filter { condition: Condition, is_negated: Bool }
+
+// The days from `first` to `last`, both included.
+pub data Period { first: time.Date, last: time.Date }
+
+// Reads YYYY, YYYY-MM or YYYY-MM-DD.
+pub fn Period.parse(text: Str) -> Period? {
+  if time.Date.parse(text) is some(day) { return Period { first: day, last: day } }
+  if time.Date.parse("{text}-01") is some(first) {
+    return Period { first, last: first.with_day(31) }
+  }
+
+  Period { first: try time.Date.parse("{text}-01-01"), last: try time.Date.parse("{text}-12-31") }
+}
 
 pub fn fits(summary: Summary, filter: Filter) -> Bool {
   meets(summary, filter.condition) != filter.is_negated
@@ -14,5 +28,7 @@ fn meets(summary: Summary, condition: Condition) -> Bool {
     :sender(phrase) =>
       phrases.is_in(summary.sender, phrase) or phrases.is_in(summary.address, phrase)
     :subject(phrase) => phrases.is_in(summary.subject, phrase)
+    :since(period) => summary.date is some(date) and date >= period.first
+    :until(period) => summary.date is some(date) and date <= period.last
   }
 }

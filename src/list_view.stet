@@ -39,8 +39,14 @@ fn search_box(edit app: App) -> Bool {
 }
 
 fn nothing_found(app: App) {
-  is_empty = app.index.entries.is_empty()
-  ui.label(if is_empty { "This mailbox is empty." } else { "No message matches." })
+  if app.has_bad_date {
+    ui.text("After since: or until:, type a date that exists, as YYYY, YYYY-MM or YYYY-MM-DD.")
+  } else if app.index.entries.is_empty() {
+    ui.label("This mailbox is empty.")
+  } else {
+    ui.label("No message matches.")
+  }
+
   ui.spacer()
 }
 

@@ -1,13 +1,14 @@
 // Splits a search into its prefixed terms and its plain words.
 import unicode
-import ./filters { Filter }
+import ./filters { Condition, Filter, Period }
 import ./phrases
 
-type Prefix = from | subject
+type Prefix = from | subject | since | until
 
 pub data Query {
   words: Text = "",  // the search as if its prefixed terms weren't there
   filters: List<Filter> = [],
+  has_bad_date: Bool = false,
 }
 
 pub fn parse(typed: Str) -> Query {
@@ -50,5 +51,11 @@ fn Query.add(edit self, prefix: Prefix, phrase: Str, is_negated: Bool) {
   match prefix {
     :from => @filters.push(Filter { condition: :sender(phrase), is_negated })
     :subject => @filters.push(Filter { condition: :subject(phrase), is_negated })
+    :since | :until => if Period.parse(phrase) is some(period) {
+      condition: Condition = if prefix is :since { :since(period) } else { :until(period) }
+      @filters.push(Filter { condition, is_negated })
+    } else {
+      @has_bad_date = true
+    }
   }
 }

@@ -24,8 +24,9 @@ test "quotes only make a phrase straight after a prefix" {
 }
 
 test "a prefix alone is ignored" {
-  expect parse(each("", "-") + each("from:", "subject:") + each("", " ", `"`, `""`, `" "`))
-    == Query {}
+  expect parse(
+    each("", "-") + each("from:", "subject:", "since:", "until:") + each("", " ", `"`, `""`, `" "`)
+  ) == Query {}
 }
 
 test "a search with no prefix has the same words as before" (typed: Text) {

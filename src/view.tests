@@ -17,10 +17,14 @@ const page_down = "\x1b[6~"
 
 type Reader { file: io.File, app: App, session: ui.Session }
 
-fn Reader.new(mail: [u8] = sample, size: (Int, Int) = (80, 24)) -> Reader {
+fn Reader.new(
+  mail: [u8] = sample,
+  size: (Int, Int) = (80, 24),
+  local: Zone = Zone.new_utc(),
+) -> Reader {
   Fs.files["mail"] = copy mail
   file = io.open("mail")
-  app = App.new(Index.new(file, Zone.new_utc()))
+  app = App.new(Index.new(file, local))
   Reader { file, app, session: ui.Session.new(size) }
 }
 
@@ -362,4 +366,22 @@ test "from: looks in the sender's name and address, and subject: in the subject"
 test "a minus lists the other messages, and every term has to match" {
   expect listed("-from:news") == "CBA" and listed("from:ex.org -from:news -subject:fwd") == "BA"
   expect listed("14 from:ann march") == "A" and listed("boiler from:ann") == ""
+}
+
+test "since: and until: include all of their period, and a message with no date fits neither" {
+  expect listed("since:2019-12") == "CB" and listed("until:2019") == "BA"
+  expect listed("since:2019-03-14 until:2019-03-14") == "A"
+  expect listed("-since:2020") == "BAD" and listed("-until:2020") == "D"
+}
+
+test "since: and until: go by the date in the list" {
+  var reader = Reader.new(four_letters(), local: try zone.parse_posix("JST-9"))
+  expect letters_on(reader.press("until:2019")) == "A"
+}
+
+test "a bad date lists nothing, even after a minus, and the screen gives the forms" {
+  var reader = Reader.new(four_letters())
+  screen = reader.press(each("since:2019-02-30", "-until:19", "since:x from:ann until:2020"))
+  expect letters_on(screen) == "" and screen.contains("YYYY, YYYY-MM or YYYY-MM-DD")
+  expect not screen.contains("No message matches.")
 }
