@@ -5,8 +5,13 @@ import ./mailbox { Entry, Index }
 import ./message { Message }
 import ./prefixes { Query }
 import ./reading { Reading }
+import ./results { Results }
 import ./saving
 import ./search
+
+// A mailbox of this size is searched as each key is typed. In a larger one, that could make typing
+// slow, so the search only begins afterward.
+const small_mailbox_bytes = 1 << 20
 
 // The interface copies this at every key, so whatever is large is Frozen.
 pub type App {
@@ -14,7 +19,7 @@ pub type App {
   keys: Frozen<List<search.Key>>,
   pub readonly query: Text = "",
   pub readonly has_bad_date: Bool = false,
-  pub readonly matches: Frozen<List<Size>>,  // the positions in the index of the listed messages
+  pub readonly results: Results,
   pub selected: Size = 0,  // a row of the list
   pub trail: List<Reading> = [],  // the open message, and then each that was opened inside the last
   pub readonly notice: Text = "",  // how the last action went
@@ -23,12 +28,13 @@ pub type App {
   // The list is never out of date, and each message is searched by its own key.
   claim @keys.value.size == @index.entries.size
     and every at, entry in @index.entries { @keys.value[at].summary == entry.summary }
-  claim @matches.value == find(@index.entries, @keys.value, prefixes.parse(@query))
+  claim @results.candidates.value == find(@index.entries, @keys.value, prefixes.parse(@query))
+  claim @results.terms == prefixes.parse(@query).inside_terms
 
-  // So it has just the messages that fit every term.
+  // So its candidates are just the messages whose rows fit every term.
   claim if prefixes.parse(@query) returns query and search.parse(query.words) returns terms {
     every at, entry in @index.entries {
-      @matches.value.has(at)
+      @results.candidates.value.has(at)
         == (not query.has_bad_date
           and (every term in terms { search.fits(entry.summary, term) })
           and every filter in query.filters { filters.fits(entry.summary, filter) })
@@ -37,8 +43,9 @@ pub type App {
 
 pub fn App.new(take index: Index) -> App {
   keys = index.entries.map(entry => search.Key.new(entry.summary))
-  matches = find(index.entries, keys, prefixes.parse(""))
-  App { index: Frozen.of(index), keys: Frozen.of(keys), matches: Frozen.of(matches) }
+  results =
+    Results.new(find(index.entries, keys, prefixes.parse("")), prefixes.parse("").inside_terms)
+  App { index: Frozen.of(index), keys: Frozen.of(keys), results }
 }
 
 // Returns the positions of the entries whose rows fit the query.
@@ -50,21 +57,26 @@ fn find(entries: [Entry], keys: [search.Key], query: Query) -> List<Size> {
     .filter(at => query.filters.all(filter => filters.fits(entries[at].summary, filter)))
 }
 
-pub fn App.entry_at(self, row: Size) -> read Entry { @index.entries[@matches.value[row]] }
+pub fn App.match_count(self) -> Size { @results.matches.value.size }
 
-// Lists the messages that match `query`, and selects the newest.
-pub fn App.search(edit self, query: Str) {
+pub fn App.entry_at(self, row: Size) -> read Entry { @index.entries[@results.matches.value[row]] }
+
+// Drops the last search, begins to list the messages that match `query`, and selects the newest.
+pub fn App.search(edit self, query: Str, file: io.File) {
   claim @query == query
 
   parsed = prefixes.parse(query)
-  @matches = Frozen.of(find(@index.entries, @keys.value, parsed))
+  @results = Results.new(find(@index.entries, @keys.value, parsed), parsed.inside_terms)
   @has_bad_date = parsed.has_bad_date
   @query = query
   @selected = 0
+  if @index.file_size() <= small_mailbox_bytes { @search_further(file) }
 }
 
+pub fn App.search_further(edit self, file: io.File) { @results.step(@index.value, file) }
+
 pub fn App.open_selected(edit self, file: io.File) {
-  if @matches.value.is_empty() { return }
+  if @match_count() == 0 { return }
   source = @index.load(file, @entry_at(@selected)) catch e {
     @notice = "Can't open the message: {e.unquoted()}"
     return

@@ -11,31 +11,44 @@ const columns = [
   ui.TableColumn { title: "Subject", width: :weighted(2) },
 ]
 
+const warning_style = Style { color: :yellow }
+
 pub const help = "↑↓ choose  enter open  esc clear  ctrl+q quit"
 
 pub fn show(edit app: App, file: io.File) {
-  if search_box(edit app) { app.open_selected(file) }
+  if search_box(edit app, file) { app.open_selected(file) }
   ui.separator()
-  if app.matches.value.is_empty() { nothing_found(app) } else { message_table(edit app) }
+  if app.match_count() > 0 { message_table(edit app) }
+  match app.results.progress {
+    :searching => progress(app)
+    :stopped(reason) => ui.text("The search is incomplete, because {reason}.", style: warning_style)
+    :complete => if app.match_count() == 0 { nothing_found(app) }
+  }
 
-  if ui.is_pressed(:escape) { app.search("") }
+  if app.match_count() == 0 { ui.spacer() }
+
+  if ui.is_pressed(:escape) { app.search("", file) }
 }
 
 // Returns true when Enter is pressed.
-fn search_box(edit app: App) -> Bool {
+fn search_box(edit app: App, file: io.File) -> Bool {
   var is_submitted = false
   ui.row(gap: 1, () => {
     ui.label("Search:", style: Style { bold: true })
     var typed = copy app.query
     is_submitted =
       ui.text_input("search", edit typed, placeholder: "a name, a date or subject words")
-    if typed != app.query { app.search(typed) }
+    if typed != app.query { app.search(typed, file) }
 
-    count = "{app.matches.value.size.with_commas()} of {app.index.entries.size.with_commas()}"
+    count = "{app.match_count().with_commas()} of {app.index.entries.size.with_commas()}"
     ui.label(count, style: ui.theme().muted)
   })
 
   is_submitted
+}
+
+pub fn progress(app: App) {
+  ui.label("Searching {app.results.percent_read()}%", style: warning_style)
 }
 
 fn nothing_found(app: App) {
@@ -46,13 +59,11 @@ fn nothing_found(app: App) {
   } else {
     ui.label("No message matches.")
   }
-
-  ui.spacer()
 }
 
 // The search box keeps the focus, so that typing and the arrows both always work.
 fn message_table(edit app: App) {
-  count = app.matches.value.size
+  count = app.match_count()
   app.selected = ui.table_list(
     "messages",
     columns,

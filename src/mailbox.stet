@@ -416,9 +416,15 @@ pub fn Index.load(self, file: io.File, entry: Entry) -> Source {
 
   source.is_open_ended = is_quoted_edge(file, entry.start)
     or @has_quoted_in_body(file, start, cut else counted_end else stored_end, source.bytes)
-  if file.stat() != @stat { fail file.error(:changed) }
+  @check_unchanged(file)
   source
 }
+
+pub fn Index.check_unchanged(self, file: io.File) {
+  if file.stat() != @stat { fail file.error(:changed) }
+}
+
+pub fn Index.file_size(self) -> Int { @stat.size }
 
 fn cut_off(message: [u8]) -> Source {
   bytes = unquote(message)

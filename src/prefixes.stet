@@ -1,13 +1,15 @@
 // Splits a search into its prefixed terms and its plain words.
 import unicode
 import ./filters { Condition, Filter, Period }
+import ./inside
 import ./phrases
 
-type Prefix = from | subject | since | until
+type Prefix = from | to | subject | since | until
 
 pub data Query {
   words: Text = "",  // the search as if its prefixed terms weren't there
   filters: List<Filter> = [],
+  inside_terms: List<inside.Term> = [],
   has_bad_date: Bool = false,
 }
 
@@ -26,6 +28,8 @@ pub fn parse(typed: Str) -> Query {
     }
   }
 
+  // Nothing can be listed, so there's nothing to read.
+  if query.has_bad_date { query.inside_terms.clear() }
   query
 }
 
@@ -50,6 +54,7 @@ fn Query.add(edit self, prefix: Prefix, phrase: Str, is_negated: Bool) {
 
   match prefix {
     :from => @filters.push(Filter { condition: :sender(phrase), is_negated })
+    :to => @inside_terms.push(inside.Term { scope: :recipients, phrase, is_negated })
     :subject => @filters.push(Filter { condition: :subject(phrase), is_negated })
     :since | :until => if Period.parse(phrase) is some(period) {
       condition: Condition = if prefix is :since { :since(period) } else { :until(period) }

@@ -25,7 +25,9 @@ test "quotes only make a phrase straight after a prefix" {
 
 test "a prefix alone is ignored" {
   expect parse(
-    each("", "-") + each("from:", "subject:", "since:", "until:") + each("", " ", `"`, `""`, `" "`)
+    each("", "-")
+      + each("from:", "to:", "subject:", "since:", "until:")
+      + each("", " ", `"`, `""`, `" "`)
   ) == Query {}
 }
 

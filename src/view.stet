@@ -14,9 +14,15 @@ pub fn show(edit app: App, file: io.File, save_folder: Path) {
     false
   })
 
+  // A search goes on between keys, even while a message is open.
+  if app.results.progress is :searching and ui.every("search", 1ms) { app.search_further(file) }
+
   if copy app.trail.last() is some(reading) {
     message_view.show(edit app, reading, save_folder)
-    status_line(app, message_view.help(reading))
+    ui.row(gap: 1, () => {
+      ui.column(width: :fill, () => status_line(app, message_view.help(reading)))
+      if app.results.progress is :searching { list_view.progress(app) }
+    })
   } else {
     list_view.show(edit app, file)
     status_line(app, list_view.help)

@@ -36,6 +36,12 @@ fn Reader.frame_after(edit self, keys: Str) -> Frame {
 // Returns the text on the screen after these keys.
 fn Reader.press(edit self, keys: Str) -> Text { @frame_after(keys).text() }
 
+// Lets a search take its next step, and returns the text on the screen.
+fn Reader.wait(edit self) -> Text {
+  @session.advance(1ms)
+  @press("")
+}
+
 // Returns the list's dated rows after these keys.
 fn Reader.rows_after(edit self, keys: Str) -> List<Text> {
   @press(keys).lines().filter(row => row.starts_with("20")).map(row => row.words().list().join(" "))
@@ -384,4 +390,77 @@ test "a bad date lists nothing, even after a minus, and the screen gives the for
   screen = reader.press(each("since:2019-02-30", "-until:19", "since:x from:ann until:2020"))
   expect letters_on(screen) == "" and screen.contains("YYYY, YYYY-MM or YYYY-MM-DD")
   expect not screen.contains("No message matches.")
+}
+
+test "to: looks in the To, Cc and Bcc fields, one at a time" {
+  expect listed("to:renee") == "B" and listed("to:maya") == "CAD"
+  expect listed("to:maya -from:news") == "CA" and listed("-to:maya") == "B"
+  expect listed("to:") == "CBAD" and listed(each(`to:"ex.org> renee"`, "to:ann", "to:cc")) == ""
+
+  var reader = Reader.new("{from_ann}Bcc: Zoë\nReply-To: Yan\n\nHi\n\n")
+  expect reader.press("to:zoe").contains("1 of 1") and reader.press("\x15to:yan").contains("0 of 1")
+}
+
+// A search takes a few steps to read these. Only the newest and the oldest have a zebra in them.
+fn many_letters() -> Text {
+  List
+    .filled_by(1200, at => {
+      animal = if at is 0 | 1199 { "zebra" } else { "horse" }
+      "{separator}To: {animal}\nSubject: Letter {at}.\n\nA {animal}.\n{"Hay. ".repeat(200)}\n\n"
+    })
+    .join("")
+}
+
+test "matches appear as they're found, and one can be opened meanwhile" {
+  var reader = Reader.new(many_letters())
+  expect reader.press("to:zebra").contains("Searching 0%")
+  expect not reader.press("").contains("No message matches.")
+  screen = reader.wait()
+  expect screen.contains("Searching 41%") and screen.contains("1 of 1,200")
+  expect reader.press("\r").contains("Subject: Letter 1199.")
+  expect reader.wait().contains("Searching 83%")
+  expect reader.press(escape).contains("Searching 83%")
+  expect not reader.wait().contains("Searching") and reader.rows_after("").size == 2
+  expect ui.highlighted_text(reader.frame_after("")).contains("Letter 1199.")
+  expect reader.session.next_timeout() is none
+}
+
+test "the chosen message stays chosen, and one that doesn't match is never listed on the way" {
+  var reader = Reader.new(many_letters())
+  _ = reader.press("-to:zebra")
+  expect not reader.wait().contains("Letter 1199.")
+  _ = reader.press(down + down)
+  expect reader.wait().contains("999 of 1,200") and reader.wait().contains("1,198 of 1,200")
+  expect ui.highlighted_text(reader.frame_after("")).contains("Letter 1196.")
+}
+
+test "changing the search drops the old one, and Esc lists everything at once" {
+  var reader = Reader.new(many_letters())
+  _ = reader.press("to:zebra")
+  expect reader.wait().contains("1 of 1,200")
+  expect reader.press("s").contains("Searching 0%") and reader.rows_after("") == []
+  screen = reader.press(escape)
+  expect screen.contains("1,200 of 1,200") and not screen.contains("Searching")
+  expect reader.wait() == screen
+}
+
+test "if the mailbox has changed, a search that reads it says that it's incomplete" {
+  var reader = Reader.new(four_letters())
+  _ = reader.press("")
+  io.open_to_write("mail").add("more\n")
+  screen = reader.press(each("to:maya", "-to:maya", "from:nobody to:maya"))
+  expect screen.contains("The search is incomplete, because the file has changed.")
+  expect not screen.contains("No message matches.") and letters_on(screen) == ""
+  expect letters_on(reader.press("\x15from:ann")) == "A"
+}
+
+test "if the mailbox can't be read, the search stops and keeps what it has found" {
+  var reader = Reader.new(many_letters())
+  _ = reader.press("to:zebra")
+  _ = reader.wait()
+  Disk.read_at.answer_next(:failed(:denied))
+  screen = reader.wait()
+  expect screen.contains("The search is incomplete, because the file can't be read")
+  expect screen.contains("Letter 1199.") and not screen.contains("Searching")
+  expect reader.wait() == screen
 }
