@@ -3,19 +3,39 @@ import ./mailbox { Source }
 import ./message { Message }
 import ./phrases
 
-pub type Scope = recipients
+const max_forward_depth = 20
+
+pub type Scope = recipients | file_names
 pub data Term { scope: Scope, phrase: Text, is_negated: Bool }
 
 // The message is opened just as it is for the screen, so the two can't disagree.
 pub fn fits(source: Source, terms: [Term]) -> Bool {
   opened = Message.new(source)
-  terms.all(term => has(opened, term) != term.is_negated)
+  terms.all(term => has(opened, 0, term) != term.is_negated)
 }
 
-fn has(opened: Message, term: Term) -> Bool {
+// `depth` is how many forwards deep the message is.
+fn has(opened: Message, depth: Size, term: Term) -> Bool {
   match term.scope {
     :recipients => opened.fields.any(field => {
       field.name is "To" | "Cc" | "Bcc" and phrases.is_in(field.value, term.phrase)
     })
+    :file_names =>
+      find_file(opened, term.phrase) is not none or find_forward(opened, depth, term) is not none
   }
+}
+
+// Returns the first of the message's own parts that has the phrase in its file name.
+fn find_file(opened: Message, phrase: Str) -> Size? {
+  opened.parts.find_where(
+    inner => inner.headers.file_name() is some(name) and phrases.is_in(name, phrase)
+  )
+}
+
+// Returns the first part that's a forwarded message with a match in it, or in its own forwards.
+fn find_forward(opened: Message, depth: Size, term: Term) -> Size? {
+  if depth >= max_forward_depth { return none }
+  opened.parts.find_where(inner => {
+    inner.kind is :forwarded and has(Message.new(inner.forwarded_source()), depth + 1, term)
+  })
 }

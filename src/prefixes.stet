@@ -4,7 +4,7 @@ import ./filters { Condition, Filter, Period }
 import ./inside
 import ./phrases
 
-type Prefix = from | to | subject | since | until
+type Prefix = from | to | subject | file | since | until
 
 pub data Query {
   words: Text = "",  // the search as if its prefixed terms weren't there
@@ -49,13 +49,14 @@ fn cut_value(text: Str) -> (Str, Str) {
 }
 
 fn Query.add(edit self, prefix: Prefix, phrase: Str, is_negated: Bool) {
-  // The rest is still being typed.
-  if phrase.is_empty() { return }
+  // The rest is still being typed. But file: alone asks for any name, as an empty phrase does.
+  if phrase.is_empty() and prefix is not :file { return }
 
   match prefix {
     :from => @filters.push(Filter { condition: :sender(phrase), is_negated })
     :to => @inside_terms.push(inside.Term { scope: :recipients, phrase, is_negated })
     :subject => @filters.push(Filter { condition: :subject(phrase), is_negated })
+    :file => @inside_terms.push(inside.Term { scope: :file_names, phrase, is_negated })
     :since | :until => if Period.parse(phrase) is some(period) {
       condition: Condition = if prefix is :since { :since(period) } else { :until(period) }
       @filters.push(Filter { condition, is_negated })

@@ -23,7 +23,7 @@ test "quotes only make a phrase straight after a prefix" {
   expect parse(`from: "a b"`) == Query { words: `"a b" ` }
 }
 
-test "a prefix alone is ignored" {
+test "a prefix alone is ignored, unless it's file:" {
   expect parse(
     each("", "-")
       + each("from:", "to:", "subject:", "since:", "until:")

@@ -464,3 +464,9 @@ test "if the mailbox can't be read, the search stops and keeps what it has found
   expect screen.contains("Letter 1199.") and not screen.contains("Searching")
   expect reader.wait() == screen
 }
+
+test "file: looks in the names of files, and alone it asks for any" {
+  expect listed(each("file:", `file:""`, "file:.pdf")) == "CB" and listed("-file:") == "AD"
+  expect listed(`file:"tax ret"`) == "B" and listed("file:quote") == "C"
+  expect listed(each("file:boiler", "file:visit", `file:"txt tax"`)) == ""
+}
