@@ -5,7 +5,7 @@ import ./phrases
 
 const max_forward_depth = 20
 
-pub type Scope = recipients | file_names
+pub type Scope = recipients | text | file_names
 pub data Term { scope: Scope, phrase: Text, is_negated: Bool }
 
 // The message is opened just as it is for the screen, so the two can't disagree.
@@ -20,9 +20,16 @@ fn has(opened: Message, depth: Size, term: Term) -> Bool {
     :recipients => opened.fields.any(field => {
       field.name is "To" | "Cc" | "Bcc" and phrases.is_in(field.value, term.phrase)
     })
+    :text => shows(opened, depth, term.phrase) or find_forward(opened, depth, term) is not none
     :file_names =>
       find_file(opened, term.phrase) is not none or find_forward(opened, depth, term) is not none
   }
+}
+
+// Whether the phrase is in the text of one of the message's own parts, or in a forward's header.
+fn shows(opened: Message, depth: Size, phrase: Str) -> Bool {
+  (depth > 0 and opened.header_values().any(value => phrases.is_in(value, phrase)))
+    or opened.sections.any(section => phrases.is_in_lines(section.lines, phrase))
 }
 
 // Returns the first of the message's own parts that has the phrase in its file name.

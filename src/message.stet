@@ -18,7 +18,7 @@ pub type Message {
   pub readonly lines: List<Line>,
   pub readonly roles: List<Role>,  // one for each line
   pub readonly parts: List<Part>,
-  sections: ProofOnly<List<Section>>,  // the parts' texts that the lines came from
+  pub readonly sections: List<Section>,  // the parts' texts that the lines came from
 }
   claim @lines == lines_of(@sections)
   claim @roles.size == @lines.size and are_roles_in(@roles, @sections)
@@ -63,7 +63,7 @@ pub fn Message.new(source: Source) -> Message {
     lines,
     roles,
     parts: part.outline(root, source),
-    sections: proof_only(sections),
+    sections,
   }
 }
 
@@ -81,7 +81,7 @@ pub fn Message.from_part(inner: Part) -> Message? {
     lines,
     roles,
     parts: [],
-    sections: proof_only(sections),
+    sections,
   }
 }
 
@@ -89,6 +89,9 @@ pub fn Message.from_part(inner: Part) -> Message? {
 pub fn Message.has_other_parts(self) -> Bool {
   @parts.size > 1 or @parts.any(inner => inner.is_attachment() or inner.is_other_text())
 }
+
+// The values that its header shows, in their order on the screen.
+pub fn Message.header_values(self) -> List<Text> { @fields.map(field => field.value) + [@subject] }
 
 fn fields_of(headers: mime.Headers) -> List<Field> {
   shown_fields

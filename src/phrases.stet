@@ -1,23 +1,44 @@
 // Finds what follows a prefix, whatever its case, accents and spacing.
 import text_search
 import unicode
+import ./line { Line }
 
 // Returns text in the form in which it's compared.
-pub fn normalize(text: Str) -> Text { Text(text_search.fold(flatten(text)).trim()) }
+pub fn normalize(text: Str) -> Text {
+  Text(text_search.fold(flatten([Line { text }], skips_marks: false)).trim())
+}
 
-// `phrase` has been normalized.
+// Here and below, `phrase` has been normalized.
 pub fn is_in(text: Str, phrase: Str) -> Bool { normalize(text).contains(phrase) }
 
+pub fn is_in_lines(lines: [Line], phrase: Str) -> Bool {
+  readings(lines).any(flat => text_search.fold(flat).contains(phrase))
+}
+
+// Most quote marks are gone from a Line. Those that still begin one, as in HTML, are on the screen,
+// so a phrase may have them or skip them.
+fn readings(lines: [Line]) -> List<Text> {
+  var all: List<Text> = [flatten(lines, skips_marks: false)]
+  if lines.any(shown => unicode.trim(shown.text).starts_with(">")) {
+    all.push(flatten(lines, skips_marks: true))
+  }
+
+  all
+}
+
 // Leaves one space between words, and drops the characters that can't be seen.
-fn flatten(text: Str) -> Text {
-  var flat = "", has_gap = false
-  for char in text.chars {
-    if char.is_space() {
-      has_gap = true
-    } else if not unicode.is_default_ignorable(char) {
-      if has_gap and not flat.is_empty() { flat.push(' ') }
-      has_gap = false
-      flat.push_char(char)
+fn flatten(lines: [Line], skips_marks: Bool) -> Text {
+  var flat = ""
+  for shown in lines {
+    var has_gap = true, may_be_mark = skips_marks
+    for char in shown.text.chars {
+      if char.is_space() or (may_be_mark and char == '>') {
+        has_gap = true
+      } else if not unicode.is_default_ignorable(char) {
+        if has_gap and not flat.is_empty() { flat.push(' ') }
+        (has_gap, may_be_mark) = (false, false)
+        flat.push_char(char)
+      }
     }
   }
 

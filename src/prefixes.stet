@@ -4,7 +4,7 @@ import ./filters { Condition, Filter, Period }
 import ./inside
 import ./phrases
 
-type Prefix = from | to | subject | file | since | until
+type Prefix = from | to | subject | text | file | since | until
 
 pub data Query {
   words: Text = "",  // the search as if its prefixed terms weren't there
@@ -56,6 +56,7 @@ fn Query.add(edit self, prefix: Prefix, phrase: Str, is_negated: Bool) {
     :from => @filters.push(Filter { condition: :sender(phrase), is_negated })
     :to => @inside_terms.push(inside.Term { scope: :recipients, phrase, is_negated })
     :subject => @filters.push(Filter { condition: :subject(phrase), is_negated })
+    :text => @inside_terms.push(inside.Term { scope: :text, phrase, is_negated })
     :file => @inside_terms.push(inside.Term { scope: :file_names, phrase, is_negated })
     :since | :until => if Period.parse(phrase) is some(period) {
       condition: Condition = if prefix is :since { :since(period) } else { :until(period) }

@@ -26,7 +26,7 @@ test "quotes only make a phrase straight after a prefix" {
 test "a prefix alone is ignored, unless it's file:" {
   expect parse(
     each("", "-")
-      + each("from:", "to:", "subject:", "since:", "until:")
+      + each("from:", "to:", "subject:", "text:", "since:", "until:")
       + each("", " ", `"`, `""`, `" "`)
   ) == Query {}
 }

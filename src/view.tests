@@ -448,7 +448,7 @@ test "if the mailbox has changed, a search that reads it says that it's incomple
   var reader = Reader.new(four_letters())
   _ = reader.press("")
   io.open_to_write("mail").add("more\n")
-  screen = reader.press(each("to:maya", "-to:maya", "from:nobody to:maya"))
+  screen = reader.press(each("to:maya", "text:boiler", "-file:", "from:nobody text:boiler"))
   expect screen.contains("The search is incomplete, because the file has changed.")
   expect not screen.contains("No message matches.") and letters_on(screen) == ""
   expect letters_on(reader.press("\x15from:ann")) == "A"
@@ -469,4 +469,15 @@ test "file: looks in the names of files, and alone it asks for any" {
   expect listed(each("file:", `file:""`, "file:.pdf")) == "CB" and listed("-file:") == "AD"
   expect listed(`file:"tax ret"`) == "B" and listed("file:quote") == "C"
   expect listed(each("file:boiler", "file:visit", `file:"txt tax"`)) == ""
+}
+
+test "text: looks in the text that's shown, and in forwards" {
+  expect listed("text:boiler") == "CA" and listed(each("TEXT:CAFE", "text:tank")) == "A"
+  expect listed("text:heat.example") == "C" and listed(each("text:voucher", "text:papers")) == ""
+  expect listed("-text:boiler") == "BD" and listed("-text:") == "CBAD"
+}
+
+test "a phrase goes on over line breaks and quote marks, but not into another part" {
+  expect listed(each(`text:"new boiler"`, `text:"old tank`, "text:boiler text:new")) == "A"
+  expect listed(each(`text:"boiler new"`, `text:"below. your"`)) == ""
 }
