@@ -30,6 +30,14 @@ fn readings(lines: [Line]) -> List<Text> {
 fn flatten(lines: [Line], skips_marks: Bool) -> Text {
   var flat = ""
   for shown in lines {
+    // Most lines can be taken whole, which is several times faster.
+    trimmed = shown.text.trim()
+    if not skips_marks and is_flat(trimmed) {
+      if not flat.is_empty() { flat.push(' ') }
+      flat.add(trimmed)
+      continue
+    }
+
     var has_gap = true, may_be_mark = skips_marks
     for char in shown.text.chars {
       if char.is_space() or (may_be_mark and char == '>') {
@@ -43,6 +51,12 @@ fn flatten(lines: [Line], skips_marks: Bool) -> Text {
   }
 
   flat
+}
+
+const printable = ascii_set_where(byte => byte is ' '..='~')
+
+fn is_flat(text: Str) -> Bool {
+  not text.is_empty() and text.bytes.skip(0, printable) == text.size and not text.contains("  ")
 }
 
 expect normalize(" New\u{a0}\t BOI\u{200b}LÉR \u{200c} x\n") == "new boiler x"

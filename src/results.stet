@@ -31,38 +31,32 @@ pub fn Results.new(take rows: List<Size>, take terms: List<inside.Term>) -> Resu
 // Reads a few more messages. Matches are only added at the end, so each row stays where it is.
 pub fn Results.step(edit self, index: Index, file: io.File) {
   if @progress is not :searching { return }
-  @read_some(index, file) catch e {
-    @progress = :stopped(
-      if e.reason is :changed {
-        "the file has changed"
-      } else {
-        "the file can't be read: {e.unquoted()}"
-      }
-    )
-  }
-}
+  candidates = @candidates.value
+  (end, deadline) =
+    (min(@read_count + step_messages, candidates.size), Clock.monotonic() + step_time)
 
-fn Results.read_some(edit self, index: Index, file: io.File) {
-  deadline = Clock.monotonic() + step_time
-  for _ in 0..step_messages {
-    at = @candidates.value.get(@read_count) else {
-      // There may have been nothing to read, and so nothing to show that the file has changed.
-      index.check_unchanged(file)
-      @progress = :complete
-      return
+  // Each edit of a Frozen list would copy it, so it's copied just once.
+  var matches = copy @matches.value
+  {
+    while @read_count < end and Clock.monotonic() < deadline {
+      at = candidates[@read_count]
+      if inside.fits(index.load(file, index.entries[at]), @terms) { matches.push(at) }
+      @read_count += 1
     }
 
-    @judge_next(index.load(file, index.entries[at]))
-    if Clock.monotonic() >= deadline { return }
+    // There may have been nothing to read, and so nothing to show that the file has changed.
+    index.check_unchanged(file)
+    if @read_count == candidates.size { @progress = :complete }
+  } catch e {
+    @progress = :stopped(reason_for(e))
   }
+
+  @matches = Frozen.of(matches)
 }
 
-fn Results.judge_next(edit self, source: Source) {
-  require @read_count < @candidates.value.size
-
-  at = @candidates.value[@read_count]
-  if inside.fits(source, @terms) { @matches.edit_value(matches => matches.push(at)) }
-  @read_count += 1
+fn reason_for(problem: io.Error) -> Text {
+  if problem.reason is :changed { return "the file has changed" }
+  "the file can't be read: {problem.unquoted()}"
 }
 
 pub fn Results.percent_read(self) -> Int {
