@@ -18,7 +18,7 @@ pub type App {
   pub readonly index: Frozen<Index>,
   keys: Frozen<List<search.Key>>,
   pub readonly query: Text = "",
-  pub readonly has_bad_date: Bool = false,
+  pub readonly parsed: Query = Query {},
   pub readonly results: Results,
   pub selected: Size = 0,  // a row of the list
   pub trail: List<Reading> = [],  // the open message, and then each that was opened inside the last
@@ -67,7 +67,7 @@ pub fn App.search(edit self, query: Str, file: io.File) {
 
   parsed = prefixes.parse(query)
   @results = Results.new(find(@index.entries, @keys.value, parsed), parsed.inside_terms)
-  @has_bad_date = parsed.has_bad_date
+  @parsed = parsed
   @query = query
   @selected = 0
   if @index.file_size() <= small_mailbox_bytes { @search_further(file) }

@@ -13,6 +13,7 @@ const columns = [
 
 const warning_style = Style { color: :yellow }
 
+const prefix_help = `from: to: subject: text: file: since: until:   text:"a phrase"   -from:news`
 pub const help = "↑↓ choose  enter open  esc clear  ctrl+q quit"
 
 pub fn show(edit app: App, file: io.File) {
@@ -26,6 +27,7 @@ pub fn show(edit app: App, file: io.File) {
   }
 
   if app.match_count() == 0 { ui.spacer() }
+  ui.label(prefix_help, style: ui.theme().muted)
 
   if ui.is_pressed(:escape) { app.search("", file) }
 }
@@ -52,12 +54,15 @@ pub fn progress(app: App) {
 }
 
 fn nothing_found(app: App) {
-  if app.has_bad_date {
+  if app.parsed.has_bad_date {
     ui.text("After since: or until:, type a date that exists, as YYYY, YYYY-MM or YYYY-MM-DD.")
   } else if app.index.entries.is_empty() {
     ui.label("This mailbox is empty.")
   } else {
     ui.label("No message matches.")
+    if not app.parsed.words.is_empty() {
+      ui.text("To look inside the messages, type text: before a word.")
+    }
   }
 }
 

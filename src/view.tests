@@ -481,3 +481,17 @@ test "a phrase goes on over line breaks and quote marks, but not into another pa
   expect listed(each(`text:"new boiler"`, `text:"old tank`, "text:boiler text:new")) == "A"
   expect listed(each(`text:"boiler new"`, `text:"below. your"`)) == ""
 }
+
+test "the list's screen shows every prefix in 80 columns" {
+  var reader = Reader.new(many_letters())
+  screen = reader.press(each("", "nothing", "text:zebra"))
+  expect screen.contains("from: to: subject: text: file: since: until:")
+    and screen.contains("-from:news")
+}
+
+test "text: is suggested when plain words find nothing" {
+  var reader = Reader.new(four_letters())
+  query = each("leak", "from:ann leak", "boiler", "text:voucher", "from:nobody")
+  expect reader.press(query).contains("type text: before a word") == query.contains("leak")
+  expect listed("leak") == ""
+}
