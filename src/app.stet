@@ -82,7 +82,7 @@ pub fn App.open_selected(edit self, file: io.File) {
     return
   }
 
-  @trail = [Reading.new(Message.new(source))]
+  @trail = [Reading.seeking(Message.new(source), 0, @results.terms)]
 }
 
 // Opens the selected part in place of its message, and returns whether it could.
@@ -93,7 +93,14 @@ pub fn App.descend(edit self) -> Bool {
     return false
   }
 
-  @trail.push(Reading.new(inner))
+  // The search didn't look in a text part that's opened by itself.
+  opened = if selected.kind is :forwarded {
+    Reading.seeking(inner, @trail.size, @results.terms)
+  } else {
+    Reading.new(inner)
+  }
+
+  @trail.push(opened)
   true
 }
 

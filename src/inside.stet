@@ -14,7 +14,7 @@ pub fn fits(source: Source, terms: [Term]) -> Bool {
   terms.all(term => has(opened, 0, term) != term.is_negated)
 }
 
-// `depth` is how many forwards deep the message is.
+// Here and below, `depth` is how many forwards deep the message is.
 fn has(opened: Message, depth: Size, term: Term) -> Bool {
   match term.scope {
     :recipients => opened.fields.any(field => {
@@ -45,4 +45,22 @@ fn find_forward(opened: Message, depth: Size, term: Term) -> Size? {
   opened.parts.find_where(inner => {
     inner.kind is :forwarded and has(Message.new(inner.forwarded_source()), depth + 1, term)
   })
+}
+
+// Returns the terms that opening a message leads to, in the order in which they were typed.
+fn sought(terms: [Term], scope: Scope, depth: Size) -> List<Term> {
+  if depth > max_forward_depth { return [] }
+  terms.filter(term => term.scope == scope and not term.is_negated)
+}
+
+// Returns the file that was sought, or else the forward that leads to it or to the text.
+pub fn part_to_choose(opened: Message, depth: Size, terms: [Term]) -> Size? {
+  if sought(terms, :file_names, depth).first() is some(term)
+      and (find_file(opened, term.phrase) else find_forward(opened, depth, term)) is some(at) {
+    return at
+  }
+
+  text_terms = sought(terms, :text, depth)
+  first = try text_terms.first()
+  if shows(opened, depth, first.phrase) { none } else { find_forward(opened, depth, first) }
 }

@@ -1,5 +1,6 @@
 // A message that's open, and how the user is looking at it.
 import ./folding { Row }
+import ./inside
 import ./line
 import ./message { Message }
 import ./part { Part }
@@ -29,6 +30,16 @@ pub fn Reading.new(take message: Message) -> Reading {
   rows = folding.rows_of(message.roles, is_folded)
   selected_part = message.parts.find_where(inner => inner.is_attachment()) else 0
   Reading { message: Frozen.of(message), can_fold, is_folded, rows: Frozen.of(rows), selected_part }
+}
+
+// Opens a message that's `depth` forwards deep at what the terms sought.
+pub fn Reading.seeking(take message: Message, depth: Size, terms: [inside.Term]) -> Reading {
+  var reading = Reading.new(message)
+  if inside.part_to_choose(reading.message.value, depth, terms) is some(at) {
+    reading.selected_part = at
+  }
+
+  reading
 }
 
 fn has_own_words(message: Message) -> Bool {

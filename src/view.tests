@@ -5,7 +5,9 @@ import zone { Zone }
 import extra/term_ui as ui
 import extra/tui { Frame }
 import ./mailbox { Index }
-import ./samples { attachment, four_letters, from_ann, multipart, part, separator, stored_invoice }
+import ./samples {
+  attachment, forward, four_letters, from_ann, multipart, part, separator, stored_invoice,
+}
 
 with Fs, Disk, FileInfo, FileControl = FakeDisk.new()
 
@@ -494,4 +496,59 @@ test "text: is suggested when plain words find nothing" {
   query = each("leak", "from:ann leak", "boiler", "text:voucher", "from:nobody")
   expect reader.press(query).contains("type text: before a word") == query.contains("leak")
   expect listed("leak") == ""
+}
+
+test "after file:, s saves the file that was sought, even in a forward" {
+  var reader = Reader.new(four_letters())
+  expect reader.press("file:\"tax ret\"\rs").contains("Saved Tax Return.pdf")
+  expect reader.press("q\x15file:quote\r\rs").contains("Saved quote.pdf")
+  expect io.read("out/Tax Return.pdf") == "1234" and io.read("out/quote.pdf") == "5678"
+}
+
+// Returns the row that's chosen among the parts.
+fn chosen_part(frame: Frame) -> Text { Text(ui.highlighted_text(frame).lines().last() else "") }
+
+test "if the text is only in a forward, that's chosen" {
+  var reader = Reader.new(four_letters())
+  expect chosen_part(reader.frame_after("text:boiler\r")).contains("Visit (forwarded message)")
+}
+
+// A message that has a map, a forward with a horse, and one that leads to a zebra and a plan.
+fn nested_letter() -> Text {
+  (map, plan) = (attachment("map.png", "7bit", "x"), attachment("plan.pdf", "7bit", "x"))
+  deep =
+    multipart("related", [part("text/plain", "zebra"), attachment("key.png", "7bit", "x"), plan])
+  second =
+    multipart("parallel", [attachment("old.png", "7bit", "x"), forward("Subject: Deep\n{deep}")])
+  parts = [
+    part("text/plain", "Hello"),
+    map,
+    forward("Subject: First\n\nHello horse"),
+    forward("Subject: Second\n{second}"),
+    attachment("last.png", "7bit", "x"),
+  ]
+  "{from_ann}{multipart("mixed", parts)}\n"
+}
+
+test "the first term of each kind chooses the part, and file: comes before text:" {
+  (query, chosen) = each(
+    ("text:horse text:zebra", "First"),
+    ("text:zebra text:horse", "Second"),
+    ("text:hello text:zebra", "map.png"),
+    ("text:second", "Second"),
+    ("text:horse file:last", "last.png"),
+    ("text:horse file:plan", "Second"),
+    ("file:l file:plan", "last.png"),
+    ("-file:zzz -text:zzz text: text:horse", "First"),
+    ("-text:zzz to: from:ann", "map.png"),
+  )
+  var reader = Reader.new(nested_letter())
+  expect chosen_part(reader.frame_after("{query}\r")).contains(chosen)
+}
+
+test "the same happens in each forward on the way down" {
+  (query, last) = each(("text:zebra", "key.png"), ("file:plan", "plan.pdf"))
+  var reader = Reader.new(nested_letter())
+  expect chosen_part(reader.frame_after("{query}\r\r")).contains("Deep")
+  expect chosen_part(reader.frame_after("\r")).contains(last)
 }
