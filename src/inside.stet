@@ -48,7 +48,7 @@ fn find_forward(opened: Message, depth: Size, term: Term) -> Size? {
 }
 
 // Returns the terms that opening a message leads to, in the order in which they were typed.
-fn sought(terms: [Term], scope: Scope, depth: Size) -> List<Term> {
+pub fn sought(terms: [Term], scope: Scope, depth: Size) -> List<Term> {
   if depth > max_forward_depth { return [] }
   terms.filter(term => term.scope == scope and not term.is_negated)
 }

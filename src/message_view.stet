@@ -1,5 +1,6 @@
 // An open message.
 import printf
+import text_search { Span }
 import unicode
 import extra/term_ui as ui
 import extra/tui { Style }
@@ -13,6 +14,7 @@ import ./reading { Reading }
 const quote_style = Style { color: :magenta }
 const fold_style = Style { color: :magenta, italic: true }
 const warning_style = Style { color: :yellow }
+const match_style = Style { color: :yellow, reverse: true }
 
 // A deeper quotation or part isn't indented any further, so that there's still room for its text.
 const max_levels = 8
@@ -43,7 +45,7 @@ pub fn show(edit app: App, reading: Reading, save_folder: Path) {
   // The first item is the header, which scrolls with the text.
   rows = reading.rows.value
   ui.scroll_list("text", rows.size + 1, item => {
-    if item == 0 { header(reading.message) } else { text_row(reading.message, rows[item - 1]) }
+    if item == 0 { header(reading) } else { text_row(reading, rows[item - 1]) }
   })
 
   if edit app.trail.last() is some(open) {
@@ -130,25 +132,34 @@ fn subject_of(open: Message) -> Str {
   if open.subject.is_empty() { "(no subject)" } else { open.subject }
 }
 
-fn header(open: Message) {
-  for field in open.fields { header_row(field.name, field.value, Style {}) }
-  header_row("Subject", subject_of(open), Style { bold: true })
-  for problem in open.problems { header_row("Problem", problem, warning_style) }
+fn header(reading: Reading) {
+  open = reading.message.value
+  for at, field in open.fields {
+    header_row(field.name, field.value, Style {}, reading.highlights.in_header(at))
+  }
+
+  in_subject = reading.highlights.in_header(open.fields.size)
+  header_row("Subject", subject_of(open), Style { bold: true }, in_subject)
+  for problem in open.problems { header_row("Problem", problem, warning_style, []) }
   ui.separator()
   if open.lines.is_empty() {
     ui.label("There's no text to show.", style: ui.theme().muted)
   }
 }
 
-fn header_row(name: Str, value: Str, style: Style) {
+fn header_row(name: Str, value: Str, style: Style, matches: [Span]) {
   ui.row(gap: 1, () => {
     ui.label("{name}:", style: Style { color: :cyan }, align: :right, width: :fixed(9))
-    ui.text(value, style: style, width: :fill)
+    paragraph(value, style, matches, :fill)
   })
 }
 
-fn text_row(open: Message, row: Row) {
-  if not row.is_fold { return text_line(open.lines[row.start]) }
+fn text_row(reading: Reading, row: Row) {
+  open = reading.message.value
+  if not row.is_fold {
+    return text_line(open.lines[row.start], reading.highlights.in_line(row.start))
+  }
+
   count = row.end - row.start
   what = if open.roles[row.start] is :signature {
     "signature"
@@ -159,10 +170,20 @@ fn text_row(open: Message, row: Row) {
   ui.label("▸ {what}", style: fold_style)
 }
 
-fn text_line(shown: Line) {
-  if shown.depth == 0 { return ui.text(shown.text) }
+fn text_line(shown: Line, matches: [Span]) {
+  if shown.depth == 0 { return paragraph(shown.text, Style {}, matches, :auto) }
   ui.row(() => {
     ui.label("│ ".repeat(min(shown.depth, max_levels)), style: quote_style)
-    ui.text(shown.text, style: quote_style, width: :fill)
+    paragraph(shown.text, quote_style, matches, :fill)
   })
+}
+
+fn paragraph(text: Str, style: Style, matches: [Span], width: ui.Length) {
+  if matches.is_empty() { return ui.text(text, style: style, width: width) }
+  var ranges: List<tui.StyledRange> = [tui.StyledRange { start: 0, end: text.size, style }]
+  for span in matches {
+    ranges.push(tui.StyledRange { start: span.start, end: span.end, style: match_style })
+  }
+
+  ui.styled_text(tui.styled_runs(text, ranges), width: width)
 }

@@ -1,5 +1,6 @@
 // A message that's open, and how the user is looking at it.
 import ./folding { Row }
+import ./highlights { Highlights }
 import ./inside
 import ./line
 import ./message { Message }
@@ -10,6 +11,7 @@ pub type Reading {
   pub readonly can_fold: Bool,
   pub readonly is_folded: Bool,
   pub readonly rows: Frozen<List<Row>>,
+  pub readonly highlights: Frozen<Highlights> = Frozen.of(Highlights {}),
   pub selected_part: Size,
   pub top_item: Size = 0,  // how far it was scrolled when one of its parts was opened
 }
@@ -35,6 +37,8 @@ pub fn Reading.new(take message: Message) -> Reading {
 // Opens a message that's `depth` forwards deep at what the terms sought.
 pub fn Reading.seeking(take message: Message, depth: Size, terms: [inside.Term]) -> Reading {
   var reading = Reading.new(message)
+  sought = inside.sought(terms, :text, depth).map(term => term.phrase)
+  reading.highlights = Frozen.of(Highlights.new(reading.message.value, depth > 0, sought))
   if inside.part_to_choose(reading.message.value, depth, terms) is some(at) {
     reading.selected_part = at
   }

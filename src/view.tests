@@ -552,3 +552,39 @@ test "the same happens in each forward on the way down" {
   expect chosen_part(reader.frame_after("{query}\r\r")).contains("Deep")
   expect chosen_part(reader.frame_after("\r")).contains(last)
 }
+
+// Returns each piece of the screen that's highlighted as a match.
+fn matches_on(frame: Frame) -> List<Text> {
+  frame.runs()
+    .flat_map(row => row.filter(run => run.style.reverse and run.style.color is :yellow))
+    .map(run => run.text)
+}
+
+test "a match is highlighted, and the message still opens folded" {
+  var reader = Reader.new(four_letters())
+  frame = reader.frame_after("text:boiler{down}\r")
+  expect matches_on(frame) == ["boiler"] and frame.text().contains("▸ 2 quoted lines")
+}
+
+test "every match of every text: term is highlighted, in each part and in the folds" {
+  parts = [
+    part("text/plain", "Café, cafe. The new\n\nboiler\n> CAFE"),
+    part("text/html", "<b>Ca</b>fe"),
+  ]
+  var reader = Reader.new("{from_ann}Subject: Cafe\n{multipart("mixed", parts)}\n")
+  frame = reader.frame_after("text:cafe text:\"new boiler\" text:oil -text:zzz lee\r")
+  expect matches_on(frame) == ["Café", "cafe", "new", "boiler", "Cafe"]
+  expect matches_on(reader.frame_after("f")) == ["Café", "cafe", "new", "boiler", "CAFE", "Cafe"]
+}
+
+test "a forward's matches are highlighted when it's opened, in its header too" {
+  var reader = Reader.new(four_letters())
+  expect matches_on(reader.frame_after("text:boiler text:heat text:visit\r")) == []
+  expect matches_on(reader.frame_after("\r")) == ["Heat", "heat", "Visit", "boiler"]
+}
+
+test "nothing is highlighted in an attached file, or after a plain word" {
+  var reader = Reader.new(four_letters())
+  frame = reader.frame_after(each("text:bo file:notes\r\r", "boiler\r"))
+  expect matches_on(frame) == [] and frame.text().contains("oiler")
+}
