@@ -30,6 +30,16 @@ pub fn Highlights.new(opened: Message, is_forward: Bool, sought: [Text]) -> High
   all
 }
 
+pub type Place = in_header(Match) | in_text(Match)
+
+pub fn first_match(opened: Message, is_forward: Bool, phrase: Str) -> Place? {
+  if is_forward and find_in_header(opened, phrase).first() is some(found) {
+    return :in_header(found)
+  }
+
+  :in_text(try find_in_text(opened, phrase).first())
+}
+
 pub fn Highlights.in_header(self, at: Size) -> [Span] { @header.get(at) else [] }
 
 pub fn Highlights.in_line(self, at: Size) -> [Span] { @text.get(at) else [] }

@@ -6,6 +6,7 @@ import extra/term_ui as ui
 import extra/tui { Style }
 import ./app { App }
 import ./folding { Row }
+import ./highlights { Place }
 import ./line { Line }
 import ./message { Message }
 import ./part { Part }
@@ -19,6 +20,8 @@ const match_style = Style { color: :yellow, reverse: true }
 // A deeper quotation or part isn't indented any further, so that there's still room for its text.
 const max_levels = 8
 
+const scrollbar_columns = 1
+const field_indent = 10  // for a field's name, and a space
 const max_title_columns = 60
 const max_part_rows = 7
 
@@ -42,16 +45,28 @@ pub fn help(reading: Reading) -> Text {
 pub fn show(edit app: App, reading: Reading, save_folder: Path) {
   title_bar(app.trail)
 
-  // The first item is the header, which scrolls with the text.
-  rows = reading.rows.value
-  ui.scroll_list("text", rows.size + 1, item => {
-    if item == 0 { header(reading) } else { text_row(reading, rows[item - 1]) }
-  })
+  // Unlike the text's own size, this one doesn't lag behind when another message opens.
+  ui.with_size((columns, height) => {
+    // The first item is the header, which scrolls with the text.
+    rows = reading.rows.value
+    ui.scroll_list("text", rows.size + 1, item => {
+      if item == 0 { header(reading) } else { text_row(reading, rows[item - 1]) }
+    })
 
-  if edit app.trail.last() is some(open) {
-    if reading.message.has_other_parts() { part_list(edit open, reading.message.parts) }
+    edit open = app.trail.last() else return
+    var text_height: Int = height
+    if reading.message.has_other_parts() {
+      part_list(edit open, reading.message.parts)
+      text_height -= min(reading.message.parts.size, max_part_rows) + 1
+    }
+
+    // This can't be done as the message opens, since only a list that's been drawn can scroll.
+    if open.scroll_target.take() is some(target) {
+      scroll_to_match(reading, target, columns - scrollbar_columns, max(text_height, 0) / 2)
+    }
+
     if ui.is_pressed(:char('f')) { toggle_folds(edit open) }
-  }
+  })
 
   if ui.is_pressed(:enter) { descend(edit app) }
   if ui.is_pressed(:escape) or ui.is_pressed(:char('q')) { go_back(edit app) }
@@ -149,7 +164,12 @@ fn header(reading: Reading) {
 
 fn header_row(name: Str, value: Str, style: Style, matches: [Span]) {
   ui.row(gap: 1, () => {
-    ui.label("{name}:", style: Style { color: :cyan }, align: :right, width: :fixed(9))
+    ui.label(
+      "{name}:",
+      style: Style { color: :cyan },
+      align: :right,
+      width: :fixed(field_indent - 1),
+    )
     paragraph(value, style, matches, :fill)
   })
 }
@@ -170,10 +190,12 @@ fn text_row(reading: Reading, row: Row) {
   ui.label("▸ {what}", style: fold_style)
 }
 
+fn quote_bars(shown: Line) -> Text { "│ ".repeat(min(shown.depth, max_levels)) }
+
 fn text_line(shown: Line, matches: [Span]) {
   if shown.depth == 0 { return paragraph(shown.text, Style {}, matches, :auto) }
   ui.row(() => {
-    ui.label("│ ".repeat(min(shown.depth, max_levels)), style: quote_style)
+    ui.label(quote_bars(shown), style: quote_style)
     paragraph(shown.text, quote_style, matches, :fill)
   })
 }
@@ -186,4 +208,63 @@ fn paragraph(text: Str, style: Style, matches: [Span], width: ui.Length) {
   }
 
   ui.styled_text(tui.styled_runs(text, ranges), width: width)
+}
+
+// Scrolls so that at most `margin` rows are above the match. Scrolling back up could lose one
+// that's near the end, so this goes to an earlier item and then only down.
+fn scroll_to_match(reading: Reading, target: Place, columns: Int, margin: Size) {
+  var (item, above) = locate(reading, target, columns)
+  while item > 0 and above < margin {
+    item -= 1
+    above += item_height(reading, item, columns)
+  }
+
+  ui.scroll_to("text", item)
+  ui.scroll_by("text", max(above - margin, 0))
+}
+
+// Returns the item that a match begins in, and how many of that item's rows are above it.
+fn locate(reading: Reading, target: Place, columns: Int) -> (Size, Int) {
+  match target {
+    :in_header(found) => {
+      (values, at) = (reading.message.header_values(), found.start.line)
+      above = values[..at].sum(value => height_of(value, columns - field_indent))
+      (0, above + rows_above(values[at], found.start.offset, columns - field_indent))
+    }
+    :in_text(found) => {
+      shown = reading.message.lines[found.start.line]
+      width = columns - tui.display_width(quote_bars(shown))
+      (reading.row_of(found.start.line) + 1, rows_above(shown.text, found.start.offset, width))
+    }
+  }
+}
+
+fn item_height(reading: Reading, item: Size, columns: Int) -> Int {
+  open = reading.message.value
+  if item == 0 {
+    return (open.header_values() + open.problems).sum(
+      value => height_of(value, columns - field_indent)
+    ) + 1
+  }
+
+  row = reading.rows.value[item - 1]
+  shown = open.lines[row.start]
+  if row.is_fold {
+    1
+  } else {
+    height_of(shown.text, columns - tui.display_width(quote_bars(shown)))
+  }
+}
+
+fn height_of(text: Str, columns: Int) -> Int { rows_above(text, text.size - 1, columns) + 1 }
+
+// Returns how many rows of a paragraph come before the one that has the byte at `offset`.
+fn rows_above(text: Str, offset: Int, columns: Int) -> Int {
+  var end = 0
+  for at, row in tui.wrap([tui.Run { text }], max(columns, 1)) {
+    end += row.sum(run => run.text.size)
+    if end > offset { return at }
+  }
+
+  0
 }

@@ -1,6 +1,6 @@
 // A message that's open, and how the user is looking at it.
 import ./folding { Row }
-import ./highlights { Highlights }
+import ./highlights { Highlights, Place }
 import ./inside
 import ./line
 import ./message { Message }
@@ -13,7 +13,8 @@ pub type Reading {
   pub readonly rows: Frozen<List<Row>>,
   pub readonly highlights: Frozen<Highlights> = Frozen.of(Highlights {}),
   pub selected_part: Size,
-  pub top_item: Size = 0,  // how far it was scrolled when one of its parts was opened
+  pub scroll_target: Place? = none,  // a match, until the screen has scrolled to it
+  pub top_item: Size = 0,            // how far it was scrolled when one of its parts was opened
 }
   claim @rows.value == folding.rows_of(@message.roles, @is_folded)
 
@@ -39,6 +40,18 @@ pub fn Reading.seeking(take message: Message, depth: Size, terms: [inside.Term])
   var reading = Reading.new(message)
   sought = inside.sought(terms, :text, depth).map(term => term.phrase)
   reading.highlights = Frozen.of(Highlights.new(reading.message.value, depth > 0, sought))
+  if sought.first() is some(phrase) {
+    reading.scroll_target = highlights.first_match(reading.message.value, depth > 0, phrase)
+  }
+
+  if reading.scroll_target is some(:in_text(found))
+      and reading.is_folded
+      and reading.message.roles[found.start.line..found.end.line + 1].any(
+        role => role is not :own
+      ) {
+    _ = reading.toggle_folds(0)
+  }
+
   if inside.part_to_choose(reading.message.value, depth, terms) is some(at) {
     reading.selected_part = at
   }
@@ -79,5 +92,9 @@ pub fn Reading.toggle_folds(edit self, row: Size) -> Size {
   kept_line = @rows.value.get(row)?.start else 0
   @is_folded = not @is_folded
   @rows = Frozen.of(folding.rows_of(@message.roles, @is_folded))
-  @rows.value.partition_point(new_row => new_row.end <= kept_line)
+  @row_of(kept_line)
+}
+
+pub fn Reading.row_of(self, line_number: Size) -> Size {
+  @rows.value.partition_point(row => row.end <= line_number)
 }

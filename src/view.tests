@@ -15,6 +15,7 @@ const sample: [u8] = embed "../sample.mbox"
 const down = "\x1b[B"
 const escape = "\x1b"
 const shift_tab = "\x1b[Z"
+const home = "\x1b[H"
 const page_down = "\x1b[6~"
 
 type Reader { file: io.File, app: App, session: ui.Session }
@@ -587,4 +588,59 @@ test "nothing is highlighted in an attached file, or after a plain word" {
   var reader = Reader.new(four_letters())
   frame = reader.frame_after(each("text:bo file:notes\r\r", "boiler\r"))
   expect matches_on(frame) == [] and frame.text().contains("oiler")
+}
+
+test "a match in a fold opens unfolded, and f folds it" {
+  var reader = Reader.new(four_letters())
+  frame = reader.frame_after(each("text:leak", "text:leak text:boiler", `text:"cafe. does"`) + "\r")
+  expect frame.text().contains("│ tank leak?") and matches_on(frame).last() is some("leak" | "Does")
+  expect reader.press("f").contains("▸ 2 quoted lines")
+}
+
+test "only the first term's first match can unfold a message" {
+  var reader = Reader.new(four_letters())
+  expect reader.press(each("text:boiler text:leak", "text:the") + "\r").contains("▸ 2 quoted lines")
+}
+
+test "a long message opens at its match, and Home goes to its header" {
+  text = List.filled_by(400, at => if at == 299 { "a zebra\n" } else { "line {at + 1}\n" }).join("")
+  var reader = Reader.new("{from_ann}Subject: Long\n\n{text}\n")
+  frame = reader.frame_after("text:zebra\r")
+  expect matches_on(frame) == ["zebra"] and frame.text().contains("line 299\n")
+  expect reader.press(home).contains("Subject: Long")
+  expect reader.press("q\x15text:line\r").contains("Subject: Long")
+}
+
+type Filler = word | words | tab | wide | line_break | lines | quote
+type Fillers = List<Filler> where it.size <= 6
+
+fn filled(fillers: [Filler]) -> Text {
+  fillers
+    .map(filler => match filler {
+      :word => Text("hay ")
+      :words => "hay and straw ".repeat(150)
+      :tab => "a\tb ".repeat(90)
+      :wide => "干草".repeat(200) + " "
+      :line_break => Text("\n")
+      :lines => "hay\n".repeat(30)
+      :quote => Text("\n> > ")
+    })
+    .join("")
+}
+
+test "the first match is in view, however the text wraps" (before: Fillers, after: Fillers) {
+  set_time_limit(120s)
+  text = part("text/plain; charset=utf-8", "{filled(before)}zebra {filled(after)}\n")
+  files = List.filled(8, attachment("map.png", "7bit", "x"))
+  (message, keys) = each((text, "\r"), (forward(multipart("mixed", [text] + files)), "\r\r"))
+  var reader = Reader.new("{from_ann}{message}\n", each((80, 24), (33, 13)))
+  expect matches_on(reader.frame_after("text:zebra{keys}")).has("zebra")
+}
+
+test "a match far down a forward's header is in view" {
+  others = "ann@ex.org, ".repeat(300)
+  inner = "To: {others}\nCc: {others}zebra, {others}\n\n{"hay\n".repeat(50)}zebra too"
+  var reader = Reader.new("{from_ann}{forward(inner)}\n\n")
+  frame = reader.frame_after("text:zebra\r\r")
+  expect matches_on(frame) == ["zebra"] and frame.text().contains("zebra,")
 }
