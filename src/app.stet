@@ -8,6 +8,7 @@ import ./reading { Reading }
 import ./results { Results }
 import ./saving
 import ./search
+import ./separators { is_rising }
 
 // A mailbox of this size is searched as each key is typed. In a larger one, that could make typing
 // slow, so the search only begins afterward.
@@ -18,7 +19,7 @@ pub type App {
   pub readonly index: Frozen<Index>,
   keys: Frozen<List<search.Key>>,
   pub readonly query: Text = "",
-  pub readonly parsed: Query = Query {},
+  pub readonly parsed: Query,
   pub readonly results: Results,
   pub selected: Size = 0,  // a row of the list
   pub trail: List<Reading> = [],  // the open message, and then each that was opened inside the last
@@ -29,7 +30,7 @@ pub type App {
   claim @keys.value.size == @index.entries.size
     and every at, entry in @index.entries { @keys.value[at].summary == entry.summary }
   claim @results.candidates.value == find(@index.entries, @keys.value, prefixes.parse(@query))
-  claim @results.terms == prefixes.parse(@query).inside_terms
+  claim @parsed == prefixes.parse(@query) and @results.terms == @parsed.inside_terms
 
   // So its candidates are just the messages whose rows fit every term.
   claim if prefixes.parse(@query) returns query and search.parse(query.words) returns terms {
@@ -43,18 +44,20 @@ pub type App {
 
 pub fn App.new(take index: Index) -> App {
   keys = index.entries.map(entry => search.Key.new(entry.summary))
-  results =
-    Results.new(find(index.entries, keys, prefixes.parse("")), prefixes.parse("").inside_terms)
-  App { index: Frozen.of(index), keys: Frozen.of(keys), results }
+  parsed = prefixes.parse("")
+  results = Results.new(find(index.entries, keys, parsed), parsed.inside_terms)
+  App { index: Frozen.of(index), keys: Frozen.of(keys), parsed, results }
 }
 
 // Returns the positions of the entries whose rows fit the query.
 fn find(entries: [Entry], keys: [search.Key], query: Query) -> List<Size> {
   require keys.size == entries.size
+  claim is_rising(result)
 
   if query.has_bad_date { return [] }
-  search.find(keys, search.parse(query.words))
-    .filter(at => query.filters.all(filter => filters.fits(entries[at].summary, filter)))
+  var found = search.find(keys, search.parse(query.words))
+  found.retain(at => query.filters.all(filter => filters.fits(entries[at].summary, filter)))
+  found
 }
 
 pub fn App.match_count(self) -> Size { @results.matches.value.size }

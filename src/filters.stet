@@ -20,6 +20,11 @@ pub fn Period.parse(text: Str) -> Period? {
 }
 
 pub fn fits(summary: Summary, filter: Filter) -> Bool {
+  // A message with no date is in no period, so only a minus lists it.
+  claim if filter.condition is :since(_) | :until(_) and summary.date is none {
+    result == filter.is_negated
+  }
+
   meets(summary, filter.condition) != filter.is_negated
 }
 

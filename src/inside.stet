@@ -16,6 +16,15 @@ pub fn fits(source: Source, terms: [Term]) -> Bool {
 
 // Here and below, `depth` is how many forwards deep the message is.
 fn has(opened: Message, depth: Size, term: Term) -> Bool {
+  // A message's lines are those of its sections. None of them is passed over, folded or not.
+  spec is_shown = any section in opened.sections { phrases.is_in_lines(section.lines, term.phrase) }
+  claim if term.scope is :text and is_shown { result }
+
+  // Nothing else of a message in the list counts, unless it's in a forward.
+  claim if term.scope is :text and depth == 0 and result {
+    is_shown or any inner in opened.parts { inner.kind is :forwarded }
+  }
+
   match term.scope {
     :recipients => opened.fields.any(field => {
       field.name is "To" | "Cc" | "Bcc" and phrases.is_in(field.value, term.phrase)

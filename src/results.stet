@@ -2,6 +2,7 @@
 import io
 import ./inside
 import ./mailbox { Index, Source }
+import ./separators { is_rising }
 
 // Keys are handled between steps, so a step ends at the first of these that it reaches.
 const step_time = 15ms
@@ -16,10 +17,38 @@ pub type Results {
   pub readonly terms: List<inside.Term>,
   pub readonly matches: Frozen<List<Size>>,
   pub readonly progress: Progress,
-  read_count: Size = 0,  // how many of the candidates have been read
+  read_count: Size = 0,                               // how many of the candidates have been read
+  sources: ProofOnly<List<Source>> = proof_only([]),  // what was read for each of those
+}
+  claim is_rising(@candidates.value) and is_rising(@matches.value)
+  claim if @terms.is_empty() {
+    @matches.value == @candidates.value and @progress is :complete
+  }
+  claim if not @terms.is_empty() {
+    are_sifted(@matches.value, @candidates.value, @read_count, @sources, @terms)
+  }
+
+  // A list that may still be missing a match isn't passed off as complete.
+  claim if @progress is :complete { @terms.is_empty() or @read_count == @candidates.value.size }
+
+// Whether `matches` are just those of the first `count` candidates whose sources fit the terms.
+spec fn are_sifted(
+  matches: [Size],
+  candidates: [Size],
+  count: Int,
+  sources: [Source],
+  terms: [inside.Term],
+) -> Bool {
+  sources.size == count
+    and count <= candidates.size
+    and (every at in matches { candidates[..count].has(at) })
+    and every k in 0..count { matches.has(candidates[k]) == inside.fits(sources[k], terms) }
 }
 
 pub fn Results.new(take rows: List<Size>, take terms: List<inside.Term>) -> Results {
+  proved require is_rising(rows)
+  claim result.candidates.value == rows and result.terms == terms
+
   candidates = Frozen.of(rows)
   if terms.is_empty() {
     return Results { candidates, terms, matches: candidates, progress: :complete }
@@ -30,6 +59,9 @@ pub fn Results.new(take rows: List<Size>, take terms: List<inside.Term>) -> Resu
 
 // Reads a few more messages. Matches are only added at the end, so each row stays where it is.
 pub fn Results.step(edit self, index: Index, file: io.File) {
+  claim @candidates == old @candidates and @terms == old @terms
+  claim @matches.value.starts_with(old @matches.value)
+
   if @progress is not :searching { return }
   candidates = @candidates.value
   (end, deadline) =
@@ -40,7 +72,9 @@ pub fn Results.step(edit self, index: Index, file: io.File) {
   {
     while @read_count < end and Clock.monotonic() < deadline {
       at = candidates[@read_count]
-      if inside.fits(index.load(file, index.entries[at]), @terms) { matches.push(at) }
+      source = index.load(file, index.entries[at])
+      if inside.fits(source, @terms) { matches.push(at) }
+      @sources = proof_only(@sources + [source])
       @read_count += 1
     }
 

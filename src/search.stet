@@ -2,6 +2,7 @@
 import text_search
 import time
 import unicode
+import ./separators { is_rising }
 import ./summary { Summary }
 
 const month_names = [
@@ -168,7 +169,7 @@ pub fn find(keys: [Key], terms: [Term]) -> List<Size> {
   claim every at in result { at < keys.size }
 
   // No message is listed twice or out of order.
-  claim every i in 1..result.size { result[i - 1] < result[i] }
+  claim is_rising(result)
 
   var found = List<Size>()
   for at, key in keys {
