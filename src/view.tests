@@ -644,3 +644,52 @@ test "a match far down a forward's header is in view" {
   frame = reader.frame_after("text:zebra\r\r")
   expect matches_on(frame) == ["zebra"] and frame.text().contains("zebra,")
 }
+
+type Typed = nothing | zebra | no_zebra | horse_in_subject | bad_date
+
+type Move = retype(Typed) | pause | go_down | open_and_close | append_to_mailbox
+type Moves = List<Move> where it.size <= 8
+
+// Returns the search, and the subjects that it should list in `many_letters`.
+fn expected_for(typed: Typed) -> (Text, List<Text>) {
+  (query, keeps_ends, keeps_middle) = match typed {
+    :nothing => ("", true, true)
+    :zebra => ("text:zebra", true, false)
+    :no_zebra => ("-text:zebra", false, true)
+    :horse_in_subject => ("subject:horse -file:", false, false)
+    :bad_date => ("text:zebra -since:1", false, false)
+  }
+
+  numbers = List
+    .filled_by(1200, at => 1199 - at)
+    .filter(at => if at is 0 | 1199 { keeps_ends } else { keeps_middle })
+  (Text(query), numbers.map(at => "Letter {at}."))
+}
+
+test "whatever happens meanwhile, the list has only matches, and has all or says so" (
+  moves: Moves,
+) {
+  set_time_limit(120s)
+  var reader = Reader.new(many_letters()), expected = expected_for(:nothing).1
+  for move in moves {
+    match move {
+      :retype(typed) => {
+        _ = reader.press(escape + expected_for(typed).0)
+        expected = expected_for(typed).1
+      }
+      :pause => _ = reader.wait()
+      :go_down => _ = reader.press(down)
+      :open_and_close => if reader.press("\r").contains("esc back") {
+        _ = reader.wait()
+        _ = reader.press("q")
+      }
+      :append_to_mailbox => io.open_to_write("mail").add("more\n")
+    }
+
+    screen = reader.press("")
+    subjects =
+      List.filled_by(reader.app.match_count(), row => reader.app.entry_at(row).summary.subject)
+    expect expected.starts_with(subjects)
+    expect subjects == expected or screen.contains("Searching") or screen.contains("incomplete")
+  }
+}
