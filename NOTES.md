@@ -78,10 +78,10 @@ README.md gives the limits of these, where the mailbox's bytes can't tell.
 - text: is suggested whenever a search that has a plain word is complete and lists nothing.
 
 ### Opening a result
-- A message that opens at a match is scrolled no further than puts the match halfway down the
-  screen. It's unfolded if any of that match is in a fold.
+- A message stays at its top if the match is in the upper half of the screen, and otherwise scrolls
+  to bring it as near the middle as it can. It's unfolded if any of that match is in a fold.
 - A forward's header comes before its text, and matches in it are highlighted too. The message's own
-  header isn't searched by text:, so nothing in it is.
+  header isn't searched by text:, so nothing is highlighted there.
 - A text part that's opened by itself, or a forward more than 20 deep, opens as if nothing were
   sought.
 

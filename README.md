@@ -28,6 +28,31 @@ A message is listed if every word that you type is in its sender's name, their a
 subject, or describes its date. Case and accents don't matter. In the sample, try `renee`,
 `lunch ann`, `2020`, `2020-06`, `june` or `14 march 2019`.
 
+## Prefixes
+A word may have a prefix. What follows it may be anywhere inside the thing named, and every term has
+to match.
+
+| Prefix | Where it looks |
+|-|-|
+| `from:` | The sender's name or address |
+| `to:` | The To, Cc or Bcc field |
+| `subject:` | The subject |
+| `text:` | The text that the message shows when it's unfolded, but not what's in attached files |
+| `file:` | The file name of any listed part. Alone, it finds every message that has one |
+| `since:`, `until:` | The list's date. They take YYYY, YYYY-MM or YYYY-MM-DD, and include all of it |
+
+Double quotes make a phrase, as in `text:"new boiler"`, which may go on over line breaks and quote
+marks. A minus, as in `-from:news`, lists the messages that the term doesn't. `text:` and `file:`
+also look in forwarded messages, up to 20 deep, and there `text:` includes the header.
+
+`to:`, `text:` and `file:` read the mailbox, so their matches appear as they're found, and the
+screen says "Searching" until that's done. For 100,000 messages in 900 MB, it took 6 seconds and
+47 MB of memory. The keys work meanwhile.
+
+A result opens with each match of `text:` highlighted and the first in view, and with the file that
+you sought chosen, so that s saves it. If the match is in a forward, that's chosen, and Enter leads
+on to it. In the sample, try `text:"catch up"` or `file:menu`.
+
 ## Limits
 Each message in an mbox file begins at a separator, which is a line such as
 `From ann Thu Mar 14 10:00:00 2019`.
@@ -42,6 +67,10 @@ Each message in an mbox file begins at a separator, which is a line such as
   whole if it was cut off just after a blank line, or before it was forwarded. And a file that was
   cut off can take in the next message if that one is missed, or if the cut was just after a quote
   mark and both messages use the same boundary.
+- **A search reads one whole message at a time,** and a key waits for that. It took 0.1 seconds for
+  a 25 MB attachment, and 1.3 seconds and 760 MB for the same inside 20 forwards. Each extra row is
+  read to the end of the message around it, so one that quotes 50,000 separators takes a minute or
+  two to search, though the keys still work.
 
 ## What's proved
 The proofs are about calls that finish, and a mailbox that doesn't change while it's read. That the
@@ -53,12 +82,21 @@ reader doesn't panic on odd mail, and that it notices a changed file, are only t
   on that line. A dated separator above a header is found whatever is before it on its line, unless
   that's only quote marks and the line above has a separator. Only tested: which lines look like a
   separator or count as quoted, each entry's sender, date and subject, and the order of the entries.
-- **Searching.** The list has exactly the messages that match the search as it's typed now, once
-  each and in the index's order. A word matches if it's inside the sender's name, their address or
-  the subject, or begins the date or its month's name, and a day goes with a month on either side of
-  it. Only tested: splitting the search into words, ignoring case and accents, the months' names,
-  and which words can be a day or a month. That a word has no line break in it is checked at run
-  time.
+- **Searching.** Unless a term has to read the mailbox, the list has exactly the messages that match
+  the search as it's typed now, once each and in the index's order. A plain word matches if it's
+  inside the sender's name, their address or the subject, or begins the date or its month's name,
+  and a day goes with a month on either side of it. A bad date lists nothing, and a message with no
+  date fits neither `since:` nor `until:`. Only tested: splitting the search into words, prefixes
+  and phrases, what else `from:`, `subject:`, `since:` and `until:` match, ignoring case and
+  accents, the months' names, and which words can be a day or a month. That a word has no line break
+  in it is checked at run time.
+- **Looking inside.** At each step, the list has just those of the messages read so far that fit
+  every term as it's typed now, once each and in the index's order. It only grows at its end, and
+  isn't marked complete until every message that fits the other terms has been read. `text:` looks
+  in each of the parts' texts that make up an opened message's lines, folded or not, and in a
+  message with no forwards it looks nowhere else. Only tested: that the right bytes are read for
+  each message, comparing a phrase with text, `to:`, `file:`, following forwards, and where a result
+  opens and what's highlighted.
 - **Versions.** However its parts nest, an opened message shows plain text if its body has any that
   isn't empty. It shows HTML only if it has some with no plain version, and it isn't blank if it has
   either. Its lines are the whole texts of some of its own parts. Only tested: splitting a message
