@@ -19,6 +19,8 @@ None.
    attachments.
 10. text: searches the very text that a message and its forwards show me when they're unfolded,
     however it was encoded.
+11. The three counts that a gives add up to the number of the message's attachments.
+12. Pressing a again, with nothing else changed, adds no file to the folder.
 
 README.md gives the limits of these, where the mailbox's bytes can't tell.
 
@@ -112,3 +114,17 @@ README.md gives the limits of these, where the mailbox's bytes can't tell.
   characters become _, and a very long name is shortened. A name that's taken gets " (2)" and so on.
 - A forwarded message with no file name is saved as SUBJECT.eml, and another unnamed part as
   "attachment" with an extension for its type.
+
+### Saving all
+- a saves every listed part, in order, apart from one that only holds others, even if it's marked as
+  an attachment, and text that has neither a file name nor that mark. So it leaves out an unnamed
+  invitation, which s still saves. A text part that's opened by itself has no attachments.
+- An attachment is already there if a file in the folder has exactly its bytes, under its name or
+  that name with any copy's number, even if the earlier copies are gone. A link, or a file that I've
+  renamed, doesn't count.
+- If a message has the same name and bytes twice, the first is saved and the second is already
+  there. The same bytes under another name are saved.
+- A damaged attachment always counts as not saved, even if what's left of it is in the folder.
+- If a can't tell whether an attachment is there, it isn't saved. That's so if the folder can't be
+  listed, or if a file of that name and size can't be read and no other copy matches.
+- If every attachment is damaged, no folder is made.
