@@ -131,6 +131,22 @@ pub fn App.save_part(edit self, folder: Path) {
   @notice = "Saved {name} in {folder.display()}"
 }
 
+// Saves the open message's attachments, and selects the first that couldn't be saved.
+pub fn App.save_all(edit self, folder: Path) {
+  edit open = @trail.last() else return
+  tally = saving.save_all(folder, open.message.parts)
+  if tally.not_saved.first() is some(at) { open.selected_part = at }
+
+  var counts = List<Text>()
+  if tally.saved > 0 { counts.push("{tally.saved} saved") }
+  if tally.not_saved.size > 0 { counts.push("{tally.not_saved.size} not saved") }
+  @notice = if counts.is_empty() {
+    "This message has no attachments."
+  } else {
+    "{counts.join(", ")}, in {folder.display()}"
+  }
+}
+
 pub fn App.salvage_part(edit self, folder: Path) {
   @is_asking_to_salvage = false
   selected = @trail.last()?.part() else return

@@ -71,6 +71,7 @@ pub fn show(edit app: App, reading: Reading, save_folder: Path) {
   if ui.is_pressed(:enter) { descend(edit app) }
   if ui.is_pressed(:escape) or ui.is_pressed(:char('q')) { go_back(edit app) }
   if ui.is_pressed(:char('s')) { app.save_part(save_folder) }
+  if ui.is_pressed(:char('a')) { app.save_all(save_folder) }
   if app.is_asking_to_salvage { salvage_dialog(edit app, save_folder) }
 }
 

@@ -117,6 +117,9 @@ pub fn Part.is_attachment(self) -> Bool {
   @kind is :file | :forwarded or not @title.is_empty() or body.is_attached(@headers)
 }
 
+// Whether it's an attachment that makes one file. A group's parts are each judged by themselves.
+pub fn Part.is_attached_file(self) -> Bool { @kind is not :group and @is_attachment() }
+
 // Whether it's text that's neither plain nor HTML, such as an invitation.
 pub fn Part.is_other_text(self) -> Bool {
   content_type = @headers.content_type()

@@ -66,3 +66,37 @@ pub fn four_letters() -> Text {
   d = "From news\nFrom: News <news@ex.org>\n{to_maya}Subject: Boiler offers\n\nSale\n"
   "{a}\n{b}\n{c}\n{d}\n"
 }
+
+fn both_versions(text: Str) -> Text {
+  multipart("alternative", [part("text/plain", text), part("text/html", "<p>{text}</p>")])
+}
+
+// A stored message from Ann that has these parts.
+pub fn letter(subject: Str, parts: [Text]) -> Text {
+  "{from_ann}Subject: {subject}\n{multipart("mixed", parts)}\n"
+}
+
+pub fn trip() -> Text {
+  letter("Trip", [
+    both_versions("Photos!"),
+    "Content-Disposition: inline; filename=beach.jpg\n" + part("image/jpeg", "111"),
+    "Content-Disposition: attachment; filename=notes.txt\n" + part("text/plain", "222"),
+    attachment("ticket.pdf", "base64", codec.base64("333")),
+  ])
+}
+
+// This is the message that `forwarded_visit` forwards.
+pub fn visit_with_quote() -> Text {
+  "Subject: Visit\n"
+    + multipart("related", [part("text/plain", "Hello"), attachment("quote.pdf", "7bit", "555")])
+}
+
+pub fn forwarded_visit() -> Text {
+  letter("Fwd: Visit", [
+    part("text/plain", "See below."),
+    attachment("map.png", "7bit", "444"),
+    forward(visit_with_quote()),
+  ])
+}
+
+pub fn lunch() -> Text { "{from_ann}Subject: Lunch\n{both_versions("At noon?")}\n" }

@@ -5,6 +5,12 @@ import ./part { Part }
 
 pub data Damaged {}
 
+// How saving all of a message's attachments went.
+pub data Tally {
+  saved: Size = 0,
+  not_saved: List<Size> = [],  // their positions among the parts
+}
+
 // Saves the bytes that were sent, and returns the file's name.
 pub fn save(folder: Path, attachment: Part) -> Text {
   // What's written is this part decoded, and it's never a damaged one.
@@ -37,6 +43,22 @@ pub fn salvage(folder: Path, attachment: Part) -> Text {
 
   bytes = attachment.as_mime().decoded_body_lossy()
   save_under_free_name(folder, file_names.for_part(attachment), ".damaged", bytes)
+}
+
+// Saves each attachment among `parts`, and goes on past any that can't be saved.
+pub fn save_all(folder: Path, parts: [Part]) -> Tally {
+  var tally = Tally {}
+  for at, attachment in parts {
+    if not attachment.is_attached_file() { continue }
+    _ = save(folder, attachment) catch _ {
+      tally.not_saved.push(at)
+      continue
+    }
+
+    tally.saved += 1
+  }
+
+  tally
 }
 
 fn save_under_free_name(folder: Path, wanted: file_names.Name, suffix: Str, bytes: [u8]) -> Text {

@@ -6,7 +6,8 @@ import extra/term_ui as ui
 import extra/tui { Frame }
 import ./mailbox { Index }
 import ./samples {
-  attachment, forward, four_letters, from_ann, multipart, part, separator, stored_invoice,
+  attachment, forward, forwarded_visit, four_letters, from_ann, letter, lunch, multipart, part,
+  separator, stored_invoice, trip,
 }
 
 with Fs, Disk, FileInfo, FileControl = FakeDisk.new()
@@ -18,7 +19,7 @@ const shift_tab = "\x1b[Z"
 const home = "\x1b[H"
 const page_down = "\x1b[6~"
 
-type Reader { file: io.File, app: App, session: ui.Session }
+type Reader { file: io.File, app: App, session: ui.Session, folder: Path }
 
 fn Reader.new(
   mail: [u8] = sample,
@@ -28,12 +29,14 @@ fn Reader.new(
   Fs.files["mail"] = copy mail
   file = io.open("mail")
   app = App.new(Index.new(file, local))
-  Reader { file, app, session: ui.Session.new(size) }
+  Reader { file, app, session: ui.Session.new(size), folder: "out" }
 }
 
 fn Reader.frame_after(edit self, keys: Str) -> Frame {
   @session.send_keys(keys, uses_alt: false)
-  @session.render((edit provider) => with ui.View = edit provider { show(edit @app, @file, "out") })
+  @session.render((edit provider) => with ui.View = edit provider {
+    show(edit @app, @file, @folder)
+  })
 }
 
 // Returns the text on the screen after these keys.
@@ -211,7 +214,7 @@ test "it says why nothing was saved" {
 
 test "no keys at any size of screen cause a panic or change the mailbox" (choices: List<u8>) {
   set_time_limit(120s)
-  keys = ["\r", escape, "\t", shift_tab, down, page_down, "f", "s", "y", "\x7f"]
+  keys = ["\r", escape, "\t", shift_tab, down, page_down, "f", "s", "a", "y", "\x7f"]
   var reader = Reader.new(size: each((80, 24), (12, 4), (1, 1)))
   for choice in choices { _ = reader.press(keys[choice % keys.size]) }
   expect io.read("mail") == sample
@@ -692,4 +695,99 @@ test "whatever happens meanwhile, the list has only matches, and has all or says
     expect expected.starts_with(subjects)
     expect subjects == expected or screen.contains("Searching") or screen.contains("incomplete")
   }
+}
+
+// Returns what the screen's last line says after these keys.
+fn Reader.status_after(edit self, keys: Str) -> Text {
+  Text((@press(keys).lines().last() else "").trim())
+}
+
+// Returns NAME=CONTENTS for each file in the folder, by name.
+fn saved_files() -> List<Text> {
+  io.list_names("out").map(name => "{name}={io.read_text("out/{name}")}")
+}
+
+const trip_files: List<Text> = ["beach.jpg=111", "notes.txt=222", "ticket.pdf=333"]
+
+test "a saves every attachment, whatever is chosen or was sought, and the choice stays" {
+  (keys, chosen) =
+    each(("\r", "beach.jpg"), ("\r{shift_tab}", "text/html"), ("file:ticket\r", "ticket.pdf"))
+  var reader = Reader.new(trip())
+  expect reader.status_after("{keys}a") == "3 saved, in out" and saved_files() == trip_files
+  expect chosen_part(reader.frame_after("")).contains(chosen)
+}
+
+test "a saves a forward whole, and in the forward just its attachments" {
+  var reader = Reader.new(forwarded_visit())
+  outer: List<Text> = ["Visit.eml={samples.visit_with_quote()}", "map.png=444"]
+  expect reader.status_after("\ra") == "2 saved, in out" and saved_files() == outer
+  expect reader.status_after("\t\ra") == "1 saved, in out"
+  expect saved_files() == outer + ["quote.pdf=555"]
+}
+
+test "with nothing to save, a says so and makes no folder" {
+  invitation = "{from_ann}{part("text/calendar", "BEGIN\n")}\n"
+  (mail, keys) = each((lunch(), "\r"), (invitation, "\r"), (trip(), "\r\t\r"))
+  var reader = Reader.new(mail)
+  expect reader.status_after("{keys}a") == "This message has no attachments."
+  expect not io.exists("out")
+}
+
+test "a leaves out only groups, and text that's neither named nor marked as attached" {
+  marked = "Content-Disposition: attachment\n"
+  var reader = Reader.new(letter("Odd", [
+    part("text/calendar", "1"),
+    part("image/png", "2"),
+    part("text/plain; name=named.txt", "3"),
+    marked + part("text/html", "4"),
+    marked + multipart("related", [part("text/plain", "5"), part("image/gif", "6")]),
+    attachment("empty", "7bit", ""),
+  ]))
+  expect reader.status_after("\ra") == "5 saved, in out"
+  expect saved_files()
+    == ["attachment.gif=6", "attachment.html=4", "attachment.png=2", "empty=", "named.txt=3"]
+}
+
+test "a goes on past what's damaged or doesn't fit, without asking, and chooses the first" {
+  (damaged, large) =
+    (attachment("bad", "base64", "QUJD!"), attachment("big", "7bit", "x".repeat(99)))
+  (first, second, chosen) = each((damaged, large, "bad"), (large, damaged, "big"))
+  texts = List.filled(20, part("text/plain", "Hi"))
+  (one, two) = (attachment("one", "7bit", "1"), attachment("two", "7bit", "2"))
+  var reader = Reader.new(letter("Some", [one] + texts + [first, second, two]))
+  Fs.free_bytes = 10
+  expect reader.status_after("\ra") == "2 saved, 2 not saved, in out"
+  expect saved_files() == ["one=1", "two=2"]
+  frame = reader.frame_after("")
+  expect chosen_part(frame).contains(chosen) and not frame.text().contains("is damaged")
+}
+
+test "a makes no folder for a damaged attachment, and s then asks about it" {
+  var reader = Reader.new()
+  expect reader.status_after("bob\ra") == "1 not saved, in out" and not io.exists("out")
+  expect reader.press("s").contains("This attachment is damaged")
+}
+
+test "a saves nothing in the list, or while a question is open" {
+  var reader =
+    Reader.new(letter("Some", [attachment("bad", "base64", "!"), attachment("one", "7bit", "1")]))
+  expect reader.press("a").contains("Search: a") and reader.app.query == "a"
+  expect reader.press("\rsa").contains("This attachment is damaged") and not io.exists("out")
+}
+
+test "a saves 200 attachments" {
+  photos = List.filled_by(200, at => attachment("{at + 1}.jpg", "7bit", "{at + 1}"))
+  var reader = Reader.new(letter("Photos", photos))
+  expect reader.status_after("\ra") == "200 saved, in out" and saved_files().size == 200
+  for number in 1..=200 { expect io.read_text("out/{number}.jpg") == "{number}" }
+}
+
+test "if the folder can't be made, a chooses the first attachment, and s gives the reason" {
+  var reader = Reader.new(trip())
+  reader.folder = "blocked/out"
+  io.save("blocked", "mine")
+  expect chosen_part(reader.frame_after("\r\t")).contains("notes.txt")
+  expect reader.status_after("a") == "3 not saved, in blocked/out"
+  expect chosen_part(reader.frame_after("")).contains("beach.jpg")
+  expect reader.status_after("s").starts_with("Not saved: blocked")
 }
