@@ -139,6 +139,7 @@ pub fn App.save_all(edit self, folder: Path) {
 
   var counts = List<Text>()
   if tally.saved > 0 { counts.push("{tally.saved} saved") }
+  if tally.already_there > 0 { counts.push("{tally.already_there} already there") }
   if tally.not_saved.size > 0 { counts.push("{tally.not_saved.size} not saved") }
   @notice = if counts.is_empty() {
     "This message has no attachments."

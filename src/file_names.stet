@@ -19,6 +19,20 @@ pub fn Name.numbered(self, copy_number: Int) -> Text {
   if copy_number == 1 { @stem + @extension } else { "{@stem} ({copy_number}){@extension}" }
 }
 
+// Returns those of the sorted `names` that are this one with a copy's number.
+pub fn Name.numbered_among(self, names: [Text]) -> List<Text> {
+  start = "{@stem} ("
+  var found = List<Text>()
+  for name in names[names.partition_point(other => other < start)..] {
+    rest = name.strip_prefix(start) else break
+    if rest.cut(')').0.to_int() is some(number) and number > 1 and name == @numbered(number) {
+      found.push(name)
+    }
+  }
+
+  found
+}
+
 table extension_for(content_type: Str) -> Str {
   "message/rfc822" or "message/global" => ".eml"
   "text/plain"                         => ".txt"
@@ -52,3 +66,11 @@ expect from_text("report.v2.pdf").numbered(3) == "report.v2 (3).pdf"
 expect from_text(".profile").numbered(1) == "_profile"
 expect from_text("Re: a/b\u{202e}.eml").numbered(1) == "Re_ a_b_.eml"
 expect from_text("é".repeat(300) + ".pdf").numbered(1) == "é".repeat(80) + ".pdf"
+
+test "a copy's name has just the stem, a number from 2 up and the extension" {
+  others: List<Text> = [
+    "a.b", "a (1).b", "a (02).b", "a (-2).b", "a (2).c", "a (2) (2).b", "b (2).b",
+  ]
+  copies: List<Text> = ["a (10).b", "a (2).b"]
+  expect from_text("a.b").numbered_among((others + copies).sorted()) == copies
+}

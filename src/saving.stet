@@ -1,18 +1,23 @@
 // Saves attachments. This is the only module that writes files.
 import io
-import ./file_names
+import ./copies { Copies }
+import ./file_names { Name }
 import ./part { Part }
 
 pub data Damaged {}
 
+type Outcome = saved | already_there | not_saved
+
 // How saving all of a message's attachments went.
 pub data Tally {
   saved: Size = 0,
+  already_there: Size = 0,
   not_saved: List<Size> = [],  // their positions among the parts
 }
 
-// Saves the bytes that were sent, and returns the file's name.
-pub fn save(folder: Path, attachment: Part) -> Text {
+// Saves the bytes that were sent, and returns the file's name. The search for a free name begins at
+// the copy with `first_number`.
+pub fn save(folder: Path, attachment: Part, first_number: Int = 1) -> Text {
   // What's written is this part decoded, and it's never a damaged one.
   claim before io.save_new(_, bytes, _) {
     not attachment.is_damaged and attachment.exact_bytes() is some(decoded) and bytes == decoded
@@ -34,7 +39,7 @@ pub fn save(folder: Path, attachment: Part) -> Text {
   claim if succeeds { io.save_new returned _ }
 
   bytes = attachment.exact_bytes() else fail Damaged {}
-  save_under_free_name(folder, file_names.for_part(attachment), "", bytes)
+  save_under_free_name(folder, file_names.for_part(attachment), first_number, "", bytes)
 }
 
 // Saves what's left of a damaged attachment, under a name that says so, and returns that name.
@@ -42,28 +47,59 @@ pub fn salvage(folder: Path, attachment: Part) -> Text {
   claim if succeeds { result.ends_with(".damaged") }
 
   bytes = attachment.as_mime().decoded_body_lossy()
-  save_under_free_name(folder, file_names.for_part(attachment), ".damaged", bytes)
+  save_under_free_name(folder, file_names.for_part(attachment), 1, ".damaged", bytes)
 }
 
-// Saves each attachment among `parts`, and goes on past any that can't be saved.
+// Saves each attachment among `parts` that isn't in the folder yet, and goes on past any that can't
+// be saved.
 pub fn save_all(folder: Path, parts: [Part]) -> Tally {
-  var tally = Tally {}
+  // If the folder can't be listed, nothing is saved, since any attachment may be there already.
+  listed: List<Text>? = io.list_names(folder) catch e {
+    if e.reason is :missing { List<Text>() } else { none }
+  }
+
+  var tally = Tally {}, seen = Map<Name, Copies>()
   for at, attachment in parts {
     if not attachment.is_attached_file() { continue }
-    _ = save(folder, attachment) catch _ {
-      tally.not_saved.push(at)
-      continue
+    match save_if_new(folder, attachment, listed, edit seen) {
+      :saved => tally.saved += 1
+      :already_there => tally.already_there += 1
+      :not_saved => tally.not_saved.push(at)
     }
-
-    tally.saved += 1
   }
 
   tally
 }
 
-fn save_under_free_name(folder: Path, wanted: file_names.Name, suffix: Str, bytes: [u8]) -> Text {
+fn save_if_new(
+  folder: Path,
+  attachment: Part,
+  listed: List<Text>?,
+  edit seen: Map<Name, Copies>,
+) -> Outcome {
+  names = listed else return :not_saved
+  bytes = attachment.exact_bytes() else return :not_saved
+  wanted = file_names.for_part(attachment)
+  {
+    edit namesakes = seen.get_or_insert_by(wanted, () => Copies.new(folder, names, wanted))
+    if namesakes.has(bytes) { return :already_there }
+    _ = save(folder, attachment, namesakes.free_number)
+  } catch _ {
+    return :not_saved
+  }
+
+  :saved
+}
+
+fn save_under_free_name(
+  folder: Path,
+  wanted: Name,
+  first_number: Int,
+  suffix: Str,
+  bytes: [u8],
+) -> Text {
   io.make_folders(folder)
-  var copy_number = 1
+  var copy_number = first_number
   loop {
     name = wanted.numbered(copy_number) + suffix
     io.save_new("{folder}/{name}", bytes) catch io.Error { reason: :exists, .. } {

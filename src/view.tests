@@ -791,3 +791,25 @@ test "if the folder can't be made, a chooses the first attachment, and s gives t
   expect chosen_part(reader.frame_after("")).contains("beach.jpg")
   expect reader.status_after("s").starts_with("Not saved: blocked")
 }
+
+test "a again saves nothing, even after the reader is started again" {
+  var reader = Reader.new(trip())
+  expect reader.status_after("\raa") == "3 already there, in out"
+  reader = Reader.new(trip())
+  expect reader.status_after("\ra") == "3 already there, in out" and saved_files() == trip_files
+}
+
+test "a skips what s saved, and s still makes another copy" {
+  var reader = Reader.new(trip())
+  expect reader.status_after("file:ticket\rs") == "Saved ticket.pdf in out"
+  expect reader.status_after("a") == "2 saved, 1 already there, in out"
+  expect reader.status_after("s") == "Saved ticket (2).pdf in out"
+}
+
+test "a gives all three counts, and what's left of a damaged attachment isn't that attachment" {
+  one = attachment("one", "7bit", "1")
+  var reader = Reader.new(letter("Some", [attachment("bad", "base64", "QUJD!"), one, one]))
+  _ = reader.press("\rsy")
+  expect reader.status_after("a") == "1 saved, 1 already there, 1 not saved, in out"
+  expect saved_files() == ["bad.damaged=ABC", "one=1"]
+}
