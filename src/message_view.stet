@@ -26,17 +26,20 @@ const max_title_columns = 60
 const max_part_rows = 7
 
 pub fn help(reading: Reading) -> Text {
-  var keys: List<Text> = ["↑↓ scroll"]
+  // It has to fit in 80 columns, beside a search's progress.
+  is_crowded = reading.can_fold and reading.can_save_all
+  var keys: List<Text> = [if is_crowded { "↑↓" } else { "↑↓ scroll" }]
   if reading.can_fold {
     keys.push(if reading.is_folded { "f unfold" } else { "f fold" })
   }
 
   if reading.part() is some(selected) {
-    keys.push("tab next part")
+    keys.push("tab part")
     if selected.kind is :text | :forwarded { keys.push("enter open") }
     if selected.kind is not :group { keys.push("s save") }
   }
 
+  if reading.can_save_all { keys.push("a save all") }
   keys.push("esc back")
   keys.join("  ")
 }

@@ -9,6 +9,7 @@ import ./part { Part }
 pub type Reading {
   pub readonly message: Frozen<Message>,
   pub readonly can_fold: Bool,
+  pub readonly can_save_all: Bool,
   pub readonly is_folded: Bool,
   pub readonly rows: Frozen<List<Row>>,
   pub readonly highlights: Frozen<Highlights> = Frozen.of(Highlights {}),
@@ -29,10 +30,18 @@ pub fn Reading.new(take message: Message) -> Reading {
   }
 
   can_fold = message.roles.any(role => role is not :own)
+  can_save_all = message.parts.any(inner => inner.is_attached_file())
   is_folded = has_own_words(message)
   rows = folding.rows_of(message.roles, is_folded)
   selected_part = message.parts.find_where(inner => inner.is_attachment()) else 0
-  Reading { message: Frozen.of(message), can_fold, is_folded, rows: Frozen.of(rows), selected_part }
+  Reading {
+    message: Frozen.of(message),
+    can_fold,
+    can_save_all,
+    is_folded,
+    rows: Frozen.of(rows),
+    selected_part,
+  }
 }
 
 // Opens a message that's `depth` forwards deep at what the terms sought.

@@ -813,3 +813,26 @@ test "a gives all three counts, and what's left of a damaged attachment isn't th
   expect reader.status_after("a") == "1 saved, 1 already there, 1 not saved, in out"
   expect saved_files() == ["bad.damaged=ABC", "one=1"]
 }
+
+test "the help offers a only if the open message has an attachment" {
+  (mail, keys, is_offered) = each(
+    (trip(), "\r", true),
+    (trip(), "\r\t\t\t", true),
+    (forwarded_visit(), "\r\t\r", true),
+    (trip(), "", false),
+    (trip(), "\r\t\r", false),
+    (lunch(), "\r", false),
+  )
+  var reader = Reader.new(mail)
+  expect reader.status_after(keys).contains("a save all") == is_offered
+}
+
+test "all of the help fits in 80 columns beside a search's progress" {
+  text = part("text/plain", each("zebra", "zebra\n> quoted"))
+  var reader = Reader.new(many_letters() + letter("Newest", [text, forward("Subject: Hi\n\nHi")]))
+  _ = reader.press("text:zebra")
+  _ = reader.wait()
+  status = reader.status_after("\r")
+  expect status.contains("tab part  enter open  s save  a save all  esc back ")
+  expect status.starts_with("↑↓") and status.ends_with(" Searching 41%")
+}
