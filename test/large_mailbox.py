@@ -31,6 +31,16 @@ ATTACHMENTS = [
     ("delta", "letter.txt", "7bit", b"Dear Ann,\n\nFrom here on \nit's easy.\n"),
 ]
 
+# With the group that holds them, these are as many parts as a message may have. All have one name
+# and size, so each has to be told from every other by its bytes.
+PHOTOS = [b"%04d" % number for number in range(9_999)]
+PHOTO_HEADER = b"--b\nContent-Type: image/jpeg; name=photo.jpg\n\n"
+ALBUM = (
+    b"From x Thu Mar 14 10:00:00 2019\nSubject: echo\nContent-Type: multipart/mixed; boundary=b\n\n"
+    + b"".join(PHOTO_HEADER + photo + b"\n" for photo in PHOTOS)
+    + b"--b--\n\n"
+)
+
 
 def write_mailbox():
     box = mailbox.mbox("attachments.mbox")
@@ -42,7 +52,7 @@ def write_mailbox():
         box.add(message)
     box.close()
     wanted = pathlib.Path("attachments.mbox").read_bytes()
-    before = FILLER * FILLER_MESSAGES + QUOTED * QUOTED_SEPARATORS + CUT_OFF
+    before = ALBUM + FILLER * FILLER_MESSAGES + QUOTED * QUOTED_SEPARATORS + CUT_OFF
     pathlib.Path("large.mbox").write_bytes(before + wanted)
 
 
@@ -54,6 +64,21 @@ def wait_until(terminal, what, is_done):
             output += os.read(terminal, 1 << 16)
 
 
+def save_album(terminal):
+    os.write(terminal, b"\x15echo\ra")
+    for number, photo in enumerate(PHOTOS, 1):
+        saved = pathlib.Path("saved", "photo.jpg" if number == 1 else f"photo ({number}).jpg")
+        wait_until(terminal, saved.name, lambda _: saved.exists())
+        assert saved.read_bytes() == photo, f"{saved.name} isn't what was sent"
+
+    # Only the cells that change are sent, so dismiss the first notice to get the second one whole.
+    os.write(terminal, b"q")
+    wait_until(terminal, "the list", lambda output: b"Search:" in output)
+    os.write(terminal, b"\ra")
+    wait_until(terminal, "the counts", lambda output: b"9999 already there, in saved" in output)
+    assert len(os.listdir("saved")) == len(ATTACHMENTS) + len(PHOTOS)
+
+
 def main():
     write_mailbox()
     child, terminal = pty.fork()
@@ -61,7 +86,7 @@ def main():
         fcntl.ioctl(0, termios.TIOCSWINSZ, struct.pack("HHHH", 24, 80, 0, 0))
         os.execv(os.environ["PROGRAM"], ["mailreader", "large.mbox", "--save-to", "saved"])
 
-    total = FILLER_MESSAGES + QUOTED_SEPARATORS + 1 + len(ATTACHMENTS)
+    total = FILLER_MESSAGES + QUOTED_SEPARATORS + 2 + len(ATTACHMENTS)
     wait_until(terminal, "the list", lambda output: f"of {total:,}".encode() in output)
     for subject, name, _, contents in ATTACHMENTS:
         saved = pathlib.Path("saved", name)
@@ -71,6 +96,7 @@ def main():
         wait_until(terminal, name, lambda _: saved.exists())
         assert saved.read_bytes() == contents, f"{name} isn't what was sent"
 
+    save_album(terminal)
     os.write(terminal, b"\x11")
     wait_until(terminal, "the screen to close", lambda output: b"\x1b[?1049l" in output)
     assert os.waitpid(child, 0)[1] == 0
