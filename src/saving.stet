@@ -53,6 +53,16 @@ pub fn salvage(folder: Path, attachment: Part) -> Text {
 // Saves each attachment among `parts` that isn't in the folder yet, and goes on past any that can't
 // be saved.
 pub fn save_all(folder: Path, parts: [Part]) -> Tally {
+  // Each attachment is counted once, and nothing else is.
+  claim result.saved + result.already_there + result.not_saved.size
+    == parts.count(inner => inner.is_attached_file())
+  claim every at in result.not_saved { at < parts.size and parts[at].is_attached_file() }
+
+  // It only writes by an ordinary save of an attachment, so with none it makes no folder.
+  claim never uses files except [files.read, save]
+  claim before save(_, attachment, _) { attachment.is_attached_file() }
+  claim if not parts.any(inner => inner.is_attached_file()) { save never called }
+
   // If the folder can't be listed, nothing is saved, since any attachment may be there already.
   listed: List<Text>? = io.list_names(folder) catch e {
     if e.reason is :missing { List<Text>() } else { none }
@@ -77,6 +87,15 @@ fn save_if_new(
   listed: List<Text>?,
   edit seen: Map<Name, Copies>,
 ) -> Outcome {
+  claim if result is :saved { io.save_new returned _ }
+
+  // An attachment is never skipped because some other file has its name.
+  claim if result is :already_there {
+    save never called
+      and attachment.exact_bytes() is some(sent)
+      and any io.read(_, _) returned contents { contents == sent }
+  }
+
   names = listed else return :not_saved
   bytes = attachment.exact_bytes() else return :not_saved
   wanted = file_names.for_part(attachment)
