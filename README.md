@@ -21,12 +21,18 @@ time the reader starts. For 400,000 messages in 6 GB, that took 7 seconds and 17
 | | Tab, Shift-Tab | Chooses a part |
 | | Enter | Opens that part, if it's a forwarded message or text |
 | | s | Saves that part |
+| | a | Saves all of the message's attachments that aren't in the folder yet |
 | | Esc or q | Goes back |
 | Anywhere | Ctrl-Q | Quits |
 
 A message is listed if every word that you type is in its sender's name, their address or its
 subject, or describes its date. Case and accents don't matter. In the sample, try `renee`,
 `lunch ann`, `2020`, `2020-06`, `june` or `14 march 2019`.
+
+a never asks anything, and says how it went, as in "2 saved, 1 already there, 1 not saved, in
+attachments". An attachment is already there if a file has its bytes and its name, or that name with
+a number such as " (2)". The first that wasn't saved becomes the chosen part, so that you can try it
+with s, which makes a copy even if there is one.
 
 ## Prefixes
 A word may have a prefix. What follows it may be anywhere inside the thing named, and every term has
@@ -71,6 +77,8 @@ Each message in an mbox file begins at a separator, which is a line such as
   a 25 MB attachment, and 1.3 seconds and 760 MB for the same inside 20 forwards. Each extra row is
   read to the end of the message around it, so one that quotes 50,000 separators takes a minute or
   two to search, though the keys still work.
+- **A key waits until a has finished.** That took 0.1 seconds for 200 small attachments, and up to
+  11 seconds for 9,999.
 
 ## What's proved
 The proofs are about calls that finish, and a mailbox that doesn't change while it's read. That the
@@ -123,6 +131,11 @@ reader doesn't panic on odd mail, and that it notices a changed file, are only t
   forwarded message, quoted-printable, uuencode, finding damage, and saving what's left of a damaged
   part. The tests use generated bytes in each encoding, messages cut off at each byte of an
   attachment, a failing disk, and mail that Python wrote.
+- **Saving all.** The three counts add up to the number of attachments. Only attachments are
+  written, each by an ordinary save, and with none no folder is made. One counts as saved only once
+  a file has been written, and as already there only if a file was read that has exactly its bytes.
+  Only tested: which parts are attachments, which files are compared, and that a copy is always
+  found, so that pressing a again adds no file.
 - **Your files.** The program writes only by making a folder, or a file whose name is free. That it
   stays inside the folder for attachments is checked at run time.
 
