@@ -132,10 +132,10 @@ reader doesn't panic on odd mail, and that it notices a changed file, are only t
   part. The tests use generated bytes in each encoding, messages cut off at each byte of an
   attachment, a failing disk, and mail that Python wrote.
 - **Saving all.** The three counts add up to the number of attachments. Only attachments are
-  written, each by an ordinary save, and with none no folder is made. One counts as saved only once
-  a file has been written, and as already there only if a file was read that has exactly its bytes.
-  Only tested: which parts are attachments, which files are compared, and that a copy is always
-  found, so that pressing a again adds no file.
+  written, each by an ordinary save, and with none no folder is made. One is only skipped as already
+  there if a file was read that has exactly its bytes. Only tested: which parts are attachments,
+  which count each goes in, which files are compared, and that a copy is always found, so that
+  pressing a again adds no file.
 - **Your files.** The program writes only by making a folder, or a file whose name is free. That it
   stays inside the folder for attachments is checked at run time.
 
