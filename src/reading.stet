@@ -69,6 +69,9 @@ pub fn Reading.seeking(take message: Message, depth: Size, terms: [inside.Term])
 }
 
 fn has_own_words(message: Message) -> Bool {
+  claim result
+    == any at, role in message.roles { role is :own and not line.is_blank(message.lines[at].text) }
+
   for at, role in message.roles {
     if role is :own and not line.is_blank(message.lines[at].text) { return true }
   }
