@@ -84,58 +84,59 @@ Each message in an mbox file begins at a separator, which is a line such as
 The proofs are about calls that finish, and a mailbox that doesn't change while it's read. That the
 reader doesn't panic on odd mail, and that it notices a changed file, are only tested.
 
-- **Finding messages.** Each separator in the file begins exactly one entry of the index. Every byte
-  is in exactly one entry, apart from blank space before the first. Nothing that comes before a
-  line, however malformed, changes which separators are found from there on, apart from a quoted one
-  on that line. A dated separator above a header is found whatever is before it on its line, unless
-  that's only quote marks and the line above has a separator. Only tested: which lines look like a
-  separator or count as quoted, each entry's sender, date and subject, and the order of the entries.
-- **Searching.** Unless a term has to read the mailbox, the list has exactly the messages that match
-  the search as it's typed now, once each and in the index's order. A plain word matches if it's
-  inside the sender's name, their address or the subject, or begins the date or its month's name,
-  and a day goes with a month on either side of it. A bad date lists nothing, and a message with no
-  date fits neither `since:` nor `until:`. Only tested: splitting the search into words, prefixes
-  and phrases, what else `from:`, `subject:`, `since:` and `until:` match, ignoring case and
-  accents, the months' names, and which words can be a day or a month. That a word has no line break
-  in it is checked at run time.
-- **Looking inside.** At each step, the list has just those of the messages read so far that fit
-  every term as it's typed now, once each and in the index's order. It only grows at its end, and
-  isn't marked complete until every message that fits the other terms has been read. `text:` looks
-  in each of the parts' texts that make up an opened message's lines, folded or not, and in a
-  message with no forwards it looks nowhere else. Only tested: that the right bytes are read for
-  each message, comparing a phrase with text, `to:`, `file:`, following forwards, and where a result
-  opens and what's highlighted.
+- **Finding messages.** Each separator begins exactly one row, and every byte of the file belongs to
+  exactly one, apart from blank space at its start. However malformed a message is, the separators
+  on later lines are still found, except perhaps a quoted one on the very next line. A dated
+  separator above a header is found even in the middle of a line, unless it's directly under another
+  with only quote marks before it. Only tested: which lines look like a separator or count as
+  quoted, each row's sender, date and subject, and that the newest is first.
+- **Searching.** Without `to:`, `text:` or `file:`, the list has exactly the messages that match
+  what's typed now, once each and in their usual order. A plain word matches if it's inside the
+  sender's name, their address or the subject, or begins the date, or is three or more letters that
+  begin the month's name. A day goes with a month on either side of it. A date that's refused lists
+  nothing, and a message with no date fits neither `since:` nor `until:`. Only tested: splitting the
+  search into words, prefixes and phrases, which dates are refused, what else `from:`, `subject:`,
+  `since:`, `until:` and a minus match, ignoring case and accents, and which words are days or
+  months.
+- **Looking inside.** With `to:`, `text:` or `file:`, the list has just the messages that have been
+  read and judged to match what's typed now, once each and in their usual order. It only grows at
+  its end, and isn't marked complete until every message that fits the other terms has been read.
+  `text:` looks in all of a message's own text, folded or not, and if there are no forwards it looks
+  nowhere else. The rest of the judging is only tested: reading the right message, that every term
+  has to match, a minus, comparing a phrase with text, `to:`, `file:` and following forwards. So are
+  where a result opens and what's highlighted.
 - **Versions.** However its parts nest, an opened message shows plain text if its body has any that
   isn't empty. It shows HTML only if it has some with no plain version, and it isn't blank if it has
-  either. Its lines are the whole texts of some of its own parts. Only tested: splitting a message
+  either. Any part that it shows is its own, and is shown whole. Only tested: splitting a message
   into parts, telling its body from attachments, decoding a part into lines, which characters are
-  blank, and that all the text outside the versions is shown, in order.
-- **Folding.** In an opened message, a folded line is quoted, is at or below Outlook's heading, is
-  blank, or is in a signature: a line of two dashes and at most 20 more, before the next quotation
-  or the end of the part. Every line is in exactly one row, and unfolding gives each line a row of
-  its own. A message opens unfolded if folding would leave only blank lines. In plain text that
-  isn't format=flowed, a line with no > before it is read as unquoted. Only tested: what's quoted in
-  HTML and flowed text, the words of Outlook's "Original Message" line, and that signatures are
-  found at all.
-- **Reading a message back.** A message that ends in a line break, and was stored with a separator,
-  a mark added to each From line and a blank line after it, is read back byte for byte, if any
-  separators in it are quoted. There are three exceptions. One whose Content-Length leads exactly to
-  the end of a message is read as it's stored. The proof leaves out one whose header has a From
-  field on both sides of a separator, and one whose own first line is a quoted separator. Without
-  such a length, a message that has no blank line after it is marked as in doubt. Only tested:
-  recognizing those last two exceptions and how they're read, warning of that doubt, and reading on
-  past a cut in the middle of a line.
-- **Saving.** If a part's body is some bytes as they are, or their Base64 in lines of any length, an
-  ordinary save writes exactly those bytes, and fails only if the disk does or the part was found to
-  be damaged. It never writes a part that was. Only tested: where a part begins and ends, opening a
-  forwarded message, quoted-printable, uuencode, finding damage, and saving what's left of a damaged
-  part. The tests use generated bytes in each encoding, messages cut off at each byte of an
-  attachment, a failing disk, and mail that Python wrote.
+  blank, choosing among several plain versions, and that all the text outside the versions is shown,
+  in order.
+- **Folding.** A line is only folded if it's quoted, is at or below Outlook's heading for an earlier
+  message, is blank, or is in a signature. That's a line of two dashes and at most 20 more, before
+  the next quotation or the end of the part. Unfolding brings back every line, and a message opens
+  unfolded if folding would leave only blank lines. In plain text, a line with no > before it is
+  read as unquoted, unless the text is marked for rewrapping (format=flowed). Only tested: what's
+  quoted in such text and in HTML, the words of Outlook's "Original Message" line, and that
+  signatures are found at all.
+- **Reading a message back.** A mailbox usually stores a message as a separator, its lines with a >
+  added to each From line, and a blank line. Such a message is read back byte for byte, if any
+  separators inside it are quoted. But if its Content-Length leads exactly to the end of a message,
+  it's read as it's stored, with any added >. Without such a length, a message with no blank line
+  after it is marked as perhaps cut off, unless the cut was just after a quote mark. That one runs
+  on into the next message with no warning. Only tested: showing the warning, reading on past a cut
+  in the middle of a line, and reading a message whose first line is a quoted separator or whose
+  header has a From field on both sides of one.
+- **Saving.** A part that was sent unencoded or in Base64 is saved with exactly the bytes that its
+  body holds. That fails only if the disk does, or if the part was found to be damaged, and an
+  ordinary save never writes a damaged one. Only tested: where a part begins and ends, opening a
+  forwarded message, quoted-printable, uuencode, finding damage, saving what's left of a damaged
+  part, and the file's name. The tests use generated bytes in each encoding, messages cut off at
+  each byte of an attachment, a failing disk, and mail that Python wrote.
 - **Saving all.** The three counts add up to the number of attachments. Only attachments are
   written, each by an ordinary save, and with none no folder is made. One is only skipped as already
   there if a file was read that has exactly its bytes. Only tested: which parts are attachments,
-  which count each goes in, which files are compared, and that a copy is always found, so that
-  pressing a again adds no file.
+  that each new and undamaged one does get saved, which count each goes in, which files are
+  compared, and that pressing a again adds no file.
 - **Your files.** The program writes only by making a folder, or a file whose name is free. That it
   stays inside the folder for attachments is checked at run time.
 
