@@ -836,3 +836,22 @@ test "all of the help fits in 80 columns beside a search's progress" {
   expect status.contains("tab part  enter open  s save  a save all  esc back ")
   expect status.starts_with("↑↓") and status.ends_with(" Searching 41%")
 }
+
+test "a message under a separator that has no usual date is listed, found and saved" {
+  line =
+    each("From bob@x.org 2019-03-15T10:00:00Z", "From bob@x.org Fri Mar 15 2019", "From Bob Stone")
+  (before, count) = each((trip(), "2 of 2"), ("", "1 of 1"))
+  var reader = Reader.new("{before}{line}\n{samples.invoice()}\n")
+  expect reader.press("").contains(count) and reader.rows_after("file:bill") == [invoice_row]
+  expect reader.press("\rs").contains("Saved bill.pdf") and saved_files() == ["bill.pdf=1234"]
+}
+
+test "a line of a letter that begins with From doesn't split it" {
+  lines = each("From 9:00 to 17:00\nWhere: the hall", "From here on, it's easy.\nNote: really")
+  parts = [part("text/plain", "Hours:\n\n{lines}"), attachment("a.pdf", "7bit", "1")]
+  var reader = Reader.new(letter("Hours", parts))
+  expect reader.press("").contains("1 of 1")
+  screen = reader.press("\r")
+  expect screen.contains("Hours:\n\n{lines}\n") and not screen.contains("Problem")
+  expect reader.status_after("a") == "1 saved, in out"
+}
