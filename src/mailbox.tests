@@ -228,9 +228,10 @@ test "a separator's date is read in each form that mail programs write" {
 }
 
 // Whether Bob's message has a row, and opens whole, after these bytes. It quotes a separator too.
-fn is_read_after(cut_off: [u8]) -> Bool {
+// `opening` is what's stored above its From field.
+fn is_read_after(cut_off: [u8], opening: Str = separator) -> Bool {
   sent = "From: Bob <bob@ex.org>\nSubject: Invoice\n\n{separator}To: Cy\n\nThe end\n"
-  index = index_of(concat([cut_off, separator, sent.replace("\nFrom ", "\n>From "), "\n"]))
+  index = index_of(concat([cut_off, opening, sent.replace("\nFrom ", "\n>From "), "\n"]))
   file = io.open("mail")
   index.entries.any(entry => {
     source = index.load(file, entry)
@@ -249,6 +250,11 @@ test "wherever a message is cut off, the next is listed and opens whole" {
 
 test "no bytes hide the message that comes straight after them" (pieces: List<Piece>) {
   expect is_read_after(concat([each("", separator), joined(pieces)]))
+}
+
+test "no lines hide a message, whatever its separator says" (pieces: List<Piece>, words: Text) {
+  said = each("Bob Stone", "bob@x.org Fri Mar 15 2019", words.first_bytes(320).replace("\n", ""))
+  expect is_read_after(concat([each("", separator), joined(pieces), "\n"]), "From {said}\n")
 }
 
 test "a row is read past any number of quoted separators in its header" {

@@ -89,3 +89,32 @@ test "a separator is found whatever its sender and date" (sender: Text, day: u8,
   line = "From {address} {weekday} {month} {day % 31 + 1} 23:59:60 {1970 + Int(year)}\n"
   expect is_separator_at(line, 0) and is_separator_at("cut{line}To: bob\n", 3)
 }
+
+// No run of these is a usual date, since none is a day's number.
+table Word  | text: Str {
+  name      | "Bob"
+  address   | "bob@x.org"
+  weekday   | "Fri"
+  month     | "Mar"
+  clock     | "9:00"
+  timestamp | "2019-03-15T10:00:00Z"
+  prose     | "on,"
+}
+
+type Words = List<Word> where it.size <= 8
+
+test "under any undated words, just a mail field makes a separator" (words: Words) {
+  line = "From {words.map(word => word.text).join(" ")}"
+  is_found_above = [
+    "From:", "to: a", "CC: a", "dAtE: a", "Subject: a", "Received: a", "Sender: a", "Status: a",
+    "Return-Path: a", "x-: a",
+  ]
+  is_found_if_short = ["Where: a", "Note: a-b", "Bcc: a", "Tom: a", "Dates: a", "http://x.org"]
+  is_never_found = ["", "To", "To : a", " To: a", "-To: a", "Dear Mary-Ann: a", "1-2: a"]
+  ending = each("\n", "\r\n")
+  for next in is_found_above { expect offsets("{line}{ending}{next}{ending}") == [0] }
+  for next in is_never_found { expect offsets("{line}{ending}{next}{ending}") == [] }
+  for next in is_found_if_short {
+    expect offsets("{line}{ending}{next}{ending}").has(0) == (words.size <= 1)
+  }
+}
