@@ -11,8 +11,8 @@ None.
 5. The list shows every message that matches what I typed, or else says that it may still be
    missing some. It never has a message that doesn't match what's typed now.
 6. Folding only hides quotations and signatures, and I can always get them back.
-7. A message with a dated separator and a header is listed and opens whole, wherever the one before
-   it was cut off.
+7. A message that has a separator by the rules below is listed and opens whole, however malformed
+   the one before it is. With a dated separator and a header, that's wherever that one was cut off.
 8. A whole attachment that quotes a separator among a message's parts saves exactly, with no
    question.
 9. A header that's cut off after its From field never gets the next sender's subject, words or
@@ -26,8 +26,11 @@ README.md gives the limits of these, where the mailbox's bytes can't tell.
 
 ## Other rules
 ### The mailbox
-- A message begins at a "From " line that has a date. An odd one, such as "From root", counts if it
-  begins a line and a header field follows it.
+- A message begins at a "From " line that has the usual date. One with at most one more word, such
+  as "From root", counts if it begins a line and a header field follows it.
+- A line that begins "From ", with several more words and no usual date, is a separator just if the
+  next line is a mail field. That's From, To, Cc, Date, Subject, Received, Sender or Status, in any
+  case, or a field with -, _ or . in its name.
 - A dated separator in the middle of a line counts too, if a header field follows, since the message
   before may have been cut off. That message is still read on past it, with a warning, unless its
   parts never close, and a part that spans the place counts as damaged. So it may show the next

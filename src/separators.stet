@@ -12,6 +12,8 @@ const reach = 1024
 pub const weekdays = ["Mon", "Tue", "Wed", "Thu", "Fri", "Sat", "Sun"]
 const months = ["Jan", "Feb", "Mar", "Apr", "May", "Jun", "Jul", "Aug", "Sep", "Oct", "Nov", "Dec"]
 const field_name_bytes = ascii_set_where(c => c is 'a'..='z' | 'A'..='Z' | '0'..='9' | '-')
+const mail_fields = ["From", "To", "Cc", "Date", "Subject", "Received", "Sender", "Status"]
+const name_joiners = ascii_set("-_.")
 const quote_marks = ascii_set("> `'\"")
 
 fn is_number(word: [u8]) -> Bool { not word.is_empty() and word.all(byte => byte.is_digit()) }
@@ -36,10 +38,16 @@ fn has_date(words: [[u8]]) -> Bool {
   false
 }
 
-fn begins_with_field(line: [u8]) -> Bool {
-  line.first() is some(first)
-    and first.is_letter()
-    and line.get(line.skip(0, field_name_bytes)) == ':'
+// Returns the name of the field that the line begins with, if any.
+fn field_name(line: [u8]) -> [u8]? {
+  size = line.skip(0, field_name_bytes)
+  if (try line.first()).is_letter() and line.get(size) == ':' { line[..size] } else { none }
+}
+
+// Prose may begin with "Where:" or "Note:", but seldom with one of these.
+fn is_mail_field(name: [u8]) -> Bool {
+  name.find_in(name_joiners) is not none
+    or mail_fields.any(known => name.equals_no_case_ascii(known))
 }
 
 // How much some text looks like a separator line.
@@ -49,15 +57,12 @@ type Likeness = unlike | odd_before_header | dated | dated_before_header
 fn likeness(ahead: [u8]) -> Likeness {
   (line, some(next_line)) = ahead.cut('\n') else return :unlike
   words = line.words().list()
-  has_header = begins_with_field(next_line)
+  field = field_name(next_line)
   if has_date(words) {
-    return if has_header { :dated_before_header } else { :dated }
+    return if field is none { :dated } else { :dated_before_header }
   }
 
-  if has_header and (words.size <= 1 or words.any(word => is_time(word))) {
-    return :odd_before_header
-  }
-
+  if field is some(name) and (words.size <= 1 or is_mail_field(name)) { return :odd_before_header }
   :unlike
 }
 
