@@ -855,3 +855,13 @@ test "a line of a letter that begins with From doesn't split it" {
   expect screen.contains("Hours:\n\n{lines}\n") and not screen.contains("Problem")
   expect reader.status_after("a") == "1 saved, in out"
 }
+
+test "a message is listed and opens whole, whatever marks its first field's name has" {
+  before = each("See you at{separator}", "See you at noon.\n\nFrom root\n")
+  field = each("X_Spam: no", "X.Spam: no", "X+Spam: no")
+  var reader = Reader.new("{from_ann}Subject: Lunch\n\n{before}{field}\n{samples.invoice()}\n")
+  expect reader.rows_after("") == [invoice_row, "2019-03-14 Ann Lee Lunch"]
+  screen = reader.press("\r")
+  expect screen.contains("Bob's words") and not screen.contains("Problem")
+  expect reader.press("s").contains("Saved bill.pdf") and saved_files() == ["bill.pdf=1234"]
+}
