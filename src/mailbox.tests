@@ -257,6 +257,11 @@ test "no lines hide a message, whatever its separator says" (pieces: List<Piece>
   expect is_read_after(concat([each("", separator), joined(pieces), "\n"]), "From {said}\n")
 }
 
+test "a message opens whole after a cut, whatever its first field is called" {
+  mark = Char(u8(each(33..=126)))
+  expect is_read_after("{separator}From: Ann\n\nSee you at", "{separator}X{mark}Spam: no\n")
+}
+
 test "a row is read past any number of quoted separators in its header" {
   quoting = "X-Was:\n {separator}".repeat(20)
   expect subjects("{separator}{quoting}Subject: late\n\n").last() == "late"

@@ -118,3 +118,18 @@ test "under any undated words, just a mail field makes a separator" (words: Word
     expect offsets("{line}{ending}{next}{ending}").has(0) == (words.size <= 1)
   }
 }
+
+test "wherever a separator needs a field, its name is a letter and then any visible ASCII" {
+  byte = u8(each(0..256))
+  dated = "From bob Wed Mar 13 09:00:00 2019\n"
+  for before in ["cut{dated}", "\n>{dated}", "From root\n", "From Bob Stone\n"] {
+    at = try before.bytes.find('F')
+
+    // A colon just ends the name sooner.
+    expect offsets(concat([before, "X-", [byte], "a: no\n"])).has(at) == (byte is '!'..='~')
+    expect offsets(concat([before, [byte], "-a: no\n"])).has(at) == byte.is_letter()
+  }
+
+  expect (second_separator_marks(concat([dated, "> ", dated, "X", [byte], "a: no\n"])) is not none)
+    == (byte is '!'..='~')
+}
