@@ -31,6 +31,8 @@ README.md gives the limits of these, where the mailbox's bytes can't tell.
 - A line that begins "From ", with several more words and no usual date, is a separator just if the
   next line is a mail field. That's From, To, Cc, Date, Subject, Received, Sender or Status, in any
   case, or a field with -, _ or . in its name.
+- Wherever a separator needs a field under it, that field's name is a letter, followed by any
+  visible ASCII characters but a colon.
 - A dated separator in the middle of a line counts too, if a header field follows, since the message
   before may have been cut off. That message is still read on past it, with a warning, unless its
   parts never close, and a part that spans the place counts as damaged. So it may show the next

@@ -11,7 +11,7 @@ const reach = 1024
 
 pub const weekdays = ["Mon", "Tue", "Wed", "Thu", "Fri", "Sat", "Sun"]
 const months = ["Jan", "Feb", "Mar", "Apr", "May", "Jun", "Jul", "Aug", "Sep", "Oct", "Nov", "Dec"]
-const field_name_bytes = ascii_set_where(c => c is 'a'..='z' | 'A'..='Z' | '0'..='9' | '-')
+const field_name_bytes = ascii_set_where(c => c is '!'..='~' and c != ':')
 const mail_fields = ["From", "To", "Cc", "Date", "Subject", "Received", "Sender", "Status"]
 const name_joiners = ascii_set("-_.")
 const quote_marks = ascii_set("> `'\"")
