@@ -865,3 +865,22 @@ test "a message is listed and opens whole, whatever marks its first field's name
   expect screen.contains("Bob's words") and not screen.contains("Problem")
   expect reader.press("s").contains("Saved bill.pdf") and saved_files() == ["bill.pdf=1234"]
 }
+
+// A stored message from Ann that has this file, either among its parts or as its whole body.
+fn letter_with(file: Str) -> Text {
+  each(letter("Bill", [part("text/plain", "Hi"), file]), "{from_ann}Subject: Bill\n{file}\n\n")
+}
+
+test "a file is damaged if anything follows the padding of its Base64" {
+  encoded = each("QUJDRA==\n\nSent from home", "QUJDRA==\nRUY=")
+  var reader = Reader.new(letter_with(attachment("bill.pdf", "base64", encoded)))
+  expect chosen_part(reader.frame_after("\r")).contains("damaged")
+  expect reader.status_after("a") == "1 not saved, in out"
+  expect reader.press("s").contains("This attachment is damaged") and not io.exists("out")
+}
+
+test "blank lines and spaces may follow the padding" {
+  var reader = Reader.new(letter_with(attachment("bill.pdf", "base64", "QUJDRA== \n\n  \n")))
+  expect reader.status_after("\rs") == "Saved bill.pdf in out"
+  expect saved_files() == ["bill.pdf=ABCD"]
+}
