@@ -157,6 +157,11 @@ pub fn Part.exact_bytes(self) -> List<u8>? {
     if @carries(sent) and not @is_damaged { result is some(bytes) and bytes == sent }
   }
 
+  // No byte comes from outside its Base64: the whole body has to be one text that decodes to them.
+  claim if result is some(bytes) and @headers.transfer_encoding() is :base64 {
+    codec.base64_decoded_across_spaces(@encoded) == some(bytes)
+  }
+
   if @is_damaged { return none }
 
   // std's decoder is proved, and extra/mime's isn't. That one still reads Base64 that was padded

@@ -95,3 +95,22 @@ test "parts are outlined however their boundaries are arranged" (lines: List<Lin
     mime.parse(source.bytes, mime.Limits { max_depth: each(1, 100), max_parts: each(3, 100) })
   expect outline(root, source)[0].depth == 0
 }
+
+table Trailer | text: Str {
+  space       | " "
+  tab         | "\t"
+  newline     | "\n"
+  crlf        | "\r\n"
+  word        | "home"
+  padded      | "RUY="
+  equals      | "=="
+  stop        | "."
+}
+
+test "Base64 is whole just if only white space follows its padding" (after: List<Trailer>) {
+  (encoded, sent) = each(("QQ==", "A"), ("QUI=", "AB"), ("QUJD\nRA=\n=", "ABCD"))
+  rest = after.map(piece => piece.text).join("")
+  found = parts_in(attachment("a", "base64", encoded + rest))[0]
+  expect found.is_damaged == not rest.is_blank()
+  if rest.is_blank() { expect found.exact_bytes() == sent.bytes }
+}
