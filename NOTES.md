@@ -111,6 +111,8 @@ README.md gives the limits of these, where the mailbox's bytes can't tell.
 - A part is damaged if its encoding is broken or unknown, if its header is too long to read, if its
   own group's boundary doesn't follow it, or if it's in a forwarded message that's damaged. It's
   saved only after asking, as NAME.damaged.
+- Base64 is broken if anything but white space follows its padding of one or two = signs, even more
+  Base64.
 - A file that's a message's whole body is also damaged if it holds a quoted separator, or if the
   message begins at one, whatever its Content-Length. If that file is a forwarded message, the parts
   in it that a boundary closes still save exactly.

@@ -2,6 +2,7 @@
 import codec
 import extra/mime
 import ./body
+import ./encodings
 import ./mailbox { Source, Span }
 import ./summary
 
@@ -80,7 +81,7 @@ fn leaf(found: mime.Part, depth: Size, is_suspect: Bool, is_open_ended: Bool = f
   claim if is_open_ended { result.is_damaged }
 
   var is_broken = is_suspect
-  decoded = found.decoded_body_strict() catch _ {
+  decoded = encodings.decode(found) else {
     is_broken = true
     found.decoded_body_lossy()
   }
@@ -164,8 +165,7 @@ pub fn Part.exact_bytes(self) -> List<u8>? {
 
   if @is_damaged { return none }
 
-  // std's decoder is proved, and extra/mime's isn't. That one still reads Base64 that was padded
-  // partway through, and it's the stricter judge of damage.
+  // std's decoder is proved, and extra/mime's isn't, though it's the stricter judge of damage.
   if @headers.transfer_encoding() is :base64 {
     prove every sent: List<u8> {
       if @carries(sent) { codec.base64_decoded_across_spaces(@encoded) == some(sent) }
@@ -173,10 +173,10 @@ pub fn Part.exact_bytes(self) -> List<u8>? {
       codec.base64_round_trip(sent, codec.base64_standard)
     }
 
-    if codec.from_base64_wrapped(@encoded) is some(bytes) { return bytes }
+    return codec.from_base64_wrapped(@encoded)
   }
 
-  @as_mime().decoded_body_strict() catch _ { none }
+  encodings.decode(@as_mime())
 }
 
 // Returns the message in a forwarded part. If that part is damaged, any of the message may be. But

@@ -114,3 +114,10 @@ test "Base64 is whole just if only white space follows its padding" (after: List
   expect found.is_damaged == not rest.is_blank()
   if rest.is_blank() { expect found.exact_bytes() == sent.bytes }
 }
+
+test "Base64 that isn't listed as damaged can be saved, and has the size that's listed" {
+  var encoded = ""
+  for _ in 0..5 { encoded.add(each("", "R", "QUJ", "=", "\n", "-")) }
+  found = parts_in(attachment("a", "base64", encoded))[0]
+  expect found.is_damaged or found.exact_bytes()?.size == found.size
+}

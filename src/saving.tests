@@ -103,9 +103,12 @@ test "a full disk leaves no part of the file" {
   expect io.list_names("out") == []
 }
 
-test "Base64 with spaces in it, or that was padded partway through, is saved exactly" {
-  expect saved_bytes(attachment("a", "base64", each("QU JD\t\nRA== ", "QQ==\nQkM=\nRA==")))
-    == "ABCD"
+test "Base64 with spaces in it is saved exactly" {
+  expect saved_bytes(attachment("a", "base64", "QU JD\t\nRA== ")) == "ABCD"
+}
+
+test "Base64 that was padded partway through is refused" {
+  expect saved_bytes(attachment("a", "base64", "QQ==\nQkM=\nRA==")) fails Damaged {}
 }
 
 test "Base64 that stops partway through a group is refused" {
