@@ -884,3 +884,23 @@ test "blank lines and spaces may follow the padding" {
   expect reader.status_after("\rs") == "Saved bill.pdf in out"
   expect saved_files() == ["bill.pdf=ABCD"]
 }
+
+// The last field of this file's header is wrapped, with `indent` before its second line.
+fn wrapped_bill(indent: Str) -> Text {
+  "Content-Type: application/pdf; name=bill.pdf\nContent-Transfer-Encoding: base64\n"
+    + "Content-Description: the annual\n{indent}accounts\n\nQUJDRA=="
+}
+
+test "a file whose header stops at a stray line is damaged, and the others still save" {
+  var reader = Reader.new(letter("Bill", [wrapped_bill(""), attachment("map.png", "7bit", "444")]))
+  damaged = reader.press("\r").lines().filter(row => row.contains("damaged"))
+  expect damaged.size == 1 and damaged[0].contains("bill.pdf")
+  expect reader.status_after("a") == "1 saved, 1 not saved, in out"
+  expect saved_files() == ["map.png=444"]
+}
+
+test "a file whose last field is wrapped with an indent is whole" {
+  var reader = Reader.new(letter("Bill", [wrapped_bill(" "), attachment("map.png", "7bit", "444")]))
+  expect reader.status_after("\ra") == "2 saved, in out"
+  expect saved_files() == ["bill.pdf=ABCD", "map.png=444"]
+}
