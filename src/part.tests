@@ -121,3 +121,15 @@ test "Base64 that isn't listed as damaged can be saved, and has the size that's 
   found = parts_in(attachment("a", "base64", encoded))[0]
   expect found.is_damaged or found.exact_bytes()?.size == found.size
 }
+
+test "a stray line in a header doesn't damage the letter's text, or the parts of a group" {
+  text = "Content-Type: text/plain\nstray\n\nHi\nbegin 644 cat.txt\n#0V%T\n`\nend\n"
+  group = two_files().replace("mixed-edge\n\n", "mixed-edge\nstray\n\n")
+  expect damaged_titles(parts_in(each(text, group))) == []
+}
+
+test "an attachment is whole if it has no header, or nothing under its header" {
+  empty = multipart("mixed", ["Content-Type: image/png" + each("", "\n", "\n\n")])
+  digest = multipart("digest", ["\nSubject: One\n\nHi"])
+  expect damaged_titles(parts_in(each(empty, digest).replace("\n", each("\n", "\r\n")))) == []
+}

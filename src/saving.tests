@@ -474,3 +474,36 @@ test "after a failing disk or a crash, saving all again leaves one copy of each 
   names = io.list_names("out").filter(name => not name.starts_with("."))
   expect names.map(name => io.read_text("out/{name}")).sorted() == ["0", "1", "2", "3"]
 }
+
+table HeaderLine | text: Str {
+  field          | "X-Note: the annual\n"
+  indented       | " accounts\n"
+  word           | "accounts\n"
+  end_of_value   | "accounts.csv\"\n"
+  spaces         | "  \n"
+}
+
+type HeaderLines = List<HeaderLine> where it.size <= 4
+
+test "whatever lines end its header, an attachment is either exact or refused" (
+  lines: HeaderLines,
+) {
+  set_time_limit(120s)
+  header = each(
+    "Content-Type: image/png",
+    "Content-Type: text/plain; name=a",
+    "Content-Disposition: attachment",
+    "Content-Type: message/rfc822",
+  )
+  ending = each("\n", "\r\n")
+  sent = "ABCD{ending}"
+  (encoding, encoded) = each(("base64", codec.base64(sent)), ("7bit", "ABCD"))
+  file = "{header}\nContent-Transfer-Encoding: {encoding}\nContent-Description: the\n"
+    + "{lines.map(line => line.text).join("")}\n{encoded}\n"
+  found = last_part_in(each(stored(file, ending), mailbox_of(file).replace("\n", ending)))
+  if found.is_damaged {
+    expect lines.any(line => line is :word | :end_of_value)
+  } else {
+    expect found.exact_bytes() == sent.bytes
+  }
+}
