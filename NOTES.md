@@ -113,6 +113,9 @@ README.md gives the limits of these, where the mailbox's bytes can't tell.
   saved only after asking, as NAME.damaged.
 - Base64 is broken if anything but white space follows its padding of one or two = signs, even more
   Base64.
+- An attachment is damaged if its own header stops at a line that isn't a field, rather than at a
+  blank one, even if it's the message's whole body. One that's only a header is an empty file. Such
+  a line doesn't damage a group's parts, or text that has no name and isn't marked as attached.
 - A file that's a message's whole body is also damaged if it holds a quoted separator, or if the
   message begins at one, whatever its Content-Length. If that file is a forwarded message, the parts
   in it that a boundary closes still save exactly.

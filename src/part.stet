@@ -94,6 +94,8 @@ fn leaf(found: mime.Part, depth: Size, is_suspect: Bool, is_open_ended: Bool = f
       ""
     }
 
+  if is_sent_along(kind, title, found.headers) and stops_at_stray_line(found) { is_broken = true }
+
   Part {
     depth,
     kind,
@@ -106,6 +108,14 @@ fn leaf(found: mime.Part, depth: Size, is_suspect: Bool, is_open_ended: Bool = f
   }
 }
 
+// Whether its header stops at a line that isn't a field, rather than at a blank one. extra/mime
+// begins the body with that line, though it may be the rest of a field.
+fn stops_at_stray_line(found: mime.Part) -> Bool {
+  header = found.headers.raw
+  has_blank_line = header == "\n" or header == "\r\n" or mailbox.ends_with_blank_line(header)
+  not has_blank_line and not found.body.is_empty()
+}
+
 fn kind_of(headers: mime.Headers) -> Kind {
   content_type = headers.content_type()
   if content_type == "message/rfc822" or content_type == "message/global" { return :forwarded }
@@ -114,8 +124,10 @@ fn kind_of(headers: mime.Headers) -> Kind {
 }
 
 // Whether it's something that was sent along with the message's own text.
-pub fn Part.is_attachment(self) -> Bool {
-  @kind is :file | :forwarded or not @title.is_empty() or body.is_attached(@headers)
+pub fn Part.is_attachment(self) -> Bool { is_sent_along(@kind, @title, @headers) }
+
+fn is_sent_along(kind: Kind, title: Str, headers: mime.Headers) -> Bool {
+  kind is :file | :forwarded or not title.is_empty() or body.is_attached(headers)
 }
 
 // Whether it's an attachment that makes one file. A group's parts are each judged by themselves.
