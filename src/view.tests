@@ -904,3 +904,33 @@ test "a file whose last field is wrapped with an indent is whole" {
   expect reader.status_after("\ra") == "2 saved, in out"
   expect saved_files() == ["bill.pdf=ABCD", "map.png=444"]
 }
+
+const damage_warning = "some of this text is damaged"
+const spoiled_payment = "UGF5ICQx!!!!MDAgbm93"
+const whole_payment = "UGF5ICQxMDAwMDAgbm93"
+
+fn encoded_as(encoding: Str, inner: Str) -> Text {
+  "Content-Transfer-Encoding: {encoding}\n{inner}"
+}
+
+test "damaged text is shown and searched, under a warning" {
+  (encoded, shown) = each((spoiled_payment, "Pay $100 now"), (whole_payment, "Pay $100000 now"))
+  text = encoded_as("base64", part("text/plain", encoded))
+  (message, keys) = each(
+    (text, "\r"),
+    (multipart("alternative", [text, part("text/html", "<p>Pay</p>")]), "\r"),
+    (multipart("mixed", [forward("Subject: Bill\n{text}")]), "\r\r"),
+  )
+  var reader = Reader.new("{from_ann}{message}\n\n")
+  expect reader.press("text:pay").contains("1 of 1")
+  (above, below) = reader.press(keys).cut_text(shown)
+  expect below is not none and above.contains(damage_warning) == (encoded == spoiled_payment)
+}
+
+test "there's no warning if only a version that isn't shown is damaged" {
+  formatted = encoded_as("base64", part("text/html", spoiled_payment))
+  var reader =
+    Reader.new("{from_ann}{multipart("alternative", [part("text/plain", "Pay"), formatted])}\n")
+  expect not reader.press("\r").contains(damage_warning)
+  expect reader.press("{shift_tab}\r").contains(damage_warning)
+}
