@@ -1,4 +1,5 @@
 // These tests type into the whole interface, with no terminal, and read the screen.
+import codec
 import io
 import system { FakeDisk }
 import zone { Zone }
@@ -933,4 +934,61 @@ test "there's no warning if only a version that isn't shown is damaged" {
     Reader.new("{from_ann}{multipart("alternative", [part("text/plain", "Pay"), formatted])}\n")
   expect not reader.press("\r").contains(damage_warning)
   expect reader.press("{shift_tab}\r").contains(damage_warning)
+}
+
+type Sending = whole | spoiled_base64 | after_padding | spoiled_quoted_printable | unknown
+
+// Returns a part whose body is `text`. However it's sent, all of that can still be read.
+fn sent_as(sending: Sending, content_type: Str, text: Str) -> Text {
+  (encoding, encoded) = match sending {
+    :whole => ("base64", codec.base64(text))
+    :spoiled_base64 => ("base64", "!" + codec.base64(text))
+    :after_padding => ("base64", codec.base64(text[..1]) + codec.base64(text[1..]))
+    :spoiled_quoted_printable => ("quoted-printable", text.replace("=", "=3D") + "\n=ZZ")
+    :unknown => ("x-unknown", Text(text))
+  }
+
+  encoded_as(encoding, part(content_type, encoded))
+}
+
+type Setting = alone | beside_html | among_texts | attached
+type Forwards = List<Sending> where it.size <= 2
+
+test "there's a warning above text just if an encoding on the way to it is broken" (
+  sending: Sending,
+  setting: Setting,
+  forwards: Forwards,
+) {
+  set_time_limit(120s)
+  text = sent_as(sending, each("text/plain", "text/html", "text/calendar"), "Pay now")
+  hello = part("text/plain", "Hello")
+  var message = match setting {
+    :alone => text
+    :beside_html => multipart("alternative", [sent_as(:unknown, "text/html", ""), text])
+    :among_texts => multipart("mixed", [hello, text, hello])
+    :attached => multipart("mixed", [hello, "Content-Disposition: attachment\n{text}"])
+  }
+
+  for wrapping in forwards { message = sent_as(wrapping, "message/rfc822", "{message}\n") }
+  var reader = Reader.new("{from_ann}{message}\n\n")
+  screen = reader.press("\r".repeat(1 + forwards.size + Int(setting is :attached)))
+  (above, below) = screen.cut_text("Pay now")
+  is_whole = sending is :whole and forwards.all(wrapping => wrapping is :whole)
+  expect below is not none and above.contains(damage_warning) == not is_whole
+}
+
+test "the warning is in view wherever damaged text is scrolled to, even by a search" {
+  text = sent_as(:spoiled_base64, "text/plain", "{"hay\n".repeat(100)}zebra\n{"hay\n".repeat(100)}")
+  var reader = Reader.new("{from_ann}{text}\n\n")
+  frame = reader.frame_after("text:zebra\r")
+  expect matches_on(frame) == ["zebra"] and frame.text().contains(damage_warning)
+  expect reader.press(each(page_down, home)).contains(damage_warning)
+}
+
+test "there's a warning if damage has left nothing of a letter, but not for a lone file" {
+  content_type = each("text/plain", "text/html", "image/png", "text/plain; name=a.txt")
+  var reader = Reader.new("{from_ann}{encoded_as("base64", part(content_type, "!!!!"))}\n\n")
+  screen = reader.press("\r")
+  expect screen.contains("There's no text to show.")
+  expect screen.contains(damage_warning) == (content_type is "text/plain" | "text/html")
 }
