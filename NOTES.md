@@ -21,6 +21,7 @@ None.
     however it was encoded.
 11. The three counts that a gives add up to the number of the message's attachments.
 12. Pressing a again, with nothing else changed, adds no file to the folder.
+13. I'm never shown text with a broken transfer encoding without being told.
 
 README.md gives the limits of these, where the mailbox's bytes can't tell.
 
@@ -99,6 +100,9 @@ README.md gives the limits of these, where the mailbox's bytes can't tell.
   shown. A plain part that's marked as an attachment isn't a version.
 - A message whose whole body is text that's neither plain nor HTML, such as an invitation, is shown
   and is also listed as a part. A multipart whose parts can't be found is only shown.
+- If shown text has a broken or unknown transfer encoding, or is in a forward that has one, "some of
+  this text is damaged" stays above it as it scrolls. It's there too if such damage has left the
+  message with no text. The text is still shown and searched, as far as it can be decoded.
 - HTML is shown as text, including any that its styles would hide. A link's address follows its
   label, and nothing is fetched.
 - A quotation is a run of lines that begin with >, a blockquote, or all that follows Outlook's

@@ -1,5 +1,6 @@
 // Finds a message's readable text among its nested parts, and picks between versions of it.
 import extra/mime
+import ./encodings
 import ./html_text
 import ./line { Line }
 import ./plain_text
@@ -8,7 +9,7 @@ import ./plain_text
 pub type Format = plain | html | other
 
 // The text of one part.
-pub data Section { format: Format, lines: List<Line> }
+pub data Section { format: Format, lines: List<Line>, has_broken_encoding: Bool }
 
 // Whether `part`, or a part in it, is body text of this type that isn't empty.
 pub spec fn offers(part: mime.Part, content_type: [u8]) -> Bool {
@@ -108,6 +109,7 @@ pub fn read_section(part: mime.Part) -> Section? {
   claim if result is some(section) {
     (section.format is :plain) == (part.headers.content_type() == "text/plain")
       and (section.format is :html) == (part.headers.content_type() == "text/html")
+      and section.has_broken_encoding == (encodings.decode(part) is none)
   }
 
   format = try format_of(part.headers.content_type())
@@ -123,7 +125,7 @@ pub fn read_section(part: mime.Part) -> Section? {
     plain_text.read(text, flow_of(part.headers))
   }
 
-  Section { format, lines }
+  Section { format, lines, has_broken_encoding: encodings.decode(part) is none }
 }
 
 // Returns none for a type that isn't text.

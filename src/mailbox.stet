@@ -53,7 +53,12 @@ pub data Span { first: Size, last: Size }
 // A message as it was delivered. Within `doubt`, some of its bytes may be missing or not its own.
 // It's open-ended if it begins at a quoted separator or has one in its body, since that may be
 // where a message really begins, or may not.
-pub data Source { bytes: List<u8>, doubt: Span? = none, is_open_ended: Bool = false }
+pub data Source {
+  bytes: List<u8>,
+  doubt: Span? = none,
+  is_open_ended: Bool = false,
+  has_broken_encoding: Bool = false,  // whether it's a forward that couldn't be decoded exactly
+}
 
 pub data NotAMailbox {}
 

@@ -19,7 +19,9 @@ pub type Message {
   pub readonly roles: List<Role>,  // one for each line
   pub readonly parts: List<Part>,
   pub readonly sections: List<Section>,  // the parts' texts that the lines came from
+  pub readonly has_damaged_text: Bool,   // whether it came through a broken or unknown encoding
 }
+  claim if any section in @sections { section.has_broken_encoding } { @has_damaged_text }
   claim @lines == lines_of(@sections)
   claim @roles.size == @lines.size and are_roles_in(@roles, @sections)
 
@@ -56,14 +58,23 @@ pub fn Message.new(source: Source) -> Message {
 
   sections = body.readable(root)
   (lines, roles) = join_sections(sections)
+  parts = part.outline(root, source)
+
+  // Damage may leave nothing of the text, and then there's no section to tell of it.
+  is_text_lost = sections.is_empty()
+    and parts.any(inner => inner.has_broken_encoding and not inner.is_attachment())
+  has_damaged_text = source.has_broken_encoding
+    or is_text_lost
+    or sections.any(section => section.has_broken_encoding)
   Message {
     subject: field_text(root.headers, "subject"),
     fields: fields_of(root.headers),
     problems,
     lines,
     roles,
-    parts: part.outline(root, source),
+    parts,
     sections,
+    has_damaged_text,
   }
 }
 
@@ -82,6 +93,7 @@ pub fn Message.from_part(inner: Part) -> Message? {
     roles,
     parts: [],
     sections,
+    has_damaged_text: inner.has_broken_encoding or sections[0].has_broken_encoding,
   }
 }
 

@@ -48,6 +48,11 @@ pub fn help(reading: Reading) -> Text {
 pub fn show(edit app: App, reading: Reading, save_folder: Path) {
   title_bar(app.trail)
 
+  // This doesn't scroll with the other problems, since a result may open far below its header.
+  if reading.message.has_damaged_text {
+    header_row("Problem", "some of this text is damaged", warning_style, [])
+  }
+
   // Unlike the text's own size, this one doesn't lag behind when another message opens.
   ui.with_size((columns, height) => {
     // The first item is the header, which scrolls with the text.

@@ -16,6 +16,7 @@ pub type Part {
   pub readonly title: Text,  // its file name, a forwarded message's subject, or empty
   pub readonly size: Size,   // once it's decoded
   pub readonly is_damaged: Bool,
+  pub readonly has_broken_encoding: Bool = false,  // its own, or that of a forward that it's in
   is_only_open_ended: Bool = false,  // whether the only damage is that its end is unknown
   encoded: List<u8>,
 }
@@ -25,6 +26,10 @@ pub type Part {
 pub fn outline(root: mime.Part, source: Source) -> List<Part> {
   var parts = List<Part>()
   add_parts(edit parts, root, 0, source.bytes.size, source)
+  if source.has_broken_encoding {
+    for edit inner in parts { inner.has_broken_encoding = true }
+  }
+
   parts
 }
 
@@ -80,12 +85,9 @@ fn leaf(found: mime.Part, depth: Size, is_suspect: Bool, is_open_ended: Bool = f
   claim if is_suspect { result.is_damaged and not result.is_only_open_ended }
   claim if is_open_ended { result.is_damaged }
 
-  var is_broken = is_suspect
-  decoded = encodings.decode(found) else {
-    is_broken = true
-    found.decoded_body_lossy()
-  }
-
+  exact = encodings.decode(found)
+  has_broken_encoding = exact is none
+  decoded = exact else found.decoded_body_lossy()
   kind = kind_of(found.headers)
   title = found.headers.file_name()
     else if kind is :forwarded {
@@ -94,7 +96,9 @@ fn leaf(found: mime.Part, depth: Size, is_suspect: Bool, is_open_ended: Bool = f
       ""
     }
 
-  if is_sent_along(kind, title, found.headers) and stops_at_stray_line(found) { is_broken = true }
+  is_broken = is_suspect
+    or has_broken_encoding
+    or (is_sent_along(kind, title, found.headers) and stops_at_stray_line(found))
 
   Part {
     depth,
@@ -103,6 +107,7 @@ fn leaf(found: mime.Part, depth: Size, is_suspect: Bool, is_open_ended: Bool = f
     title,
     size: decoded.size,
     is_damaged: is_broken or is_open_ended,
+    has_broken_encoding,
     is_only_open_ended: is_open_ended and not is_broken,
     encoded: copy found.body,
   }
@@ -206,5 +211,6 @@ pub fn Part.forwarded_source(self) -> Source {
   if @exact_bytes() is some(bytes) { return Source { bytes } }
   bytes = @as_mime().decoded_body_lossy()
   if @is_only_open_ended { return Source { bytes, is_open_ended: true } }
-  Source { bytes, doubt: Span { first: 0, last: bytes.size } }
+  doubt = Span { first: 0, last: bytes.size }
+  Source { bytes, doubt, has_broken_encoding: @has_broken_encoding }
 }
