@@ -992,3 +992,10 @@ test "there's a warning if damage has left nothing of a letter, but not for a lo
   expect screen.contains("There's no text to show.")
   expect screen.contains(damage_warning) == (content_type is "text/plain" | "text/html")
 }
+
+test "a forward in the text isn't folded away with the signature above it" {
+  heading = each("---------- Forwarded message ---------", "Begin forwarded message:")
+  forwarded = "{heading}\nFrom: Bob\nSubject: Keys\n\nThe code is 4711.\n"
+  var reader = Reader.new("{from_ann}Subject: Fwd\n\nFYI\n\n-- \nAnn\n\n{forwarded}\n")
+  expect reader.press("\r").contains("FYI\n\n▸ signature\n\n{forwarded}")
+}
