@@ -21,13 +21,18 @@ spec fn is_quoted(lines: [Line], at: Int) -> Bool {
     and (lines[at].depth > 0 or any heading in 0..=at { is_outlook_heading(lines, heading) })
 }
 
+spec fn ends_signature(lines: [Line], at: Int) -> Bool {
+  is_quoted(lines, at)
+    or (0 <= at < lines.size and lines[at].text.lower_ascii().contains("forwarded message"))
+}
+
 // Whether the line is at or below two dashes, after which the writer has at most 20 lines before
-// the text ends or a quotation begins.
+// the text ends, or a quotation or a forward begins.
 spec fn is_signed_off(lines: [Line], at: Int) -> Bool {
   0 <= at < lines.size and any start in 0..=at {
     lines[start].text.trim_end() == "--" and any end in at + 1..=min(start + 21, lines.size) {
-      (end == lines.size or is_quoted(lines, end))
-        and every k in start..end { not is_quoted(lines, k) }
+      (end == lines.size or ends_signature(lines, end))
+        and every k in start..end { not ends_signature(lines, k) }
     }
   }
 }

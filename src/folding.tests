@@ -39,3 +39,15 @@ test "each quotation and signature folds into one row" {
     == [(0, false), (1, false), (2, true), (4, true)]
   expect rows_of(roles, false).size == 5
 }
+
+type Few = Int where 0 <= it <= 25
+
+test "a signature ends before a forward just where it would before a quotation" (
+  signed: List<Bool>,
+  below: Few,
+) {
+  above = "Bye\n-- \n" + signed.map(is_blank => if is_blank { "\n" } else { "Ann\n" }).join("")
+  heading = each("-- Forwarded Message --", "Begin forwarded message:", "FORWARDED MESSAGE")
+  expect letters("{above}{heading}{"\nx".repeat(below)}")
+    == letters("{above}> Lunch?").replace("q", "o") + "o".repeat(below)
+}
