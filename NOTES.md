@@ -107,7 +107,9 @@ README.md gives the limits of these, where the mailbox's bytes can't tell.
   label, and nothing is fetched.
 - A quotation is a run of lines that begin with >, a blockquote, or all that follows Outlook's
   heading for an earlier message. A signature is a line of two dashes and at most 20 more, up to a
-  quotation or the end of the part. A message that has nothing else opens unfolded.
+  quotation, a line that has "forwarded message" in any case, or the end of the part. Its last
+  paragraph before a quotation or such a line is left out, unless that's its only one. A message
+  that has nothing else opens unfolded.
 - Parts beyond the first 10,000 are left out, nesting is followed for 100 levels, and a header is
   read for 1 MiB. The message says so if it passes one of those.
 

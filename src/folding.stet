@@ -134,20 +134,23 @@ fn signature_end(lines: [Line], roles: [Role], start: Size) -> Size {
   require start < lines.size, roles.size == lines.size
   claim start <= result <= lines.size
   claim result == start or any stop in result..=min(start + 21, lines.size) {
-    (stop == lines.size or roles[stop] is not :own) and every k in start..stop { roles[k] is :own }
+    (stop == lines.size or roles[stop] is not :own or announces_forward(lines[stop].text))
+      and every k in start..stop { roles[k] is :own and not announces_forward(lines[k].text) }
   }
 
   var end = start
-  while end < lines.size and roles[end] is :own {
+  while end < lines.size and roles[end] is :own and not announces_forward(lines[end].text) {
     if end - start > max_signature_lines { return start }
     end += 1
   }
 
   if end == lines.size { return end }
 
-  // The paragraph just before a quotation says who wrote that, and isn't part of the signature.
+  // The paragraph just before a quotation or a forward may introduce that, so it's left out.
   start + (lines[start..end].find_last_where(blank => line.is_blank(blank.text)) else end - start)
 }
+
+fn announces_forward(text: Str) -> Bool { text.lower_ascii().contains("forwarded message") }
 
 // A row of the screen. It shows the line at `start`, or is a fold that stands for `start..end`.
 pub data Row { start: Size, end: Size, is_fold: Bool }
