@@ -19,6 +19,7 @@ const escape = "\x1b"
 const shift_tab = "\x1b[Z"
 const home = "\x1b[H"
 const page_down = "\x1b[6~"
+const ctrl_q = "\x11"
 
 type Reader { file: io.File, app: App, session: ui.Session, folder: Path }
 
@@ -998,4 +999,11 @@ test "a forward in the text isn't folded away with the signature above it" {
   forwarded = "{heading}\nFrom: Bob\nSubject: Keys\n\nThe code is 4711.\n"
   var reader = Reader.new("{from_ann}Subject: Fwd\n\nFYI\n\n-- \nAnn\n\n{forwarded}\n")
   expect reader.press("\r").contains("FYI\n\n▸ signature\n\n{forwarded}")
+}
+
+test "Ctrl-Q quits at the question about a damaged attachment, and saves nothing" {
+  var reader = Reader.new(letter("Bill", [attachment("bill.pdf", "base64", "QUJ*D!Q")]))
+  expect reader.press("\rs").contains("This attachment is damaged")
+  _ = reader.press(ctrl_q + each("", "y"))
+  expect reader.session.has_quit() and not io.exists("out")
 }
