@@ -1007,3 +1007,15 @@ test "Ctrl-Q quits at the question about a damaged attachment, and saves nothing
   _ = reader.press(ctrl_q + each("", "y"))
   expect reader.session.has_quit() and not io.exists("out")
 }
+
+test "Ctrl-Q quits after any keys, and nothing more is saved" (choices: List<u8>) {
+  set_time_limit(120s)
+  keys = ["\r", escape, "\t", shift_tab, down, "f", "s", "a", "y", "n"]
+  parts = [attachment("bad", "base64", "!"), forward(attachment("worse", "base64", "!"))]
+  var reader = Reader.new(letter("Bills", parts))
+  _ = reader.press(each("", "\r") + choices.map(choice => keys[choice % keys.size]).join(""))
+  before = copy Fs.files
+  expect not reader.session.has_quit()
+  _ = reader.press("{ctrl_q}y")
+  expect reader.session.has_quit() and Fs.files == before
+}
