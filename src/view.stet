@@ -8,10 +8,14 @@ import ./message_view
 
 // This runs again after every key, so the state is changed only inside a handler.
 pub fn show(edit app: App, file: io.File, save_folder: Path) {
-  // A notice stays until the next key, which then does what it usually does.
-  ui.intercept_keys(_ => {
+  ui.intercept_keys(event => {
+    // A notice stays until the next key, which then does what it usually does.
     app.dismiss_notice()
-    false
+
+    // An ordinary shortcut wouldn't work while a dialog is open.
+    is_quit = event is :key(:char('q'), :ctrl)
+    if is_quit { ui.quit() }
+    is_quit
   })
 
   // A search goes on between keys, even while a message is open.
@@ -27,8 +31,6 @@ pub fn show(edit app: App, file: io.File, save_folder: Path) {
     list_view.show(edit app, file)
     status_line(app, list_view.help)
   }
-
-  if ui.is_pressed(:char('q'), mods: :ctrl) { ui.quit() }
 }
 
 fn status_line(app: App, help: Str) {
