@@ -1,6 +1,5 @@
 // Finds a message's readable text among its nested parts, and picks between versions of it.
 import extra/mime
-import ./encodings
 import ./html_text
 import ./line { Line }
 import ./plain_text
@@ -8,8 +7,8 @@ import ./plain_text
 // `other` is text that's shown as its source, such as an invitation.
 pub type Format = plain | html | other
 
-// The text of one part.
-pub data Section { format: Format, lines: List<Line>, has_broken_encoding: Bool }
+// The text of the part that begins at `start` in its message.
+pub data Section { format: Format, lines: List<Line>, start: Size }
 
 // Whether `part`, or a part in it, is body text of this type that isn't empty.
 pub spec fn offers(part: mime.Part, content_type: [u8]) -> Bool {
@@ -109,7 +108,7 @@ pub fn read_section(part: mime.Part) -> Section? {
   claim if result is some(section) {
     (section.format is :plain) == (part.headers.content_type() == "text/plain")
       and (section.format is :html) == (part.headers.content_type() == "text/html")
-      and section.has_broken_encoding == (encodings.decode(part) is none)
+      and section.start == part.start
   }
 
   format = try format_of(part.headers.content_type())
@@ -125,7 +124,7 @@ pub fn read_section(part: mime.Part) -> Section? {
     plain_text.read(text, flow_of(part.headers))
   }
 
-  Section { format, lines, has_broken_encoding: encodings.decode(part) is none }
+  Section { format, lines, start: part.start }
 }
 
 // Returns none for a type that isn't text.

@@ -21,7 +21,6 @@ pub type Message {
   pub readonly sections: List<Section>,  // the parts' texts that the lines came from
   pub readonly has_damaged_text: Bool,   // whether it came through a broken or unknown encoding
 }
-  claim if any section in @sections { section.has_broken_encoding } { @has_damaged_text }
   claim @lines == lines_of(@sections)
   claim @roles.size == @lines.size and are_roles_in(@roles, @sections)
 
@@ -46,6 +45,13 @@ spec fn are_roles_in(roles: [Role], sections: [Section]) -> Bool {
 pub fn Message.new(source: Source) -> Message {
   claim body.is_text_of(result.sections, mime.parse(source.bytes, mime.Limits {}).0)
 
+  // No text is shown from a broken encoding without a warning.
+  claim every section in result.sections {
+    if part.is_broken_at(mime.parse(source.bytes, mime.Limits {}).0, section.start) {
+      result.has_damaged_text
+    }
+  }
+
   (root, errors) = mime.parse(source.bytes, mime.Limits {})
   var problems = errors.map(error => "{error}")
 
@@ -59,13 +65,8 @@ pub fn Message.new(source: Source) -> Message {
   sections = body.readable(root)
   (lines, roles) = join_sections(sections)
   parts = part.outline(root, source)
-
-  // Damage may leave nothing of the text, and then there's no section to tell of it.
-  is_text_lost = sections.is_empty()
-    and parts.any(inner => inner.has_broken_encoding and not inner.is_attachment())
   has_damaged_text = source.has_broken_encoding
-    or is_text_lost
-    or sections.any(section => section.has_broken_encoding)
+    or parts.any(inner => inner.has_broken_encoding and stands_for(sections, inner))
   Message {
     subject: field_text(root.headers, "subject"),
     fields: fields_of(root.headers),
@@ -76,6 +77,12 @@ pub fn Message.new(source: Source) -> Message {
     sections,
     has_damaged_text,
   }
+}
+
+// Whether the sections have this part's text, or are empty since damage may have left none of it.
+fn stands_for(sections: [Section], inner: Part) -> Bool {
+  if sections.is_empty() { return not inner.is_attachment() }
+  sections.any(section => section.start == inner.start)
 }
 
 // Opens a forwarded message, or a text part by itself. Returns none for a part that can't be read.
@@ -93,7 +100,7 @@ pub fn Message.from_part(inner: Part) -> Message? {
     roles,
     parts: [],
     sections,
-    has_damaged_text: inner.has_broken_encoding or sections[0].has_broken_encoding,
+    has_damaged_text: inner.has_broken_encoding,
   }
 }
 

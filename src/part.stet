@@ -11,6 +11,7 @@ pub type Kind = group | text | forwarded | file
 
 pub type Part {
   pub readonly depth: Size,  // how many groups it's in
+  pub readonly start: Size,  // where it begins in its message
   pub readonly kind: Kind,
   pub readonly headers: mime.Headers,
   pub readonly title: Text,  // its file name, a forwarded message's subject, or empty
@@ -21,9 +22,26 @@ pub type Part {
   encoded: List<u8>,
 }
 
+// Whether a part that begins at `start`, in `found`, has a broken or unknown encoding.
+pub spec fn is_broken_at(found: mime.Part, start: Int) -> Bool {
+  if body.has_parts(found) {
+    return any inner in found.parts { is_broken_at(inner, start) }
+  }
+
+  found.start == start and encodings.decode(found) is none
+}
+
+spec fn lists_as_broken(parts: [Part], start: Int) -> Bool {
+  any listed in parts { listed.start == start and listed.has_broken_encoding }
+}
+
 // Lists `root`, which was parsed from `source`, and all that's in it. Each group comes before its
 // own parts. A forwarded message is one part, until it's opened.
 pub fn outline(root: mime.Part, source: Source) -> List<Part> {
+  claim every start: Int {
+    if is_broken_at(root, start) { lists_as_broken(result, start) }
+  }
+
   var parts = List<Part>()
   add_parts(edit parts, root, 0, source.bytes.size, source)
   if source.has_broken_encoding {
@@ -41,6 +59,12 @@ fn add_parts(
   group_end: Size,
   source: Source,
 ) {
+  claim every start: Int {
+    if is_broken_at(found, start) or lists_as_broken(old parts, start) {
+      lists_as_broken(parts, start)
+    }
+  }
+
   if body.has_parts(found) {
     parts.push(group(found, depth))
     for inner in found.parts { add_parts(edit parts, inner, depth + 1, found.end, source) }
@@ -71,6 +95,7 @@ fn is_in_doubt(found: mime.Part, source: Source) -> Bool {
 fn group(found: mime.Part, depth: Size) -> Part {
   Part {
     depth,
+    start: found.start,
     kind: :group,
     headers: found.headers,
     title: "",
@@ -102,6 +127,7 @@ fn leaf(found: mime.Part, depth: Size, is_suspect: Bool, is_open_ended: Bool = f
 
   Part {
     depth,
+    start: found.start,
     kind,
     headers: found.headers,
     title,
