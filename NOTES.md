@@ -5,7 +5,7 @@ None.
 
 ## Rules that must always hold
 1. One malformed message never hides the messages after it.
-2. A saved attachment has exactly the bytes that were sent.
+2. An attachment is saved with exactly the bytes that were sent, or counts as damaged.
 3. When a message offers both plain and formatted versions, I see the plain one unless it's empty.
 4. Nothing of mine is overwritten: not the mailbox, and not a file that has an attachment's name.
 5. The list shows every message that matches what I typed, or else says that it may still be
@@ -23,7 +23,7 @@ None.
 12. Pressing a again, with nothing else changed, adds no file to the folder.
 13. I'm never shown text with a broken transfer encoding without being told.
 
-README.md gives the limits of these, where the mailbox's bytes can't tell.
+README.md gives the limits of these, and of the rules below.
 
 ## Other rules
 ### The mailbox
@@ -104,7 +104,7 @@ README.md gives the limits of these, where the mailbox's bytes can't tell.
   this text is damaged" stays above it as it scrolls. It's there too if such damage has left the
   message with no text. The text is still shown and searched, as far as it can be decoded.
 - HTML is shown as text, including any that its styles would hide. A link's address follows its
-  label, and nothing is fetched.
+  label if it begins with http, and nothing is fetched.
 - A quotation is a run of lines that begin with >, a blockquote, or all that follows Outlook's
   heading for an earlier message. A signature is a line of two dashes and at most 20 more, up to a
   quotation, a line that has "forwarded message" in any case, or the end of the part. Its last

@@ -34,6 +34,9 @@ attachments". An attachment is already there if a file has its bytes and its nam
 a number such as " (2)". The first that wasn't saved becomes the chosen part, so that you can try it
 with s, which makes a copy even if there is one.
 
+If a message's text has a broken or unknown transfer encoding, it's shown as far as it can be read,
+under the warning "some of this text is damaged".
+
 ## Prefixes
 A word may have a prefix. What follows it may be anywhere inside the thing named, and every term has
 to match.
@@ -61,18 +64,52 @@ on to it. In the sample, try `text:"catch up"` or `file:menu`.
 
 ## Limits
 Each message in an mbox file begins at a separator, which is a line such as
-`From ann Thu Mar 14 10:00:00 2019`.
+`From ann Thu Mar 14 10:00:00 2019`. Without such a date that's a guess: a "From " line of several
+more words counts just above a mail field, such as Subject or X-Spam, and a shorter one above any
+field.
 
 - **There can be an extra row** wherever a message quotes or mentions a dated separator with a
   header field under it, as an attached patch does. A message after a cut looks just the same.
-- **A message can still be missed** if the one before it was cut off in the middle of a line, and
-  its own separator has no date, or no header field under it. It's then read as the end of that one.
-- **A saved file can differ with no warning** where the mailbox kept no trace of the change. A file
-  that isn't in Base64 may have LF where CR LF was sent, lose a final CR, or lose the > of a
-  ">From " line that an older (mboxo) program stored. A file that's a message's whole body looks
-  whole if it was cut off just after a blank line, or before it was forwarded. And a file that was
-  cut off can take in the next message if that one is missed, or if the cut was just after a quote
-  mark and both messages use the same boundary.
+- **A message can be split in two** at a line that only looks like a separator, if the mailbox
+  didn't quote it. That's so for "From 9:00 to 17:00" above "Date: Friday" or "Check-in: 8:30", for
+  "From Ann" above "Note: hi" or a web address, and for "From : Ann" in a header. After a blank
+  line, a first half that has no parts looks whole, even if it's a file.
+- **A message can still be missed,** and read as the end of the one before. That's so if its
+  separator has several words and no usual date, and its first field isn't a mail field, as Bcc and
+  X+Spam aren't. After a cut in the middle of a line, it's so unless the separator has both the
+  usual date and a field under it. A field's name has to begin with a letter, have no space before
+  its colon, and end within 1,024 bytes of the separator's start. Straight after a byte order mark,
+  an undated separator isn't found either, so a file with no other is refused.
+- **A saved file can differ with no warning.**
+  - Words after Base64 that needs no padding may pass for part of the file.
+  - A file that isn't in Base64 may have LF where CR LF was sent, or lose a final CR. It may lose
+    the > of a ">From " line that an older (mboxo) program stored, or gain one if the mailbox
+    counted those marks in Content-Length. With no blank line under its header, it loses its first
+    lines if they pass for more of that header, though the message does warn of an odd header.
+  - A file that's a message's whole body looks whole if it was cut off just after a blank line, or
+    before it was forwarded.
+  - A file that was cut off can take in the next message if that one is missed, or if the cut was
+    just after a quote mark and both messages use the same boundary.
+  - A forward that uses its parent's boundary is saved cut short. A placeholder for a file that was
+    never downloaded is saved as if it were the file.
+- **An attachment can be overlooked.** a leaves out one whose own parts are unnamed text, such as a
+  saved web page. A file that's uuencoded in quoted-printable text isn't listed. A name is lost, to
+  `file:` too, if the part also has an empty one or it has a control character, and
+  "Invoice 03/2019.pdf" becomes 2019.pdf.
+- **a can make a needless copy** if two readers save at once, or if one message has the same bytes
+  as both "photo (3).jpg" and photo.jpg.
+- **HTML can change its meaning.** A raised or struck-out word looks like any other, so
+  `$19<sup>99</sup>` shows as "$1999". Some blocks run together, as do lines parted by `</br>`. A
+  table loses its empty cells, so a debit can look like a credit, and a list may be numbered
+  differently. A link's address is only shown or searched if it begins with http. A title that's
+  never closed hides the whole letter.
+- **The writer's own words can be hidden.** An answer is folded as a quotation if it's below
+  Outlook's heading, after a blockquote with no end tag of its own, or after a bare CR on a quoted
+  line, and f shows it. A named text file among a letter's versions can be shown in its place.
+- **A search can miss a message.** Only the first To or Cc field is shown or searched. A header with
+  lines that were wrapped with no indent may lose its sender and subject. A Date such as
+  2019-03-15T10:00:00Z isn't read, so the list has the separator's date, if any. A plain word misses
+  a subject that has a space with no width inside that word.
 - **A search reads one whole message at a time,** and a key waits for that. It took 0.1 seconds for
   a 25 MB attachment, and 1.3 seconds and 760 MB for the same inside 20 forwards. Each extra row is
   read to the end of the message around it, so one that quotes 50,000 separators takes a minute or
@@ -113,11 +150,15 @@ reader doesn't panic on odd mail, and that it notices a changed file, are only t
   in order.
 - **Folding.** A line is only folded if it's quoted, is at or below Outlook's heading for an earlier
   message, is blank, or is in a signature. That's a line of two dashes and at most 20 more, before
-  the next quotation or the end of the part. Unfolding brings back every line, and a message opens
-  unfolded if folding would leave only blank lines. In plain text, a line with no > before it is
-  read as unquoted, unless the text is marked for rewrapping (format=flowed). Only tested: what's
-  quoted in such text and in HTML, the words of Outlook's "Original Message" line, and that
-  signatures are found at all.
+  the next quotation, a line that says "forwarded message", or the end of the part. Unfolding brings
+  back every line, and a message opens unfolded if folding would leave only blank lines. In plain
+  text, a line with no > before it is read as unquoted, unless the text is marked for rewrapping
+  (format=flowed). Only tested: what's quoted in such text and in HTML, the words of Outlook's
+  "Original Message" line, and that signatures are found at all.
+- **Damaged text.** A message or a forward is marked for the warning if any text that it shows is
+  from a part that couldn't be decoded. Only tested: which encodings count as broken, a forward
+  whose own encoding is broken, a text part that's opened by itself, drawing the warning, and that
+  whole text has none.
 - **Reading a message back.** A mailbox usually stores a message as a separator, its lines with a >
   added to each From line, and a blank line. Such a message is read back byte for byte, if any
   separators inside it are quoted. But if its Content-Length leads exactly to the end of a message,
@@ -128,10 +169,11 @@ reader doesn't panic on odd mail, and that it notices a changed file, are only t
   header has a From field on both sides of one.
 - **Saving.** A part that was sent unencoded or in Base64 is saved with exactly the bytes that its
   body holds. That fails only if the disk does, or if the part was found to be damaged, and an
-  ordinary save never writes a damaged one. Only tested: where a part begins and ends, opening a
-  forwarded message, quoted-printable, uuencode, finding damage, saving what's left of a damaged
-  part, and the file's name. The tests use generated bytes in each encoding, messages cut off at
-  each byte of an attachment, a failing disk, and mail that Python wrote.
+  ordinary save never writes a damaged one. Nor does it write a Base64 part unless the whole body,
+  white space aside, is one Base64 text of just those bytes. Only tested: where a part begins and
+  ends, opening a forwarded message, quoted-printable, uuencode, finding damage, saving what's left
+  of a damaged part, and the file's name. The tests use generated bytes in each encoding, messages
+  cut off at each byte of an attachment, a failing disk, and mail that Python wrote.
 - **Saving all.** The three counts add up to the number of attachments. Only attachments are
   written, each by an ordinary save, and with none no folder is made. One is only skipped as already
   there if a file was read that has exactly its bytes. Only tested: which parts are attachments,

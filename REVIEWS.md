@@ -1,5 +1,9 @@
 # Reviews
 
+The findings of 2027-01-06 are settled. The first review's bugs 1 and 4, its question 6 and the
+second review's bugs 1 to 4 have been dealt with. The owner chose to leave the rest, and README.md's
+limits tell of those that can mislead.
+
 ## 2027-01-06, at a5551df
 
 I ran the built program in a terminal, on synthetic mail. These showed no fault:
