@@ -4,69 +4,57 @@
 None.
 
 ## Rules that must always hold
-1. One malformed message never hides the messages after it.
-2. An attachment is saved with exactly the bytes that were sent, or counts as damaged.
+1. One malformed message never hides the messages after it. Each that has a separator is listed and
+   opens whole. With a dated separator and a header, that's wherever the one before was cut off.
+2. An attachment is saved with exactly the bytes that were sent, or counts as damaged. A whole one
+   among a message's parts saves with no question, even if it quotes a separator.
 3. When a message offers both plain and formatted versions, I see the plain one unless it's empty.
 4. Nothing of mine is overwritten: not the mailbox, and not a file that has an attachment's name.
 5. The list shows every message that matches what I typed, or else says that it may still be
    missing some. It never has a message that doesn't match what's typed now.
 6. Folding only hides quotations and signatures, and I can always get them back.
-7. A message that has a separator by the rules below is listed and opens whole, however malformed
-   the one before it is. With a dated separator and a header, that's wherever that one was cut off.
-8. A whole attachment that quotes a separator among a message's parts saves exactly, with no
-   question.
-9. A header that's cut off after its From field never gets the next sender's subject, words or
+7. A header that's cut off after its From field never gets the next sender's subject, words or
    attachments.
-10. text: searches the very text that a message and its forwards show me when they're unfolded,
-    however it was encoded.
-11. The three counts that a gives add up to the number of the message's attachments.
-12. Pressing a again, with nothing else changed, adds no file to the folder.
-13. I'm never shown text with a broken transfer encoding without being told.
+8. text: searches the very text that a message and its forwards show me when they're unfolded,
+   however it was encoded.
+9. The three counts that a gives add up to the number of the message's attachments.
+10. Pressing a again, with nothing else changed, adds no file to the folder.
+11. I'm never shown text with a broken transfer encoding without being told.
 
 README.md gives the limits of these, and of the rules below.
 
 ## Other rules
 ### The mailbox
-- A message begins at a "From " line that has the usual date. One with at most one more word, such
-  as "From root", counts if it begins a line and a header field follows it.
-- A line that begins "From ", with several more words and no usual date, is a separator just if the
-  next line is a mail field. That's From, To, Cc, Date, Subject, Received, Sender or Status, in any
-  case, or a field with -, _ or . in its name.
-- Wherever a separator needs a field under it, that field's name is a letter, followed by any
-  visible ASCII characters but a colon.
-- A dated separator in the middle of a line counts too, if a header field follows, since the message
-  before may have been cut off. That message is still read on past it, with a warning, unless its
-  parts never close, and a part that spans the place counts as damaged. So it may show the next
+- A field's name has only visible ASCII characters. The mail fields are From, To, Cc, Date, Subject,
+  Received, Sender and Status, in any case, and any with -, _ or . in its name.
+- A message is read on past a separator in the middle of a line, with a warning, unless its parts
+  never close. A part that spans the place counts as damaged, and the message may show the next
   one's text and attachments as well.
 - Such a separator is quoted if its line has only ">", "> " or one space before it, or if it comes
-  straight after ">>", a backtick or three quote marks of one kind. It gets a row too, but the
-  message around it is read on with no warning, and a part that a boundary closes isn't damaged.
-- A quoted separator that's directly under a separator line, with only quote marks before it, begins
-  no message. The header under it is that of the one message.
+  straight after ">>", a backtick or three quote marks of one kind. The message around it is read on
+  with no warning. If it's directly under a separator line, the header below is that one message's.
 - If a header has a From field both before and after a separator, even a quoted one, the message
   stops at the first such separator, and says that it may have been cut off. For this, a header goes
   on to the first blank line.
-- A message with no blank line after it may have been cut off. Unless it has parts and they close,
-  it says so, and a file that's its whole body counts as damaged.
+- A message with no blank line after it gives no warning if it has parts and they close. A file
+  that's the whole body of such a message counts as damaged.
 - Text before the first separator is listed as a message. A file with text and no separator is
   refused, and an empty file is an empty mailbox.
-- Content-Length never affects the list. If it leads exactly to the end of a message, the body is
-  read as it's stored, with no ">From " changed.
-- If the file changes while the reader is running, no more messages open until it's started again.
+- Content-Length never affects the list.
+- If the file changes while the reader is running, no more messages open until it's started again,
+  and a search that reads it stops.
 
 ### The list
 - A row has the header that its message opens with, read on past up to 8 separators in the middle of
   its lines. Quoted ones count toward that only if the message begins at a quoted one. A message
   that was cut off in its header may borrow the next one's subject if either has no From field.
-- The newest message is first. One with no readable Date goes by its separator's date, or else last.
+- A message with no readable Date goes by its separator's date, or else comes last.
 - A sender is listed by name, or else by address. If the From field says more than those two, as
   with a second sender, all of it is listed and searched.
 - Dates are listed and searched in the machine's time zone. An open message shows the sender's own.
-- A word matches a date if it begins that date's YYYY-MM-DD form, or is three or more letters that
-  begin its month's English name. A day's number only counts next to a month.
 - A number from 1 to 31 that's next to a month is that day, or else has to be in the sender or the
-  subject. The month may be on either side, as in "marc 14 june". The number isn't the start of a
-  year, so "march 20" doesn't list all of March 2019, unless it follows both a day and a month.
+  subject. It isn't the start of a year, so "march 20" doesn't list all of March 2019, unless it
+  follows both a day and a month. A day's number only counts next to a month.
 
 ### Prefixes
 - What follows a prefix is taken as it's typed, even a comma at its end. A phrase may follow any
@@ -79,9 +67,7 @@ README.md gives the limits of these, and of the rules below.
   To, Cc, Bcc, Reply-To, Date and Subject.
 - Where a line is shown with > at its start, as in HTML, a phrase may either skip such marks or
   have them. Any other > is ordinary text.
-- to:, text: and file: read the mailbox, so they say "Searching", and stop if it has changed. The
-  other terms only use the list. A search goes on while a message is open, and one that has stopped
-  keeps what it had found.
+- A search goes on while a message is open, and one that has stopped keeps what it had found.
 - "Searching" is followed by the share that's been read of the messages that fit the other terms.
 - text: is suggested whenever a search that has a plain word is complete and lists nothing.
 
@@ -100,16 +86,15 @@ README.md gives the limits of these, and of the rules below.
   shown. A plain part that's marked as an attachment isn't a version.
 - A message whose whole body is text that's neither plain nor HTML, such as an invitation, is shown
   and is also listed as a part. A multipart whose parts can't be found is only shown.
-- If shown text has a broken or unknown transfer encoding, or is in a forward that has one, "some of
-  this text is damaged" stays above it as it scrolls. It's there too if such damage has left the
-  message with no text. The text is still shown and searched, as far as it can be decoded.
+- The warning of damaged text doesn't scroll. It's there too in a forward whose own encoding is
+  broken or unknown, and if such damage has left a message with no text. Damaged text is searched as
+  far as it can be decoded.
 - HTML is shown as text, including any that its styles would hide. A link's address follows its
-  label if it begins with http, and nothing is fetched.
+  label, and nothing is fetched.
 - A quotation is a run of lines that begin with >, a blockquote, or all that follows Outlook's
-  heading for an earlier message. A signature is a line of two dashes and at most 20 more, up to a
-  quotation, a line that has "forwarded message" in any case, or the end of the part. Its last
-  paragraph before a quotation or such a line is left out, unless that's its only one. A message
-  that has nothing else opens unfolded.
+  heading for an earlier message.
+- "forwarded message" ends a signature in any case. A signature's last paragraph before such a line
+  or a quotation isn't folded, unless that's its only one.
 - Parts beyond the first 10,000 are left out, nesting is followed for 100 levels, and a header is
   read for 1 MiB. The message says so if it passes one of those.
 
@@ -134,13 +119,10 @@ README.md gives the limits of these, and of the rules below.
 ### Saving all
 - a saves every listed part, in order, apart from one that only holds others, even if it's marked as
   an attachment, and text that has neither a file name nor that mark. So it leaves out an unnamed
-  invitation, which s still saves. A text part that's opened by itself has no attachments.
-- An attachment is already there if a file in the folder has exactly its bytes, under its name or
-  that name with any copy's number, even if the earlier copies are gone. A link, or a file that I've
-  renamed, doesn't count.
-- If a message has the same name and bytes twice, the first is saved and the second is already
-  there. The same bytes under another name are saved.
-- A damaged attachment always counts as not saved, even if what's left of it is in the folder.
+  invitation, which s saves. A text part that's opened by itself has no attachments.
+- A numbered copy counts as already there even if the earlier copies are gone. A link doesn't count.
+  If a message has the same name and bytes twice, the second is already there.
+- A damaged attachment always counts as not saved, even if what's left of it is in the folder. If
+  every attachment is damaged, no folder is made.
 - If a can't tell whether an attachment is there, it isn't saved. That's so if the folder can't be
   listed, or if a file of that name and size can't be read and no other copy matches.
-- If every attachment is damaged, no folder is made.
