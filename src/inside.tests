@@ -1,6 +1,6 @@
 import codec
 import ./prefixes
-import ./samples { attachment, forward, multipart, part }
+import ./samples { attachment, encoded_as, forward, multipart, part }
 
 fn finds(query: Str, sent: [u8]) -> Bool {
   fits(Source { bytes: copy sent }, prefixes.parse(query).inside_terms)
@@ -40,15 +40,11 @@ test "forwards are searched 20 deep" {
 
 test "to: doesn't look in forwards" { expect not finds("to:ann", forward("To: Ann\n\nHi")) }
 
-fn encoded(content_type: Str, encoding: Str, body: Str) -> Text {
-  "Content-Transfer-Encoding: {encoding}\n{part(content_type, body)}"
-}
-
 test "text is found however it was encoded, and however it was forwarded" {
   own = each(
     part("text/plain; charset=utf-8", "Le cafe\u{301}\r\n\r\n\tnoir"),
-    encoded("text/plain; charset=iso-8859-1", "quoted-printable", "Le ca=\nf=E9 noir"),
-    encoded("text/plain; charset=utf-16le", "base64", "YwBhAGYA6QAgAG4AbwBpAHIA"),
+    encoded_as("quoted-printable", part("text/plain; charset=iso-8859-1", "Le ca=\nf=E9 noir")),
+    encoded_as("base64", part("text/plain; charset=utf-16le", "YwBhAGYA6QAgAG4AbwBpAHIA")),
     part("text/plain; format=flowed; delsp=yes", "Le ca \nfé noir"),
     part("text/plain", "Hi\n-- \ncafé noir"),
     part("text/html", "<p>C<i>a</i>f&eacute;&nbsp;</p><blockquote>no&shy;i&zwnj;r</blockquote>"),
@@ -57,7 +53,7 @@ test "text is found however it was encoded, and however it was forwarded" {
   sent = each(
     own,
     forward(own),
-    encoded("message/rfc822", "base64", codec.base64(own)),
+    encoded_as("base64", forward(codec.base64(own))),
     attachment("old.eml", "base64", codec.base64(own)),
   )
   expect finds(`text:"CAFÉ NOIR"`, sent) and not finds("-text:cafe", sent)

@@ -1,10 +1,10 @@
 import system { FakeDisk }
 import time
-import ./samples
+import ./samples { Piece, joined, mailbox_of }
 
 with Fs, Disk, FileInfo, FileControl = FakeDisk.new()
 
-const separator = "From ann@example.com Thu Mar 14 10:00:00 2019\n"
+const separator = samples.zoneless_separator
 
 fn index_of(contents: [u8]) -> Index {
   Fs.files["mail"] = copy contents
@@ -67,23 +67,9 @@ fn sources(contents: [u8]) -> List<Source> {
   index.entries.sorted_by(entry => entry.start).map(entry => index.load(file, entry))
 }
 
-type Piece = from_word | mark | newline | crlf | separator_line | bytes(List<u8>)
-
-fn joined(pieces: [Piece]) -> List<u8> {
-  pieces.flat_map(piece => match piece {
-    :from_word => copy "From ".bytes
-    :mark => copy ">".bytes
-    :newline => copy "\n".bytes
-    :crlf => copy "\r\n".bytes
-    :separator_line => copy "\n{separator}".bytes
-    :bytes(bytes) => copy bytes
-  })
-}
-
 test "messages that extra/mbox writes are read back exactly" (bodies: List<List<Piece>>) {
   messages = bodies.map(body => concat(["Subject: Hi\n\n", joined(body), "\n"]))
-  var mail = List<u8>()
-  for bytes in messages { mbox.write(mbox.Message { bytes }, edit mail) }
+  mail = messages.flat_map(message => mailbox_of(message))
 
   // A separator in the middle of a line gets an entry too, in case the message was cut off there.
   index = index_of(mail)
@@ -200,12 +186,7 @@ fn field_bytes(field: Field) -> List<u8> {
 test "whatever its header, a message's row agrees with the opened message" (header: Header) {
   text = samples.part("text/plain; charset={each("koi8-r", "iso-2022-jp")}", "Hi\n")
   body = each(text, samples.multipart("mixed", [text]))
-  var mail = List<u8>()
-  mbox.write(
-    mbox.Message { bytes: header.flat_map(field => field_bytes(field)) + body.bytes },
-    edit mail,
-  )
-
+  mail = mailbox_of(header.flat_map(field => field_bytes(field)) + body.bytes)
   index = index_of(mail)
   entry = try index.entries.first_where(entry => entry.start == 0)
   source = index.load(io.open("mail"), entry)

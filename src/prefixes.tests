@@ -31,7 +31,7 @@ test "a prefix alone is ignored, unless it's file:" {
   ) == Query {}
 }
 
-test "a search with no prefix has the same words as before" (typed: Text) {
+test "a search with no prefix keeps all of its words, in their order" (typed: Text) {
   plain = typed.replace(":", "")
   expect unicode.words(parse(plain).words) == unicode.words(plain)
 }

@@ -1,5 +1,6 @@
 // Builds the parts of messages for tests.
 import codec
+import extra/mbox
 
 pub fn part(content_type: Str, body: Str) -> Text { "Content-Type: {content_type}\n\n{body}" }
 
@@ -14,7 +15,47 @@ pub fn attachment(name: Str, encoding: Str, encoded: Str) -> Text {
     + part("application/octet-stream", encoded)
 }
 
+pub fn encoded_as(encoding: Str, inner: Str) -> Text {
+  "Content-Transfer-Encoding: {encoding}\n{inner}"
+}
+
+pub fn forward(message: Str) -> Text { part("message/rfc822", message) }
+
+// A mailbox that has just this message, as extra/mbox writes it.
+pub fn mailbox_of(message: [u8]) -> List<u8> {
+  var mail = List<u8>()
+  mbox.write(mbox.Message { bytes: copy message }, edit mail)
+  mail
+}
+
 pub const separator = "From 1@xxx Thu Mar 14 10:00:00 +0000 2019\n"
+pub const zoneless_separator = "From ann@example.com Thu Mar 14 10:00:00 2019\n"
+
+// These are what a mailbox, a multipart or an encoding might take for its own.
+pub type Piece =
+  | from_word
+  | mark
+  | newline
+  | crlf
+  | space
+  | equals
+  | dashes
+  | separator_line
+  | bytes(List<u8>)
+
+pub fn joined(pieces: [Piece]) -> List<u8> {
+  pieces.flat_map(piece => match piece {
+    :from_word => copy "From ".bytes
+    :mark => copy ">".bytes
+    :newline => copy "\n".bytes
+    :crlf => copy "\r\n".bytes
+    :space => copy " ".bytes
+    :equals => copy "=".bytes
+    :dashes => copy "\n--".bytes
+    :separator_line => copy "\n{zoneless_separator}".bytes
+    :bytes(bytes) => copy bytes
+  })
+}
 
 // The start of a message from Ann, as it's stored, with its header still open.
 pub const from_ann =
@@ -30,8 +71,6 @@ pub fn invoice() -> Text {
 }
 
 pub fn stored_invoice() -> Text { "{separator}{invoice()}\n" }
-
-pub fn forward(message: Str) -> Text { part("message/rfc822", message) }
 
 // Four messages, which are listed as C, B, A and D.
 pub fn four_letters() -> Text {

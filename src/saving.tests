@@ -3,10 +3,9 @@ import file_details
 import sim
 import system { FakeDisk }
 import zone { Zone }
-import extra/mbox
 import ./mailbox { Index }
 import ./message { Message }
-import ./samples { attachment, multipart, separator }
+import ./samples { Piece, attachment, forward, joined, mailbox_of, multipart, separator }
 
 with Fs, Disk, FileInfo, FileControl = FakeDisk.new()
 
@@ -21,10 +20,8 @@ fn last_part_in(mail: [u8], start: Size = 0) -> Part {
 }
 
 fn stored(sent: Text, line_ending: Str = "\n") -> List<u8> {
-  message = multipart("mixed", [samples.part("text/plain", "Hi"), sent])
-  var mail = List<u8>()
-  mbox.write(mbox.Message { bytes: copy message.bytes }, edit mail)
-  mail.replace("\n", line_ending)
+  mailbox_of(multipart("mixed", [samples.part("text/plain", "Hi"), sent]))
+    .replace("\n", line_ending)
 }
 
 fn saved_bytes(sent: Text, line_ending: Str = "\n") -> List<u8> {
@@ -59,7 +56,7 @@ test "text isn't converted from its charset" {
 
 test "a forwarded message is saved whole, and named after its subject" {
   inner = "Subject: Re: a/b\n" + multipart("related", [attachment("a", "base64", "QUJD")])
-  name = save("out", last_part_in(stored(samples.part("message/rfc822", inner))))
+  name = save("out", last_part_in(stored(forward(inner))))
   expect name == "Re_ a_b.eml" and io.read("out/{name}") == inner
 }
 
@@ -117,22 +114,7 @@ test "Base64 that stops partway through a group is refused" {
   ) fails Damaged {}
 }
 
-// These are what a mailbox, a multipart or an encoding might take for its own.
-type Piece = from_word | mark | newline | crlf | space | equals | dashes | bytes(List<u8>)
 type Encoding = none_at_all | base64 | quoted_printable | uuencode
-
-fn joined(pieces: [Piece]) -> List<u8> {
-  pieces.flat_map(piece => match piece {
-    :from_word => copy "From ".bytes
-    :mark => copy ">".bytes
-    :newline => copy "\n".bytes
-    :crlf => copy "\r\n".bytes
-    :space => copy " ".bytes
-    :equals => copy "=".bytes
-    :dashes => copy "\n--".bytes
-    :bytes(bytes) => copy bytes
-  })
-}
 
 // Letters and marks are left as they are, so that some lines begin with "From ".
 fn quoted_printable(bytes: [u8]) -> Text {
@@ -186,13 +168,9 @@ fn enclosed(inner: [u8]) -> List<u8> {
 
 fn forwarded_mail(sent: [u8], encoding: Encoding, forwards: Size) -> List<u8> {
   var message = enclosed(encoded_part(sent, encoding))
-  for _ in 0..forwards {
-    message = enclosed(concat([samples.part("message/rfc822", ""), message]))
-  }
+  for _ in 0..forwards { message = enclosed(concat([forward(""), message])) }
 
-  var mail = List<u8>()
-  mbox.write(mbox.Message { bytes: message }, edit mail)
-  mail
+  mailbox_of(message)
 }
 
 fn innermost_part_in(mail: [u8]) -> Part {
@@ -249,9 +227,7 @@ test "wherever a message was cut off before it was wrapped, its attachment is ex
   var message = copy whole[..cut]
   for _ in 0..each(1, 2) { message = enclosed(message) }
 
-  var mail = List<u8>()
-  mbox.write(mbox.Message { bytes: message }, edit mail)
-  name = save("out", last_part_in(mail)) catch Damaged {} {
+  name = save("out", last_part_in(mailbox_of(message))) catch Damaged {} {
     expect cut < whole.size
     return
   }
@@ -272,8 +248,7 @@ test "wherever a message that's just an attachment is cut off, that's either exa
   var message = encoded_part(sent, encoding)
   if not message.ends_with("\n") { message.push('\n') }
 
-  var mail = List<u8>()
-  mbox.write(mbox.Message { bytes: message }, edit mail)
+  mail = mailbox_of(message)
   cut = each((try mail.find_bytes("Content-Disposition")) + 1..=mail.size)
   next = each("", "From b Thu Mar 14 10:00:00 2019\nSubject: Next\n\nHi\n\n")
   name = save("out", last_part_in(mail[..cut] + next)) catch Damaged {} {
@@ -289,23 +264,15 @@ fn quoting_text() -> Text {
   "Before\n{each("", ">", "> ", " ", "x = `", "x = '''")}{separator}To: Cy\n\nAfter\n"
 }
 
-fn mailbox_of(message: [u8]) -> List<u8> {
-  var mail = List<u8>()
-  mbox.write(mbox.Message { bytes: copy message }, edit mail)
-  mail
-}
-
-fn forward_of(message: [u8]) -> List<u8> { concat([samples.part("message/rfc822", ""), message]) }
-
 test "a file that quotes a separator saves exactly if a boundary ends it, or else is refused" {
   sent = quoting_text()
-  file = encoded_part(sent, :none_at_all)
+  file = attachment("a", "binary", sent)
   (message, is_bounded) = each(
-    (file, false),
-    (forward_of(file), false),
+    (file.into_bytes(), false),
+    (forward(file).into_bytes(), false),
     (enclosed(file), true),
-    (enclosed(forward_of(file)), true),
-    (forward_of(enclosed(file)), true),
+    (enclosed(forward(file)), true),
+    (forward(enclosed(file).utf8_lossy()).into_bytes(), true),
   )
   name = save("out", innermost_part_in(mailbox_of(message))) catch Damaged {} {
     expect not is_bounded

@@ -7,8 +7,8 @@ import extra/term_ui as ui
 import extra/tui { Frame }
 import ./mailbox { Index }
 import ./samples {
-  attachment, forward, forwarded_visit, four_letters, from_ann, letter, lunch, multipart, part,
-  separator, stored_invoice, trip,
+  attachment, encoded_as, forward, forwarded_visit, four_letters, from_ann, letter, lunch,
+  multipart, part, separator, stored_invoice, trip,
 }
 
 with Fs, Disk, FileInfo, FileControl = FakeDisk.new()
@@ -910,10 +910,6 @@ test "a file whose last field is wrapped with an indent is whole" {
 const damage_warning = "some of this text is damaged"
 const spoiled_payment = "UGF5ICQx!!!!MDAgbm93"
 const whole_payment = "UGF5ICQxMDAwMDAgbm93"
-
-fn encoded_as(encoding: Str, inner: Str) -> Text {
-  "Content-Transfer-Encoding: {encoding}\n{inner}"
-}
 
 test "damaged text is shown and searched, under a warning" {
   (encoded, shown) = each((spoiled_payment, "Pay $100 now"), (whole_payment, "Pay $100000 now"))
