@@ -1,18 +1,14 @@
 import system { FakeDisk }
 import time
+import ./fake_mail { FakeMail }
 import ./samples { Piece, joined, mailbox_of }
 
 with Fs, Disk, FileInfo, FileControl = FakeDisk.new()
 
 const separator = samples.zoneless_separator
 
-fn index_of(contents: [u8]) -> Index {
-  Fs.files["mail"] = copy contents
-  Index.new(io.open("mail"), Zone.new_utc())
-}
-
 fn subjects(contents: [u8]) -> List<Text> {
-  index_of(contents).entries.map(entry => entry.summary.subject)
+  FakeMail(contents).index.entries.map(entry => entry.summary.subject)
 }
 
 test "the newest message comes first, and one with no date comes last" {
@@ -62,9 +58,8 @@ test "no bytes hide the messages after them" (damage: List<u8>) {
 }
 
 fn sources(contents: [u8]) -> List<Source> {
-  index = index_of(contents)
-  file = io.open("mail")
-  index.entries.sorted_by(entry => entry.start).map(entry => index.load(file, entry))
+  mail = FakeMail(contents)
+  mail.index.entries.map(entry => entry.start).sorted().map(start => mail.source(start))
 }
 
 test "messages that extra/mbox writes are read back exactly" (bodies: List<List<Piece>>) {
@@ -72,11 +67,10 @@ test "messages that extra/mbox writes are read back exactly" (bodies: List<List<
   mail = messages.flat_map(message => mailbox_of(message))
 
   // A separator in the middle of a line gets an entry too, in case the message was cut off there.
-  index = index_of(mail)
-  file = io.open("mail")
-  written = index.entries.filter(entry => entry.start == 0 or mail[entry.start - 1] == '\n')
-  expect written.sorted_by(entry => entry.start).map(entry => index.load(file, entry).bytes)
-    == messages
+  indexed = FakeMail(mail)
+  starts = indexed.index.entries.map(entry => entry.start).sorted()
+  written = starts.filter(start => start == 0 or mail[start - 1] == '\n')
+  expect written.map(start => indexed.source(start).bytes) == messages
 }
 
 test "a file with CR LF line endings keeps them" {
@@ -113,9 +107,9 @@ test "a message that's cut off inside a part ends there" {
 }
 
 test "nothing is read from a file that has changed since it was indexed" {
-  index = index_of("{separator}Subject: Hi\n\n")
+  mail = FakeMail("{separator}Subject: Hi\n\n")
   io.open_to_write("mail").add("more\n")
-  expect index.load(io.open("mail"), index.entries[0]) fails io.Error { reason: :changed, .. }
+  expect mail.source(0) fails io.Error { reason: :changed, .. }
 }
 
 test "each entry has its own message's summary, and the newest comes first" (years: List<u8>) {
@@ -124,7 +118,8 @@ test "each entry has its own message's summary, and the newest comes first" (yea
     mail.add("{separator}Date: 1 Jan {2000 + Int(year) % 4} 10:00 +0000\nSubject: {at}\n\nText\n\n")
   }
 
-  entries = index_of(mail).entries
+  indexed = FakeMail(mail)
+  entries = indexed.index.entries
   expect entries.all(entry => {
     mail[entry.start..entry.end].ends_with("Subject: {entry.summary.subject}\n\nText\n\n")
   })
@@ -186,18 +181,17 @@ fn field_bytes(field: Field) -> List<u8> {
 test "whatever its header, a message's row agrees with the opened message" (header: Header) {
   text = samples.part("text/plain; charset={each("koi8-r", "iso-2022-jp")}", "Hi\n")
   body = each(text, samples.multipart("mixed", [text]))
-  mail = mailbox_of(header.flat_map(field => field_bytes(field)) + body.bytes)
-  index = index_of(mail)
-  entry = try index.entries.first_where(entry => entry.start == 0)
-  source = index.load(io.open("mail"), entry)
+  stored = mailbox_of(header.flat_map(field => field_bytes(field)) + body.bytes)
+  mail = FakeMail(stored)
+  source = mail.source(0)
   (opened, _) = mime.parse(source.bytes, mime.Limits {})
-  expect entry.summary
-    == Summary.new(opened.headers, delivery_time(split_separator(mail).0), Zone.new_utc())
+  expect mail.entry(0).summary
+    == Summary.new(opened.headers, delivery_time(split_separator(stored).0), Zone.new_utc())
 }
 
 test "a message with no Date goes by a separator that has a zone's name" {
-  index = index_of("From ann Thu Mar 14 10:00:00 PST 2019\nSubject: Hi\n\n")
-  expect index.entries[0].summary.sent_at == time.parse("2019-03-14T18:00:00Z")
+  mail = FakeMail("From ann Thu Mar 14 10:00:00 PST 2019\nSubject: Hi\n\n")
+  expect mail.entry(0).summary.sent_at == time.parse("2019-03-14T18:00:00Z")
 }
 
 test "a separator's date is read in each form that mail programs write" {
@@ -212,10 +206,9 @@ test "a separator's date is read in each form that mail programs write" {
 // `opening` is what's stored above its From field.
 fn is_read_after(cut_off: [u8], opening: Str = separator) -> Bool {
   sent = "From: Bob <bob@ex.org>\nSubject: Invoice\n\n{separator}To: Cy\n\nThe end\n"
-  index = index_of(concat([cut_off, opening, sent.replace("\nFrom ", "\n>From "), "\n"]))
-  file = io.open("mail")
-  index.entries.any(entry => {
-    source = index.load(file, entry)
+  mail = FakeMail(concat([cut_off, opening, sent.replace("\nFrom ", "\n>From "), "\n"]))
+  mail.index.entries.any(entry => {
+    source = mail.source(entry.start)
     entry.summary.sender == "Bob"
       and entry.summary.subject == "Invoice"
       and source.doubt is none

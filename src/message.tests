@@ -1,9 +1,7 @@
 import codec
-import io
 import system { FakeDisk }
-import zone { Zone }
+import ./fake_mail { FakeMail }
 import ./samples { invoice, multipart, part, separator }
-import ./summary { Summary }
 
 with Fs, Disk, FileInfo, FileControl = FakeDisk.new()
 
@@ -52,19 +50,12 @@ test "a message whose end is in doubt says so, unless its parts close" {
   expect Message.new(source).problems.size == problem_count
 }
 
-// Returns the row of the first message in a mailbox, and that message opened.
-fn first_in(mail: Str) -> (Summary, Message) {
-  Fs.files["mail"] = copy mail.bytes
-  file = io.open("mail")
-  index = mailbox.Index.new(file, Zone.new_utc())
-  first = index.entries.first_where(entry => entry.start == 0) else panic("there's no message")
-  (first.summary, Message.new(index.load(file, first)))
-}
-
 // A message that stops where it was cut off is the same as if the mailbox had ended there.
 fn expect_to_stop(cut_off: Str, next: Str) {
-  (row, message) = first_in(cut_off + next)
-  (own_row, own) = first_in(cut_off)
+  var mail = FakeMail(cut_off + next)
+  (row, message) = (mail.entry(0).summary, mail.message(0))
+  mail = FakeMail(cut_off)
+  (own_row, own) = (mail.entry(0).summary, mail.message(0))
   expect row == own_row and message.subject == own.subject and message.fields == own.fields
   expect message.lines == own.lines and message.parts.size == own.parts.size
   expect message.problems.has("it may have been cut off")
@@ -116,7 +107,8 @@ test "a header is read on unless it has a From field on both sides of a separato
     "{mention}From: Ann\n",
     "From: Ann\nFrom: Al\n{mention}Resent-From: Cy\nCc:\n From: Di\n",
   )
-  (row, message) = first_in("{separator}{header}Subject: Hi\n\nFrom: Ed\n>{separator}From: Flo\n\n")
+  mail = FakeMail("{separator}{header}Subject: Hi\n\nFrom: Ed\n>{separator}From: Flo\n\n")
+  (row, message) = (mail.entry(0).summary, mail.message(0))
   expect row.sender == "Ann" and row.subject == "Hi" and message.subject == "Hi"
   expect message.lines.last()?.text == "From: Flo"
 }

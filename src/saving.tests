@@ -2,8 +2,8 @@ import codec
 import file_details
 import sim
 import system { FakeDisk }
-import zone { Zone }
-import ./mailbox { Index }
+import ./fake_mail { FakeMail }
+import ./mailbox
 import ./message { Message }
 import ./samples { Piece, attachment, forward, joined, mailbox_of, multipart, separator }
 
@@ -11,11 +11,7 @@ with Fs, Disk, FileInfo, FileControl = FakeDisk.new()
 
 // Returns the last part of the message at `start`, by the whole way from the file.
 fn last_part_in(mail: [u8], start: Size = 0) -> Part {
-  Fs.files["mail"] = copy mail
-  file = io.open("mail")
-  index = Index.new(file, Zone.new_utc())
-  found = index.entries.first_where(entry => entry.start == start) else panic("there's no message")
-  parts = Message.new(index.load(file, found)).parts
+  parts = FakeMail(mail).message(start).parts
   parts[parts.size - 1]
 }
 

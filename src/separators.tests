@@ -1,12 +1,12 @@
 import system { FakeDisk }
+import ./fake_mail { file_of }
 
 with Fs, Disk, FileInfo, FileControl = FakeDisk.new()
 
 const next_message = "From ann@example.com Thu Mar 14 10:00:00 2019\nSubject: Next\n\nHello\n"
 
 fn offsets(contents: [u8], block_size: BlockSize = 4096) -> List<Size> {
-  Fs.files["mail"] = copy contents
-  find_all(io.open("mail"), contents.size, block_size)
+  find_all(file_of(contents), contents.size, block_size)
 }
 
 test "the separators that mail programs write are found" {
@@ -71,8 +71,7 @@ test "the size of a block makes no difference" {
 }
 
 test "mail that arrives after the file's size was taken is left out" {
-  Fs.files["mail"] = copy next_message.repeat(3).bytes
-  expect find_all(io.open("mail"), next_message.size) == [0]
+  expect find_all(file_of(next_message.repeat(3)), next_message.size) == [0]
 }
 
 test "a message that's cut off inside HTML or a quoted value doesn't hide the next" {

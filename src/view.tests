@@ -5,7 +5,7 @@ import system { FakeDisk }
 import zone { Zone }
 import extra/term_ui as ui
 import extra/tui { Frame }
-import ./mailbox { Index }
+import ./fake_mail { FakeMail }
 import ./samples {
   attachment, encoded_as, forward, forwarded_visit, four_letters, from_ann, letter, lunch,
   multipart, part, separator, stored_invoice, trip,
@@ -28,10 +28,8 @@ fn Reader.new(
   size: (Int, Int) = (80, 24),
   local: Zone = Zone.new_utc(),
 ) -> Reader {
-  Fs.files["mail"] = copy mail
-  file = io.open("mail")
-  app = App.new(Index.new(file, local))
-  Reader { file, app, session: ui.Session.new(size), folder: "out" }
+  FakeMail { file, index } = FakeMail(mail, local)
+  Reader { file, app: App.new(index), session: ui.Session.new(size), folder: "out" }
 }
 
 fn Reader.frame_after(edit self, keys: Str) -> Frame {
