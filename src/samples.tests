@@ -139,3 +139,13 @@ pub fn forwarded_visit() -> Text {
 }
 
 pub fn lunch() -> Text { "{from_ann}Subject: Lunch\n{both_versions("At noon?")}\n" }
+
+// A search takes a few steps to read these. Only the newest and the oldest have a zebra in them.
+pub fn many_letters() -> Text {
+  List
+    .filled_by(1200, at => {
+      animal = if at is 0 | 1199 { "zebra" } else { "horse" }
+      "{separator}To: {animal}\nSubject: Letter {at}.\n\nA {animal}.\n{"Hay. ".repeat(200)}\n\n"
+    })
+    .join("")
+}

@@ -4,54 +4,16 @@ import io
 import system { FakeDisk }
 import zone { Zone }
 import extra/term_ui as ui
-import extra/tui { Frame }
-import ./fake_mail { FakeMail }
+import ./screens/reader {
+  Reader, chosen_part, ctrl_q, down, escape, home, matches_on, page_down, sample, saved_files,
+  shift_tab,
+}
 import ./samples {
-  attachment, encoded_as, forward, forwarded_visit, four_letters, from_ann, letter, lunch,
-  multipart, part, separator, stored_invoice, trip,
+  many_letters, attachment, encoded_as, forward, forwarded_visit, four_letters, from_ann, letter,
+  lunch, multipart, part, separator, stored_invoice, trip,
 }
 
 with Fs, Disk, FileInfo, FileControl = FakeDisk.new()
-
-const sample: [u8] = embed "../sample.mbox"
-const down = "\x1b[B"
-const escape = "\x1b"
-const shift_tab = "\x1b[Z"
-const home = "\x1b[H"
-const page_down = "\x1b[6~"
-const ctrl_q = "\x11"
-
-type Reader { file: io.File, app: App, session: ui.Session, folder: Path }
-
-fn Reader.new(
-  mail: [u8] = sample,
-  size: (Int, Int) = (80, 24),
-  local: Zone = Zone.new_utc(),
-) -> Reader {
-  FakeMail { file, index } = FakeMail(mail, local)
-  Reader { file, app: App.new(index), session: ui.Session.new(size), folder: "out" }
-}
-
-fn Reader.frame_after(edit self, keys: Str) -> Frame {
-  @session.send_keys(keys, uses_alt: false)
-  @session.render((edit provider) => with ui.View = edit provider {
-    show(edit @app, @file, @folder)
-  })
-}
-
-// Returns the text on the screen after these keys.
-fn Reader.press(edit self, keys: Str) -> Text { @frame_after(keys).text() }
-
-// Lets a search take its next step, and returns the text on the screen.
-fn Reader.wait(edit self) -> Text {
-  @session.advance(1ms)
-  @press("")
-}
-
-// Returns the list's dated rows after these keys.
-fn Reader.rows_after(edit self, keys: Str) -> List<Text> {
-  @press(keys).lines().filter(row => row.starts_with("20")).map(row => row.words().list().join(" "))
-}
 
 test "the list has each message's date, sender and subject, the newest first" {
   var reader = Reader.new()
@@ -407,16 +369,6 @@ test "to: looks in the To, Cc and Bcc fields, one at a time" {
   expect reader.press("to:zoe").contains("1 of 1") and reader.press("\x15to:yan").contains("0 of 1")
 }
 
-// A search takes a few steps to read these. Only the newest and the oldest have a zebra in them.
-fn many_letters() -> Text {
-  List
-    .filled_by(1200, at => {
-      animal = if at is 0 | 1199 { "zebra" } else { "horse" }
-      "{separator}To: {animal}\nSubject: Letter {at}.\n\nA {animal}.\n{"Hay. ".repeat(200)}\n\n"
-    })
-    .join("")
-}
-
 test "matches appear as they're found, and one can be opened meanwhile" {
   var reader = Reader.new(many_letters())
   expect reader.press("to:zebra").contains("Searching 0%")
@@ -509,9 +461,6 @@ test "after file:, s saves the file that was sought, even in a forward" {
   expect io.read("out/Tax Return.pdf") == "1234" and io.read("out/quote.pdf") == "5678"
 }
 
-// Returns the row that's chosen among the parts.
-fn chosen_part(frame: Frame) -> Text { Text(ui.highlighted_text(frame).lines().last() else "") }
-
 test "if the text is only in a forward, that's chosen" {
   var reader = Reader.new(four_letters())
   expect chosen_part(reader.frame_after("text:boiler\r")).contains("Visit (forwarded message)")
@@ -555,13 +504,6 @@ test "the same happens in each forward on the way down" {
   var reader = Reader.new(nested_letter())
   expect chosen_part(reader.frame_after("{query}\r\r")).contains("Deep")
   expect chosen_part(reader.frame_after("\r")).contains(last)
-}
-
-// Returns each piece of the screen that's highlighted as a match.
-fn matches_on(frame: Frame) -> List<Text> {
-  frame.runs()
-    .flat_map(row => row.filter(run => run.style.reverse and run.style.color is :yellow))
-    .map(run => run.text)
 }
 
 test "a match is highlighted, and the message still opens folded" {
@@ -695,16 +637,6 @@ test "whatever happens meanwhile, the list has only matches, and has all or says
     expect expected.starts_with(subjects)
     expect subjects == expected or screen.contains("Searching") or screen.contains("incomplete")
   }
-}
-
-// Returns what the screen's last line says after these keys.
-fn Reader.status_after(edit self, keys: Str) -> Text {
-  Text((@press(keys).lines().last() else "").trim())
-}
-
-// Returns NAME=CONTENTS for each file in the folder, by name.
-fn saved_files() -> List<Text> {
-  io.list_names("out").map(name => "{name}={io.read_text("out/{name}")}")
 }
 
 const trip_files: List<Text> = ["beach.jpg=111", "notes.txt=222", "ticket.pdf=333"]
