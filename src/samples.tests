@@ -70,6 +70,9 @@ pub fn invoice() -> Text {
     ])
 }
 
+// Its row in the list, with one space between the words.
+pub const invoice_row = "2019-03-15 Bob Stone Invoice"
+
 pub fn stored_invoice() -> Text { "{separator}{invoice()}\n" }
 
 // Four messages, which are listed as C, B, A and D.

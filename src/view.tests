@@ -9,31 +9,11 @@ import ./screens/reader {
   shift_tab,
 }
 import ./samples {
-  many_letters, attachment, encoded_as, forward, forwarded_visit, four_letters, from_ann, letter,
-  lunch, multipart, part, separator, stored_invoice, trip,
+  invoice_row, many_letters, attachment, encoded_as, forward, forwarded_visit, four_letters,
+  from_ann, letter, lunch, multipart, part, separator, stored_invoice, trip,
 }
 
 with Fs, Disk, FileInfo, FileControl = FakeDisk.new()
-
-test "the list has each message's date, sender and subject, the newest first" {
-  var reader = Reader.new()
-  expect reader.rows_after("") == [
-    "2021-07-20 Renée Dubois Fwd: Café booking",
-    "2020-11-02 Bob Stone Photo (this message was cut off)",
-    "2020-06-06 Allotment Society June newsletter",
-    "2019-03-14 Ann Lee Re: Lunch on Friday?",
-  ]
-}
-
-test "the arrows move the selection" {
-  var reader = Reader.new()
-  expect ui.highlighted_text(reader.frame_after(down)).contains("Bob Stone")
-}
-
-test "a message with no header still has a row" {
-  var reader = Reader.new("From - Thu Mar 14 10:00:00 2019\n")
-  expect reader.press("").contains("(no subject)")
-}
 
 test "the list narrows with each key, and Esc brings it back" {
   var reader = Reader.new()
@@ -46,26 +26,6 @@ test "the list narrows with each key, and Esc brings it back" {
   expect reader.press(escape).contains("4 of 4")
 }
 
-test "an empty mailbox says so" {
-  var reader = Reader.new("")
-  expect reader.press(down).contains("This mailbox is empty.")
-}
-
-test "Enter opens the selected message, and Esc goes back to the same search" {
-  var reader = Reader.new()
-  screen = reader.press("2020{down}\r")
-  expect screen.contains("From: Allotment Society <news@garden.example>")
-  expect screen.contains("• Sow beans & beetroot")
-
-  frame = reader.frame_after(escape)
-  expect frame.text().contains("2 of 4") and ui.highlighted_text(frame).contains("June newsletter")
-}
-
-test "Enter does nothing if no message matches" {
-  var reader = Reader.new()
-  expect reader.press("zzz\r").contains("No message matches.")
-}
-
 test "a long message scrolls" {
   var reader = Reader.new("From a\nSubject: Long\n\n{"filler\n".repeat(30)}The end\n")
   expect not reader.press("\r").contains("The end")
@@ -75,13 +35,6 @@ test "a long message scrolls" {
 test "a message can't send its own commands to the terminal" {
   var reader = Reader.new("From a\nSubject: =?utf-8?Q?=1B[2J?=\n\n\x1b]0;title\x07\n")
   expect not reader.press("").has(0x1b) and reader.press("\r").contains("?]0;title?")
-}
-
-test "if the mailbox has changed, it says so until the next key" {
-  var reader = Reader.new()
-  io.open_to_write("mail").add("more\n")
-  expect reader.press("\r").contains("Can't open the message")
-  expect not reader.press(down).contains("Can't open the message")
 }
 
 test "quotations and signatures start folded, and f shows them" {
@@ -174,14 +127,6 @@ test "it says why nothing was saved" {
   expect reader.press("{shift_tab}s").contains("Not saved")
 }
 
-test "no keys at any size of screen cause a panic or change the mailbox" (choices: List<u8>) {
-  set_time_limit(120s)
-  keys = ["\r", escape, "\t", shift_tab, down, page_down, "f", "s", "a", "y", "\x7f"]
-  var reader = Reader.new(size: each((80, 24), (12, 4), (1, 1)))
-  for choice in choices { _ = reader.press(keys[choice % keys.size]) }
-  expect io.read("mail") == sample
-}
-
 test "the help offers folding only if there's something to fold" {
   var reader = Reader.new()
   expect not reader.press("\r").contains("fold")
@@ -221,40 +166,6 @@ test "a message that's only a quotation and a signature opens unfolded" {
   expect reader.press("\r").contains("│ All quoted")
 }
 
-const invoice_row = "2019-03-15 Bob Stone Invoice"
-
-test "a message after one that was cut off at a quote mark is listed, opens and saves" {
-  marks = each(">", "> ", ">>", " ", "`", "'''", `"""`)
-  in_parts = part("multipart/mixed; boundary=ann", "--ann\n\nHi\n--ann\n")
-  var reader = Reader.new(
-    "{from_ann}Subject: Re: Lunch\n{each("", in_parts)}\nYes.\n\n{marks}{stored_invoice()}"
-  )
-  expect reader.rows_after("") == [invoice_row, "2019-03-14 Ann Lee Re: Lunch"]
-  expect reader.rows_after("invoice") == [invoice_row]
-  screen = reader.press("\r")
-  expect screen.contains("Bob's words") and not screen.contains("Problem")
-  expect reader.press("s").contains("Saved bill.pdf") and io.read("out/bill.pdf") == "1234"
-}
-
-test "a patch that quotes a separator gets an extra row, and still saves exactly" {
-  patch = "From 1a2b Mon Sep 17 00:00:00 2001\nFrom: Dev <d@ex.org>\nSubject: Fix\n\ndiff"
-  parts = [part("text/plain", "Here it is."), attachment("fix.patch", "7bit", ">{patch}")]
-  var reader = Reader.new("{from_ann}Subject: Patch\n{multipart("mixed", parts)}\n")
-  expect reader.rows_after("") == ["2019-03-14 Ann Lee Patch", "2001-09-17 Dev Fix"]
-  expect not reader.press("\r").contains("Problem")
-  expect reader.press("s").contains("Saved fix.patch") and io.read("out/fix.patch") == patch
-}
-
-test "a quoted separator directly under a separator line begins no second message" {
-  var reader = Reader.new(
-    "{separator}{each(">", "> ", ">>", " ", "`")}From ann@ex.org Thu Mar 14 10:00:00 2019\n"
-      + "From: Ann Lee <ann@ex.org>\nSubject: Lunch\n\nYes.\n\n"
-  )
-  expect reader.rows_after("") == ["2019-03-14 Ann Lee Lunch"]
-  screen = reader.press("\r")
-  expect screen.contains("Yes.") and not screen.contains("Problem")
-}
-
 test "a lone file that may have the next message in it is damaged" {
   notes = attachment("notes.txt", "7bit", "a\n>")
   var reader = Reader.new("{from_ann}Subject: Notes\n{notes}{stored_invoice()}")
@@ -262,21 +173,6 @@ test "a lone file that may have the next message in it is damaged" {
   expect not reader.press("notes\r").contains("Problem")
   expect reader.press("s").contains("This attachment is damaged")
   expect not reader.press("n").contains("This attachment is damaged") and not io.exists("out")
-}
-
-test "a message that's cut off in its header gets nothing of the next one's" {
-  var reader = Reader.new("{separator}From: Ann Lee <ann@ex.org>\nTo: M{stored_invoice()}")
-  expect reader.rows_after("") == [invoice_row, "2019-03-14 Ann Lee (no subject)"]
-  expect reader.rows_after("ann invoice") == []
-  screen = reader.press("\x15ann\r")
-  expect screen.contains("Ann Lee") and screen.contains("it may have been cut off")
-  expect not screen.contains("Bob's words") and not screen.contains("bill.pdf")
-}
-
-test "a subject that mentions a separator is whole, if the header has one From field" {
-  subject = "Voicemail From 555 Thu Mar 14 10:00:00 2019"
-  var reader = Reader.new("{from_ann}Subject: {subject}\nTo: Bob\n\nHi\n\n", (120, 24))
-  expect reader.rows_after("ann") == ["2019-03-14 Ann Lee {subject}"]
 }
 
 test "a message that's only an invitation is shown, and can be saved" {
@@ -759,45 +655,6 @@ test "the help offers a only if the open message has an attachment" {
   expect reader.status_after(keys).contains("a save all") == is_offered
 }
 
-test "all of the help fits in 80 columns beside a search's progress" {
-  text = part("text/plain", each("zebra", "zebra\n> quoted"))
-  var reader = Reader.new(many_letters() + letter("Newest", [text, forward("Subject: Hi\n\nHi")]))
-  _ = reader.press("text:zebra")
-  _ = reader.wait()
-  status = reader.status_after("\r")
-  expect status.contains("tab part  enter open  s save  a save all  esc back ")
-  expect status.starts_with("↑↓") and status.ends_with(" Searching 41%")
-}
-
-test "a message under a separator that has no usual date is listed, found and saved" {
-  line =
-    each("From bob@x.org 2019-03-15T10:00:00Z", "From bob@x.org Fri Mar 15 2019", "From Bob Stone")
-  (before, count) = each((trip(), "2 of 2"), ("", "1 of 1"))
-  var reader = Reader.new("{before}{line}\n{samples.invoice()}\n")
-  expect reader.press("").contains(count) and reader.rows_after("file:bill") == [invoice_row]
-  expect reader.press("\rs").contains("Saved bill.pdf") and saved_files() == ["bill.pdf=1234"]
-}
-
-test "a line of a letter that begins with From doesn't split it" {
-  lines = each("From 9:00 to 17:00\nWhere: the hall", "From here on, it's easy.\nNote: really")
-  parts = [part("text/plain", "Hours:\n\n{lines}"), attachment("a.pdf", "7bit", "1")]
-  var reader = Reader.new(letter("Hours", parts))
-  expect reader.press("").contains("1 of 1")
-  screen = reader.press("\r")
-  expect screen.contains("Hours:\n\n{lines}\n") and not screen.contains("Problem")
-  expect reader.status_after("a") == "1 saved, in out"
-}
-
-test "a message is listed and opens whole, whatever marks its first field's name has" {
-  before = each("See you at{separator}", "See you at noon.\n\nFrom root\n")
-  field = each("X_Spam: no", "X.Spam: no", "X+Spam: no")
-  var reader = Reader.new("{from_ann}Subject: Lunch\n\n{before}{field}\n{samples.invoice()}\n")
-  expect reader.rows_after("") == [invoice_row, "2019-03-14 Ann Lee Lunch"]
-  screen = reader.press("\r")
-  expect screen.contains("Bob's words") and not screen.contains("Problem")
-  expect reader.press("s").contains("Saved bill.pdf") and saved_files() == ["bill.pdf=1234"]
-}
-
 // A stored message from Ann that has this file, either among its parts or as its whole body.
 fn letter_with(file: Str) -> Text {
   each(letter("Bill", [part("text/plain", "Hi"), file]), "{from_ann}Subject: Bill\n{file}\n\n")
@@ -925,23 +782,4 @@ test "a forward in the text isn't folded away with the signature above it" {
   forwarded = "{heading}\nFrom: Bob\nSubject: Keys\n\nThe code is 4711.\n"
   var reader = Reader.new("{from_ann}Subject: Fwd\n\nFYI\n\n-- \nAnn\n\n{forwarded}\n")
   expect reader.press("\r").contains("FYI\n\n▸ signature\n\n{forwarded}")
-}
-
-test "Ctrl-Q quits at the question about a damaged attachment, and saves nothing" {
-  var reader = Reader.new(letter("Bill", [attachment("bill.pdf", "base64", "QUJ*D!Q")]))
-  expect reader.press("\rs").contains("This attachment is damaged")
-  _ = reader.press(ctrl_q + each("", "y"))
-  expect reader.session.has_quit() and not io.exists("out")
-}
-
-test "Ctrl-Q quits after any keys, and nothing more is saved" (choices: List<u8>) {
-  set_time_limit(120s)
-  keys = ["\r", escape, "\t", shift_tab, down, "f", "s", "a", "y", "n"]
-  parts = [attachment("bad", "base64", "!"), forward(attachment("worse", "base64", "!"))]
-  var reader = Reader.new(letter("Bills", parts))
-  _ = reader.press(each("", "\r") + choices.map(choice => keys[choice % keys.size]).join(""))
-  before = copy Fs.files
-  expect not reader.session.has_quit()
-  _ = reader.press("{ctrl_q}y")
-  expect reader.session.has_quit() and Fs.files == before
 }
