@@ -109,6 +109,14 @@ pub fn four_letters() -> Text {
   "{a}\n{b}\n{c}\n{d}\n"
 }
 
+// Returns which of `four_letters` are on the screen, in order.
+pub fn letters_on(screen: Str) -> Text {
+  subjects = [("Re: Heating", "A"), ("Papers", "B"), ("Fwd: Visit", "C"), ("Boiler offers", "D")]
+  screen.lines()
+    .filter_map(row => subjects.first_where(((subject, _)) => row.contains(subject))?.1)
+    .join("")
+}
+
 fn both_versions(text: Str) -> Text {
   multipart("alternative", [part("text/plain", text), part("text/html", "<p>{text}</p>")])
 }

@@ -2,7 +2,6 @@
 import codec
 import io
 import system { FakeDisk }
-import zone { Zone }
 import extra/term_ui as ui
 import ./screens/reader {
   Reader, chosen_part, ctrl_q, down, escape, home, matches_on, page_down, sample, saved_files,
@@ -14,17 +13,6 @@ import ./samples {
 }
 
 with Fs, Disk, FileInfo, FileControl = FakeDisk.new()
-
-test "the list narrows with each key, and Esc brings it back" {
-  var reader = Reader.new()
-  expect reader.press("20").contains("4 of 4")
-  expect reader.press("20").contains("2 of 4")
-  screen = reader.press(" bob")
-  expect screen.contains("1 of 4") and screen.contains("Bob Stone") and not screen.contains("June")
-  expect reader.press("x").contains("No message matches.")
-  expect reader.press("\x7f").contains("1 of 4")
-  expect reader.press(escape).contains("4 of 4")
-}
 
 test "a long message scrolls" {
   var reader = Reader.new("From a\nSubject: Long\n\n{"filler\n".repeat(30)}The end\n")
@@ -210,146 +198,6 @@ test "an invitation that's a version of the text isn't selected ahead of an atta
   expect reader.press("\rs").contains("Saved map.png")
 }
 
-// Returns which of `four_letters` are on the screen, in order.
-fn letters_on(screen: Str) -> Text {
-  subjects = [("Re: Heating", "A"), ("Papers", "B"), ("Fwd: Visit", "C"), ("Boiler offers", "D")]
-  screen.lines()
-    .filter_map(row => subjects.first_where(((subject, _)) => row.contains(subject))?.1)
-    .join("")
-}
-
-fn listed(query: Str) -> Text {
-  var reader = Reader.new(four_letters())
-  letters_on(reader.press(query))
-}
-
-test "words with no prefix look in the sender, the subject and the date" {
-  expect listed("") == "CBAD" and listed("boiler") == "D" and listed("re:") == "A"
-}
-
-test "from: looks in the sender's name and address, and subject: in the subject" {
-  expect listed("from:maya") == "B" and listed("subject:boiler") == "D"
-  expect listed(each("from:ANN@", `from:"nn le`)) == "A" and listed(`subject:"re: heat"`) == "A"
-  expect listed(each("from:boiler", "subject:maya", "from:2019", `from:"lee ann"`)) == ""
-}
-
-test "a minus lists the other messages, and every term has to match" {
-  expect listed("-from:news") == "CBA" and listed("from:ex.org -from:news -subject:fwd") == "BA"
-  expect listed("14 from:ann march") == "A" and listed("boiler from:ann") == ""
-}
-
-test "since: and until: include all of their period, and a message with no date fits neither" {
-  expect listed("since:2019-12") == "CB" and listed("until:2019") == "BA"
-  expect listed("since:2019-03-14 until:2019-03-14") == "A"
-  expect listed("-since:2020") == "BAD" and listed("-until:2020") == "D"
-}
-
-test "since: and until: go by the date in the list" {
-  var reader = Reader.new(four_letters(), local: try zone.parse_posix("JST-9"))
-  expect letters_on(reader.press("until:2019")) == "A"
-}
-
-test "a bad date lists nothing, even after a minus, and the screen gives the forms" {
-  var reader = Reader.new(four_letters())
-  screen = reader.press(each("since:2019-02-30", "-until:19", "since:x from:ann until:2020"))
-  expect letters_on(screen) == "" and screen.contains("YYYY, YYYY-MM or YYYY-MM-DD")
-  expect not screen.contains("No message matches.")
-}
-
-test "to: looks in the To, Cc and Bcc fields, one at a time" {
-  expect listed("to:renee") == "B" and listed("to:maya") == "CAD"
-  expect listed("to:maya -from:news") == "CA" and listed("-to:maya") == "B"
-  expect listed("to:") == "CBAD" and listed(each(`to:"ex.org> renee"`, "to:ann", "to:cc")) == ""
-
-  var reader = Reader.new("{from_ann}Bcc: Zoë\nReply-To: Yan\n\nHi\n\n")
-  expect reader.press("to:zoe").contains("1 of 1") and reader.press("\x15to:yan").contains("0 of 1")
-}
-
-test "matches appear as they're found, and one can be opened meanwhile" {
-  var reader = Reader.new(many_letters())
-  expect reader.press("to:zebra").contains("Searching 0%")
-  expect not reader.press("").contains("No message matches.")
-  screen = reader.wait()
-  expect screen.contains("Searching 41%") and screen.contains("1 of 1,200")
-  expect reader.press("\r").contains("Subject: Letter 1199.")
-  expect reader.wait().contains("Searching 83%")
-  expect reader.press(escape).contains("Searching 83%")
-  expect not reader.wait().contains("Searching") and reader.rows_after("").size == 2
-  expect ui.highlighted_text(reader.frame_after("")).contains("Letter 1199.")
-  expect reader.session.next_timeout() is none
-}
-
-test "the chosen message stays chosen, and one that doesn't match is never listed on the way" {
-  var reader = Reader.new(many_letters())
-  _ = reader.press("-to:zebra")
-  expect not reader.wait().contains("Letter 1199.")
-  _ = reader.press(down + down)
-  expect reader.wait().contains("999 of 1,200") and reader.wait().contains("1,198 of 1,200")
-  expect ui.highlighted_text(reader.frame_after("")).contains("Letter 1196.")
-}
-
-test "changing the search drops the old one, and Esc lists everything at once" {
-  var reader = Reader.new(many_letters())
-  _ = reader.press("to:zebra")
-  expect reader.wait().contains("1 of 1,200")
-  expect reader.press("s").contains("Searching 0%") and reader.rows_after("") == []
-  screen = reader.press(escape)
-  expect screen.contains("1,200 of 1,200") and not screen.contains("Searching")
-  expect reader.wait() == screen
-}
-
-test "if the mailbox has changed, a search that reads it says that it's incomplete" {
-  var reader = Reader.new(four_letters())
-  _ = reader.press("")
-  io.open_to_write("mail").add("more\n")
-  screen = reader.press(each("to:maya", "text:boiler", "-file:", "from:nobody text:boiler"))
-  expect screen.contains("The search is incomplete, because the file has changed.")
-  expect not screen.contains("No message matches.") and letters_on(screen) == ""
-  expect letters_on(reader.press("\x15from:ann")) == "A"
-}
-
-test "if the mailbox can't be read, the search stops and keeps what it has found" {
-  var reader = Reader.new(many_letters())
-  _ = reader.press("to:zebra")
-  _ = reader.wait()
-  Disk.read_at.answer_next(:failed(:denied))
-  screen = reader.wait()
-  expect screen.contains("The search is incomplete, because the file can't be read")
-  expect screen.contains("Letter 1199.") and not screen.contains("Searching")
-  expect reader.wait() == screen
-}
-
-test "file: looks in the names of files, and alone it asks for any" {
-  expect listed(each("file:", `file:""`, "file:.pdf")) == "CB" and listed("-file:") == "AD"
-  expect listed(`file:"tax ret"`) == "B" and listed("file:quote") == "C"
-  expect listed(each("file:boiler", "file:visit", `file:"txt tax"`)) == ""
-}
-
-test "text: looks in the text that's shown, and in forwards" {
-  expect listed("text:boiler") == "CA" and listed(each("TEXT:CAFE", "text:tank")) == "A"
-  expect listed("text:heat.example") == "C" and listed(each("text:voucher", "text:papers")) == ""
-  expect listed("-text:boiler") == "BD" and listed("-text:") == "CBAD"
-}
-
-test "a phrase goes on over line breaks and quote marks, but not into another part" {
-  expect listed(each(`text:"new boiler"`, `text:"old tank`, "text:boiler text:new")) == "A"
-  expect listed(each(`text:"boiler new"`, `text:"below. your"`)) == ""
-}
-
-test "the list's screen shows every prefix in 80 columns" {
-  var reader = Reader.new(many_letters())
-  screen = reader.press(each("", "nothing", "text:zebra"))
-  expect screen.contains("from: to: subject: text: file: since: until:")
-    and screen.contains("-from:news")
-}
-
-test "text: is suggested when plain words find nothing" {
-  var reader = Reader.new(four_letters())
-  query = each("leak", "from:ann leak", "boiler", "text:voucher", "from:nobody")
-  expect reader.press(query).contains("type text: before a word") == query.contains("leak")
-  expect listed("leak") == ""
-}
-
 test "after file:, s saves the file that was sought, even in a forward" {
   var reader = Reader.new(four_letters())
   expect reader.press("file:\"tax ret\"\rs").contains("Saved Tax Return.pdf")
@@ -484,55 +332,6 @@ test "a match far down a forward's header is in view" {
   var reader = Reader.new("{from_ann}{forward(inner)}\n\n")
   frame = reader.frame_after("text:zebra\r\r")
   expect matches_on(frame) == ["zebra"] and frame.text().contains("zebra,")
-}
-
-type Typed = nothing | zebra | no_zebra | horse_in_subject | bad_date
-
-type Move = retype(Typed) | pause | go_down | open_and_close | append_to_mailbox
-type Moves = List<Move> where it.size <= 8
-
-// Returns the search, and the subjects that it should list in `many_letters`.
-fn expected_for(typed: Typed) -> (Text, List<Text>) {
-  (query, keeps_ends, keeps_middle) = match typed {
-    :nothing => ("", true, true)
-    :zebra => ("text:zebra", true, false)
-    :no_zebra => ("-text:zebra", false, true)
-    :horse_in_subject => ("subject:horse -file:", false, false)
-    :bad_date => ("text:zebra -since:1", false, false)
-  }
-
-  numbers = List
-    .filled_by(1200, at => 1199 - at)
-    .filter(at => if at is 0 | 1199 { keeps_ends } else { keeps_middle })
-  (Text(query), numbers.map(at => "Letter {at}."))
-}
-
-test "whatever happens meanwhile, the list has only matches, and has all or says so" (
-  moves: Moves,
-) {
-  set_time_limit(120s)
-  var reader = Reader.new(many_letters()), expected = expected_for(:nothing).1
-  for move in moves {
-    match move {
-      :retype(typed) => {
-        _ = reader.press(escape + expected_for(typed).0)
-        expected = expected_for(typed).1
-      }
-      :pause => _ = reader.wait()
-      :go_down => _ = reader.press(down)
-      :open_and_close => if reader.press("\r").contains("esc back") {
-        _ = reader.wait()
-        _ = reader.press("q")
-      }
-      :append_to_mailbox => io.open_to_write("mail").add("more\n")
-    }
-
-    screen = reader.press("")
-    subjects =
-      List.filled_by(reader.app.match_count(), row => reader.app.entry_at(row).summary.subject)
-    expect expected.starts_with(subjects)
-    expect subjects == expected or screen.contains("Searching") or screen.contains("incomplete")
-  }
 }
 
 const trip_files: List<Text> = ["beach.jpg=111", "notes.txt=222", "ticket.pdf=333"]
