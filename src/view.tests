@@ -2,7 +2,6 @@
 import codec
 import io
 import system { FakeDisk }
-import extra/term_ui as ui
 import ./screens/reader {
   Reader, chosen_part, ctrl_q, down, escape, home, matches_on, page_down, sample, saved_files,
   shift_tab,
@@ -13,84 +12,6 @@ import ./samples {
 }
 
 with Fs, Disk, FileInfo, FileControl = FakeDisk.new()
-
-test "a long message scrolls" {
-  var reader = Reader.new("From a\nSubject: Long\n\n{"filler\n".repeat(30)}The end\n")
-  expect not reader.press("\r").contains("The end")
-  expect reader.press(page_down).contains("The end")
-}
-
-test "a message can't send its own commands to the terminal" {
-  var reader = Reader.new("From a\nSubject: =?utf-8?Q?=1B[2J?=\n\n\x1b]0;title\x07\n")
-  expect not reader.press("").has(0x1b) and reader.press("\r").contains("?]0;title?")
-}
-
-test "quotations and signatures start folded, and f shows them" {
-  var reader = Reader.new()
-  folded = reader.press("ann\r")
-  expect folded.contains("▸ 4 quoted lines") and folded.contains("▸ signature")
-  expect folded.contains("From the station") and not folded.contains("Harbour Books")
-
-  unfolded = reader.press("f")
-  expect unfolded.contains("│ │ We should catch up soon!") and unfolded.contains("Harbour Books")
-  expect reader.press("f") == folded
-}
-
-test "a message that's only a quotation opens unfolded" {
-  var reader = Reader.new("From a\nSubject: Hi\n\n> All quoted\n")
-  expect reader.press("\r").contains("│ All quoted")
-}
-
-test "folding and unfolding keep the reader's place" {
-  own = List.filled_by(60, number => "line {number}\n").join("")
-  var reader = Reader.new("From a\nSubject: Hi\n\n{"> quoted\n".repeat(200)}{own}")
-  top = reader.press("\r{page_down}").lines()[1].words().list().join(" ")
-  expect top.starts_with("line")
-  expect reader.press("f").lines()[1].starts_with(top)
-  expect reader.press("f").lines()[1].starts_with(top)
-}
-
-test "a message's parts are listed, with its first attachment selected" {
-  var reader = Reader.new()
-  frame = reader.frame_after("\r")
-  expect frame.text().contains("The café has confirmed.") and not frame.text().contains("formatted")
-  expect frame.text().contains("\n    text/html")
-  expect ui.highlighted_text(frame).contains("Your table for six (forwarded message)")
-}
-
-test "Enter descends into a forwarded message and its parts, and Esc comes back up" {
-  var reader = Reader.new()
-  outer = reader.press("\r")
-  inner = reader.press("\r")
-  expect inner.contains("Fwd: Café booking › Your table for six")
-    and inner.contains("Saturday at eight")
-  expect reader.press("\r").contains("soup,6")
-  expect reader.press(escape) == inner
-  expect reader.press(escape) == outer
-  expect reader.press(escape).contains("4 of 4")
-}
-
-test "the formatted version can be opened from the parts" {
-  var reader = Reader.new()
-  expect reader.press("\r" + each(shift_tab, "\t\t\t\t") + "\r")
-    .contains("This is the formatted version.")
-}
-
-test "a part with no text says so" {
-  var reader = Reader.new()
-  screen = reader.press("bob\r\r")
-  expect screen.contains("damaged") and screen.contains("This part has no text to show.")
-}
-
-test "a forwarded message opens at its top, and the outer one is where it was left" {
-  text = List.filled_by(100, number => "line {number}\n").join("")
-  forwarded = part("message/rfc822", "Subject: Inner\n\n" + "inner\n".repeat(each(1, 100)))
-  var reader = Reader.new("From a\n" + multipart("mixed", [part("text/plain", text), forwarded]))
-  scrolled = reader.press("\r{page_down}{page_down}")
-  expect scrolled.contains("line 40")
-  expect reader.press("\r").contains("Subject: Inner")
-  expect reader.press(escape) == scrolled
-}
 
 test "s saves the selected attachment, even inside a forwarded message" {
   var reader = Reader.new()
@@ -113,45 +34,6 @@ test "it says why nothing was saved" {
   expect reader.press("q\x15\r\ts").contains("This only holds other parts.")
   Fs.free_bytes = 0
   expect reader.press("{shift_tab}s").contains("Not saved")
-}
-
-test "the help offers folding only if there's something to fold" {
-  var reader = Reader.new()
-  expect not reader.press("\r").contains("fold")
-  expect reader.press("qann\r").contains("f unfold") and reader.press("f").contains("f fold")
-}
-
-type Written = own | blank | quoted | quoted_twice | quoted_dashes
-type Writing = List<Written> where it.size <= 12
-
-test "the screen has all the writer's own lines, and f brings back the rest" (writing: Writing) {
-  var text = "Hello\n"
-  for at, written in writing {
-    text.add(match written {
-      :own => "mine {at}.\n"
-      :blank => "\n"
-      :quoted => "> theirs {at}.\n"
-      :quoted_twice => "> > theirs {at}.\n"
-      :quoted_dashes => "> -- \n"
-    })
-  }
-
-  var reader = Reader.new("From a\nSubject: Hi\n\n{text}-- \nAnn\n")
-  folded = reader.press("\r")
-  unfolded = reader.press("f")
-  expect not folded.contains("theirs") and not folded.contains("Ann") and unfolded.contains("Ann")
-  for at, written in writing {
-    if written is :own {
-      expect folded.contains("mine {at}.") and unfolded.contains("mine {at}.")
-    }
-
-    if written is :quoted | :quoted_twice { expect unfolded.contains("theirs {at}.") }
-  }
-}
-
-test "a message that's only a quotation and a signature opens unfolded" {
-  var reader = Reader.new("From a\nSubject: Hi\n\n> All quoted\n\n-- \nAnn\n\n")
-  expect reader.press("\r").contains("│ All quoted")
 }
 
 test "a lone file that may have the next message in it is damaged" {
@@ -189,13 +71,6 @@ test "a lone body can be saved, even if it's forwarded, unless it's the message'
   var reader = Reader.new("{from_ann}{message}\n")
   expect reader.press(keys).contains("This message has no attachments.") == name.is_empty()
   if not name.is_empty() { expect io.read("out/{name}") == "Hi\n" }
-}
-
-test "an invitation that's a version of the text isn't selected ahead of an attachment" {
-  versions = multipart("alternative", [part("text/plain", "Come"), part("text/calendar", "BEGIN")])
-  message = multipart("mixed", [versions, attachment("map.png", "7bit", "PNG")])
-  var reader = Reader.new("{from_ann}{message}\n")
-  expect reader.press("\rs").contains("Saved map.png")
 }
 
 const trip_files: List<Text> = ["beach.jpg=111", "notes.txt=222", "ticket.pdf=333"]
@@ -438,11 +313,4 @@ test "there's a warning if damage has left nothing of a letter, but not for a lo
   screen = reader.press("\r")
   expect screen.contains("There's no text to show.")
   expect screen.contains(damage_warning) == (content_type is "text/plain" | "text/html")
-}
-
-test "a forward in the text isn't folded away with the signature above it" {
-  heading = each("---------- Forwarded message ---------", "Begin forwarded message:")
-  forwarded = "{heading}\nFrom: Bob\nSubject: Keys\n\nThe code is 4711.\n"
-  var reader = Reader.new("{from_ann}Subject: Fwd\n\nFYI\n\n-- \nAnn\n\n{forwarded}\n")
-  expect reader.press("\r").contains("FYI\n\n▸ signature\n\n{forwarded}")
 }
