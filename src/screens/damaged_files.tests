@@ -15,6 +15,13 @@ test "a damaged attachment is saved only if the user agrees" {
   expect io.list_names("out") == ["harbour.png.damaged"]
 }
 
+test "what's left of a damaged attachment can be saved twice" {
+  var reader = Reader.new(letter("Bill", [attachment("bill.pdf", "base64", "QUJD!")]))
+  reader.folder = "attachments"
+  expect reader.status_after("\rsysy") == "Saved what's left as bill (2).pdf.damaged in attachments"
+  expect saved_files("attachments") == ["bill (2).pdf.damaged=ABC", "bill.pdf.damaged=ABC"]
+}
+
 test "a lone file that may have the next message in it is damaged" {
   notes = attachment("notes.txt", "7bit", "a\n>")
   var reader = Reader.new("{from_ann}Subject: Notes\n{notes}{stored_invoice()}")

@@ -1,7 +1,10 @@
 // Text that came through a broken or unknown encoding is shown under a warning.
 import codec
+import io
 import system { FakeDisk }
-import ../samples { encoded_as, forward, from_ann, multipart, part }
+import ../samples {
+  encoded_as, forward, from_ann, letter, multipart, part, separator, visit_with_quote,
+}
 import ./reader { Reader, home, matches_on, page_down, shift_tab }
 
 with Fs, Disk, FileInfo, FileControl = FakeDisk.new()
@@ -87,4 +90,40 @@ test "there's a warning if damage has left nothing of a letter, but not for a lo
   screen = reader.press("\r")
   expect screen.contains("There's no text to show.")
   expect screen.contains(damage_warning) == (content_type is "text/plain" | "text/html")
+}
+
+test "a text part that's opened by itself is damaged, but its text only if its encoding is" {
+  notes = "Content-Disposition: attachment; filename=notes.txt\n"
+  with_notes = letter("Notes", [part("text/plain", "Hi"), notes + part("text/plain", "Pay now")])
+  var reader = Reader.new(with_notes.cut_text("--mixed-edge--").0)
+  (above_cut, below_cut) = reader.press("\r\r").cut_text("Pay now")
+  expect above_cut.contains("this part is damaged") and not above_cut.contains(damage_warning)
+  expect not (try below_cut).contains(damage_warning)
+
+  spoiled = notes + encoded_as("base64", part("text/plain", spoiled_payment))
+  reader = Reader.new(letter("Notes", [part("text/plain", "Hi"), spoiled]))
+  (above, below) = reader.press("\r\r").cut_text("Pay $100 now")
+  expect below is not none
+  expect above.contains("this part is damaged") and above.contains(damage_warning)
+}
+
+test "nothing is saved from a damaged forward, but only a broken encoding damages its text" {
+  (hi, visit) = (part("text/plain", "Hi"), forward(visit_with_quote()))
+  (mail, is_encoding_broken) = each(
+    (Text(letter("Fwd", [hi, visit]).cut_text("--mixed-edge--").0), false),
+    (letter("Fwd", [hi, encoded_as("x-unknown", visit)]), true),
+  )
+  var reader = Reader.new(mail)
+  reader.folder = "attachments"
+  screen = reader.press("\r\r")
+  expect screen.contains("Hello") and screen.contains("it may have been cut off")
+  expect screen.contains(damage_warning) == is_encoding_broken
+  expect reader.status_after("a") == "1 not saved, in attachments" and not io.exists("attachments")
+}
+
+test "a broken file that's uuencoded in text only brings the warning if nothing is above it" {
+  above = each("", "\n", "Subject: Hi\n\n")
+  var reader = Reader.new("{separator}{above}begin 644 a\n#86)C\n#86~~\n`\nend\nAfter\n\n")
+  screen = reader.press("\r")
+  expect screen.contains("After") and screen.contains(damage_warning) == above.is_empty()
 }

@@ -83,3 +83,12 @@ test "a subject that mentions a separator is whole, if the header has one From f
   var reader = Reader.new("{from_ann}Subject: {subject}\nTo: Bob\n\nHi\n\n", (120, 24))
   expect reader.rows_after("ann") == ["2019-03-14 Ann Lee {subject}"]
 }
+
+test "a row is read on past eight separators in its header, and an open message past more" {
+  (mentions, subject) = each((8, "Late"), (9, "(no subject)"))
+  header = "From: Ann\n{"X-Was: {separator}".repeat(mentions)}Subject: Late\n"
+  var reader = Reader.new("{separator}{header}\nHi\n\n")
+  expect reader.rows_after("").size == mentions + 1
+  expect reader.rows_after("ann") == ["2019-03-14 Ann {subject}"]
+  expect reader.press("\r").contains("Subject: Late")
+}

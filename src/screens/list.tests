@@ -21,6 +21,12 @@ test "a message with no header still has a row" {
   expect reader.press("").contains("(no subject)")
 }
 
+test "a row says so if it has no date, no sender and no subject" {
+  var reader = Reader.new("From root\nX-Spam: no\n\nHi\n\n")
+  expect reader.press("").contains("1 of 1")
+  expect reader.lines_after("").has("(no date) (no sender) (no subject)")
+}
+
 test "an empty mailbox says so" {
   var reader = Reader.new("")
   expect reader.press(down).contains("This mailbox is empty.")

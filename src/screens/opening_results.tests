@@ -1,7 +1,7 @@
 // A result opens at what was sought, with its matches highlighted.
 import io
 import system { FakeDisk }
-import ../samples { attachment, forward, four_letters, from_ann, multipart, part }
+import ../samples { attachment, encoded_as, forward, four_letters, from_ann, multipart, part }
 import ./reader { Reader, chosen_part, down, home, matches_on }
 
 with Fs, Disk, FileInfo, FileControl = FakeDisk.new()
@@ -106,6 +106,21 @@ test "a long message opens at its match, and Home goes to its header" {
   expect matches_on(frame) == ["zebra"] and frame.text().contains("line 299\n")
   expect reader.press(home).contains("Subject: Long")
   expect reader.press("q\x15text:line\r").contains("Subject: Long")
+}
+
+test "a match is in the middle of the screen, with or without a warning above the text" {
+  text =
+    List.filled_by(400, at => "line {at + 1}{if at == 299 { " zebra" } else { "" }}\n").join("")
+  (encoding, second, third) = each(
+    ("7bit", "line 289", "line 290"),
+    ("x-unknown", "Problem: some of this text is damaged", "line 290"),
+  )
+  var reader = Reader.new("{from_ann}{encoded_as(encoding, part("text/plain", text))}\n")
+
+  // The scrollbar is at the end of each row.
+  rows = reader.lines_after("text:zebra\r")
+  expect rows[1].starts_with(second) and rows[2].starts_with(third)
+  expect rows[12].starts_with("line 300 zebra")
 }
 
 type Filler = word | words | tab | wide | line_break | lines | quote

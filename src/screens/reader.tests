@@ -43,9 +43,14 @@ pub fn Reader.wait(edit self) -> Text {
   @press("")
 }
 
+// Returns all of the screen's rows after these keys, each with one space between its words.
+pub fn Reader.lines_after(edit self, keys: Str) -> List<Text> {
+  @press(keys).lines().map(row => row.words().list().join(" "))
+}
+
 // Returns the list's dated rows after these keys.
 pub fn Reader.rows_after(edit self, keys: Str) -> List<Text> {
-  @press(keys).lines().filter(row => row.starts_with("20")).map(row => row.words().list().join(" "))
+  @lines_after(keys).filter(row => row.starts_with("20"))
 }
 
 // Returns what the screen's last line says after these keys.
@@ -64,6 +69,6 @@ pub fn matches_on(frame: Frame) -> List<Text> {
 }
 
 // Returns NAME=CONTENTS for each file in the folder, by name.
-pub fn saved_files() -> List<Text> {
-  io.list_names("out").map(name => "{name}={io.read_text("out/{name}")}")
+pub fn saved_files(folder: Path = "out") -> List<Text> {
+  io.list_names(folder).map(name => "{name}={io.read_text("{folder}/{name}")}")
 }

@@ -1,7 +1,7 @@
 // An open message, its parts and the forwards in it.
 import system { FakeDisk }
 import extra/term_ui as ui
-import ../samples { attachment, from_ann, multipart, part }
+import ../samples { attachment, forward, from_ann, letter, multipart, part }
 import ./reader { Reader, escape, page_down, shift_tab }
 
 with Fs, Disk, FileInfo, FileControl = FakeDisk.new()
@@ -64,4 +64,28 @@ test "a forwarded message opens at its top, and the outer one is where it was le
   expect scrolled.contains("line 40")
   expect reader.press("\r").contains("Subject: Inner")
   expect reader.press(escape) == scrolled
+}
+
+test "the title shortens each long subject, and then its own start" {
+  inner = "b".repeat(30)
+  var reader =
+    Reader.new("{from_ann}Subject: {"a".repeat(70)}\n{forward("Subject: {inner}\n\nHi")}\n\n")
+  expect reader.press("\r").lines()[0].trim_end() == " {"a".repeat(59)}…"
+  expect reader.press("\r").lines()[0] == "…{"a".repeat(45)}… › {inner}"
+}
+
+test "a quotation has at most eight bars" {
+  var reader = Reader.new("{from_ann}\n{">".repeat(9)} Deep\n\n")
+  expect reader.lines_after("\r").has("{"│ ".repeat(8)}Deep")
+}
+
+test "the list of parts takes at most seven rows, and scrolls to the one that's chosen" {
+  files = List.filled_by(10, at => attachment("{at + 1}.pdf", "7bit", "x"))
+  var reader = Reader.new(letter("Files", [part("text/plain", "Hi")] + files))
+  opened = reader.lines_after("\r")
+  expect opened.size == 24 and opened[15].starts_with("──")
+  expect opened[16].starts_with("multipart/mixed")
+
+  shown = reader.lines_after(shift_tab.repeat(3))[16..23].map(row => Text(row.cut(' ').0))
+  expect shown == List.filled_by(7, at => "{at + 4}.pdf")
 }
