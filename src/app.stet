@@ -3,12 +3,12 @@ import io
 import ./filters
 import ./mailbox { Entry, Index }
 import ./message { Message }
+import ./ordering { is_rising }
 import ./prefixes { Query }
 import ./reading { Reading }
 import ./results { Results }
 import ./saving
 import ./search
-import ./separators { is_rising }
 
 // A mailbox of this size is searched as each key is typed. In a larger one, that could make typing
 // slow, so the search only begins afterward.

@@ -2,8 +2,9 @@
 import io
 import system { FakeDisk }
 import zone { Zone }
-import ./mailbox { Entry, Index, Source }
+import ./mailbox { Entry, Index }
 import ./message { Message }
+import ./source { Source }
 
 with Fs, Disk, FileInfo, FileControl = FakeDisk.new()
 

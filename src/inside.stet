@@ -1,7 +1,7 @@
 // The prefixed terms that can only be judged by reading a message.
-import ./mailbox { Source }
 import ./message { Message }
 import ./phrases
+import ./source { Source }
 
 const max_forward_depth = 20
 

@@ -3,8 +3,11 @@ import io
 import zone { Zone }
 import extra/mbox
 import extra/mime
+import ./blank_lines { ends_with_blank_line, without_last_blank_line }
 import ./from_quoting { first_line_size, quoted, unquote }
-import ./separators { is_quoted_after, is_rising, is_separator_at }
+import ./ordering { is_rising }
+import ./separators { is_quoted_after, is_separator_at }
+import ./source { Cuts, Source }
 import ./summary { Summary }
 
 // Nearly every header fits in the first of these, so the rest of a message isn't read.
@@ -45,19 +48,6 @@ spec fn is_padding(mail: [u8], at: Int) -> Bool {
   0 <= at < mail.size
     and (mail[at] is ' ' | '\t' | '\n' | '\r' | 0x0c
       or (at < 3 and mail.starts_with(byte_order_mark)))
-}
-
-// The offsets from `first` to `last`, both included.
-pub data Span { first: Size, last: Size }
-
-// A message as it was delivered. Within `doubt`, some of its bytes may be missing or not its own.
-// It's open-ended if it begins at a quoted separator or has one in its body, since that may be
-// where a message really begins, or may not.
-pub data Source {
-  bytes: List<u8>,
-  doubt: Span? = none,
-  is_open_ended: Bool = false,
-  has_broken_encoding: Bool = false,  // whether it's a forward that couldn't be decoded exactly
 }
 
 pub data NotAMailbox {}
@@ -433,7 +423,7 @@ pub fn Index.file_size(self) -> Int { @stat.size }
 
 fn cut_off(message: [u8]) -> Source {
   bytes = unquote(message)
-  Source { bytes, doubt: Span { first: bytes.size, last: bytes.size } }
+  Source { bytes, doubt: Cuts { first: bytes.size, last: bytes.size } }
 }
 
 fn Index.edges_from(self, at: Size) -> [Size] {
@@ -496,7 +486,7 @@ fn Index.read_past_cut(self, file: io.File, take bytes: List<u8>, cut: Size) -> 
 
   (_, problems) = mime.parse(bytes, mime.Limits {})
   if problems.has(:missing_final_boundary) { bytes.truncate(first) }
-  Source { bytes, doubt: Span { first, last } }
+  Source { bytes, doubt: Cuts { first, last } }
 }
 
 // Dovecot and mutt store a body as it is, even if it has separator lines in it, and give its
@@ -513,15 +503,4 @@ fn Index.counted_end(self, file: io.File, start: Size, headers: mime.Headers) ->
   if edge - end > 2 { return none }
   gap = read_range(file, end, edge)
   if gap == "\n" or gap == "\r\n" { end } else { none }
-}
-
-pub fn ends_with_blank_line(bytes: [u8]) -> Bool {
-  bytes.ends_with("\n\n") or bytes.ends_with("\n\r\n")
-}
-
-// The blank line before a separator belongs to the file, and not to the message.
-fn without_last_blank_line(message: [u8]) -> [u8] {
-  if message.ends_with("\n\n") { return message[..message.size - 1] }
-  if message.ends_with("\n\r\n") { return message[..message.size - 2] }
-  message
 }

@@ -3,8 +3,8 @@ import extra/mime
 import ./body { Section }
 import ./folding { Role }
 import ./line { Line }
-import ./mailbox { Source }
 import ./part { Part }
+import ./source { Source }
 import ./summary { field_text }
 
 const shown_fields = ["From", "To", "Cc", "Bcc", "Reply-To", "Date"]

@@ -2,6 +2,7 @@ import codec
 import system { FakeDisk }
 import ./fake_mail { FakeMail }
 import ./samples { invoice, multipart, part, separator }
+import ./source { Cuts }
 
 with Fs, Disk, FileInfo, FileControl = FakeDisk.new()
 
@@ -42,10 +43,7 @@ test "one visible character is enough for the plain version" (before: Text, afte
 test "a message whose end is in doubt says so, unless its parts close" {
   (text, problem_count) =
     each((part("text/plain", "Hi\n"), 1), (multipart("mixed", [part("text/plain", "Hi")]), 0))
-  source = Source {
-    bytes: copy text.bytes,
-    doubt: mailbox.Span { first: text.size, last: text.size },
-  }
+  source = Source { bytes: copy text.bytes, doubt: Cuts { first: text.size, last: text.size } }
 
   expect Message.new(source).problems.size == problem_count
 }

@@ -1,9 +1,10 @@
 // The parts of a message, as an outline.
 import codec
 import extra/mime
+import ./blank_lines { ends_with_blank_line }
 import ./body
 import ./encodings
-import ./mailbox { Source, Span }
+import ./source { Cuts, Source }
 import ./summary
 
 // A `group` only holds other parts.
@@ -76,7 +77,7 @@ fn add_parts(
     source.bytes[found.end..group_end].trim_start().is_empty()
   } else {
     // After a cut just below the header, its blank line is taken for the mailbox's.
-    found.body.is_empty() and not mailbox.ends_with_blank_line(found.headers.raw)
+    found.body.is_empty() and not ends_with_blank_line(found.headers.raw)
   }
 
   // The field that names its encoding may be past the limit on a header.
@@ -143,7 +144,7 @@ fn leaf(found: mime.Part, depth: Size, is_suspect: Bool, is_open_ended: Bool = f
 // begins the body with that line, though it may be the rest of a field.
 fn stops_at_stray_line(found: mime.Part) -> Bool {
   header = found.headers.raw
-  has_blank_line = header == "\n" or header == "\r\n" or mailbox.ends_with_blank_line(header)
+  has_blank_line = header == "\n" or header == "\r\n" or ends_with_blank_line(header)
   not has_blank_line and not found.body.is_empty()
 }
 
@@ -226,7 +227,7 @@ pub fn Part.exact_bytes(self) -> List<u8>? {
 // if only its end is unknown, the message's own boundaries still show which of its parts are whole.
 pub fn Part.forwarded_source(self) -> Source {
   claim if @is_damaged {
-    result.doubt == Span { first: 0, last: result.bytes.size }
+    result.doubt == Cuts { first: 0, last: result.bytes.size }
       or (@is_only_open_ended and result.is_open_ended)
   }
 
@@ -237,6 +238,6 @@ pub fn Part.forwarded_source(self) -> Source {
   if @exact_bytes() is some(bytes) { return Source { bytes } }
   bytes = @as_mime().decoded_body_lossy()
   if @is_only_open_ended { return Source { bytes, is_open_ended: true } }
-  doubt = Span { first: 0, last: bytes.size }
+  doubt = Cuts { first: 0, last: bytes.size }
   Source { bytes, doubt, has_broken_encoding: @has_broken_encoding }
 }

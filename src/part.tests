@@ -5,7 +5,7 @@ fn parts_of(source: Source) -> List<Part> {
   outline(root, source)
 }
 
-fn parts_in(message: Str, doubt: Span? = none) -> List<Part> {
+fn parts_in(message: Str, doubt: Cuts? = none) -> List<Part> {
   parts_of(Source { bytes: copy message.bytes, doubt })
 }
 
@@ -58,11 +58,11 @@ test "a part with no boundary after it is damaged, and those before it aren't" {
 
 test "a part that's in doubt is damaged" {
   at = try two_files().bytes.find_bytes("JD")
-  expect damaged_titles(parts_in(two_files(), Span { first: at, last: at })) == ["a"]
+  expect damaged_titles(parts_in(two_files(), Cuts { first: at, last: at })) == ["a"]
 }
 
 test "the parts of a damaged forwarded message are damaged too" {
-  forwarded = parts_in(part("message/rfc822", two_files()), Span { first: 0, last: 0 })[0]
+  forwarded = parts_in(part("message/rfc822", two_files()), Cuts { first: 0, last: 0 })[0]
   expect damaged_titles(parts_of(forwarded.forwarded_source())) == ["a", "b"]
 }
 

@@ -1,8 +1,9 @@
 // The messages that a search lists. If it has to read them, the list grows a step at a time.
 import io
 import ./inside
-import ./mailbox { Index, Source }
-import ./separators { is_rising }
+import ./mailbox { Index }
+import ./ordering { is_rising }
+import ./source { Source }
 
 // Keys are handled between steps, so a step ends at the first of these that it reaches.
 const step_time = 15ms

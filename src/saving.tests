@@ -3,9 +3,9 @@ import file_details
 import sim
 import system { FakeDisk }
 import ./fake_mail { FakeMail }
-import ./mailbox
 import ./message { Message }
 import ./samples { Piece, attachment, forward, joined, mailbox_of, multipart, separator }
+import ./source { Source }
 
 with Fs, Disk, FileInfo, FileControl = FakeDisk.new()
 
@@ -310,7 +310,7 @@ test "wherever a text is cut off, a file that's uuencoded in it is either exact 
 // Returns the parts of a message that has files with these names and contents.
 fn parts_with(files: [(Str, Str)]) -> List<Part> {
   sent = files.map(((name, text)) => attachment(name, "7bit", text))
-  Message.new(mailbox.Source { bytes: multipart("mixed", sent).into_bytes() }).parts
+  Message.new(Source { bytes: multipart("mixed", sent).into_bytes() }).parts
 }
 
 test "a file with an attachment's name and other bytes isn't that attachment" {

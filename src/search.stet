@@ -2,7 +2,7 @@
 import text_search
 import time
 import unicode
-import ./separators { is_rising }
+import ./ordering { is_rising }
 import ./summary { Summary }
 
 const month_names = [

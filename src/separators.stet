@@ -4,6 +4,7 @@
 // as a Content-Length or an unclosed part, has a say. That's why this doesn't use extra/mbox's
 // reader, which gives up on a file with a damaged start and misses a message after a cut-off line.
 import io
+import ./ordering { is_rising }
 
 // How many bytes on each side decide whether there's a separator: room for its line and the next
 // field's name, or for the line above.
@@ -152,13 +153,6 @@ pub proof fn a_cut_hides_nothing(mail: [u8], cut: Size) {
 spec fn is_line_and_marks(bytes: [u8]) -> Bool {
   bytes.find('\n') is some(end)
     and every at in end + 1..bytes.size { bytes[at] is '>' | ' ' | '`' | '\'' | '"' }
-}
-
-// In order, and with none twice.
-pub spec fn is_rising(offsets: [Size]) -> Bool {
-  every later in 0..offsets.size {
-    every earlier in 0..later { offsets[earlier] < offsets[later] }
-  }
 }
 
 // Returns the offsets of the separators that begin in `window[first..end]`.
