@@ -29,3 +29,8 @@ pub fn FakeMail.entry(self, start: Size) -> Entry {
 pub fn FakeMail.source(self, start: Size) -> Source { @index.load(@file, @entry(start)) }
 
 pub fn FakeMail.message(self, start: Size) -> Message { Message.new(@source(start)) }
+
+// The subjects in the list, in its order.
+pub fn subjects(contents: [u8]) -> List<Text> {
+  FakeMail(contents).index.entries.map(entry => entry.summary.subject)
+}

@@ -1,24 +1,22 @@
 // The index of an mbox file. Only summaries are kept in memory, and a message is read on demand.
 import io
 import zone { Zone }
-import extra/mbox
 import extra/mime
 import ./blank_lines { ends_with_blank_line, without_last_blank_line }
+import ./framing { has_stray_separator, is_quoted_edge, read_range, split_separator }
 import ./from_quoting { first_line_size, quoted, unquote }
 import ./ordering { is_rising }
 import ./separators { is_quoted_after, is_separator_at }
 import ./source { Cuts, Source }
+import ./stored_header { find_cut_in_header, has_two_senders }
 import ./summary { Summary }
 
-// Nearly every header fits in the first of these, so the rest of a message isn't read.
-const usual_header_bytes = 16 << 10
-const max_header_bytes = 1 << 20
-
-// Each mention of a separator gets an entry, so without a limit, many would take quadratic time.
-// A quoted one only has to count for the entries that begin at a quoted one.
-const max_header_mentions = 8
-
 const byte_order_mark = "\u{feff}"
+
+// More than this before the first separator is taken for text without being read, since a file
+// that isn't a mailbox may be huge. If it's really blank, that gives an extra row, or a file with
+// no separator is refused.
+const max_padding_bytes = 16 << 10
 
 // A message that's at `start..end` in the file, with its separator line. If the separator at `end`
 // is in the middle of a line, the message may go on past it.
@@ -84,7 +82,7 @@ pub fn Index.new(file: io.File, local: Zone) -> Index {
     invariant entries.size == at and lie_between(entries, edges)
 
     (start, end) = (edges[at], edges[at + 1])
-    entries.push(Entry { start, end, summary: summarize(file, edges[at..], local) })
+    entries.push(Entry { start, end, summary: stored_header.summarize(file, edges[at..], local) })
   }
 
   spec in_order = entries
@@ -152,10 +150,6 @@ fn newest_first(entry: Entry) -> (Bool, Int, Int) {
   (false, -sent_at.ms(), -entry.start)
 }
 
-fn read_range(file: io.File, start: Size, end: Size) -> List<u8> {
-  file.read_exact(start, end - start) else fail file.error(:changed)
-}
-
 fn has_text_before(file: io.File, end: Size) -> Bool {
   claim if succeeds and result { end > 0 }
   claim every mail: List<u8> {
@@ -164,139 +158,9 @@ fn has_text_before(file: io.File, end: Size) -> Bool {
     }
   }
 
-  if end > usual_header_bytes { return true }
+  if end > max_padding_bytes { return true }
   lead = read_range(file, 0, end)
   not (lead.strip_prefix(byte_order_mark) else lead).trim().is_empty()
-}
-
-// Returns the separator line, which is empty if it was lost, and what follows it.
-fn split_separator(stored: [u8]) -> ([u8], [u8]) {
-  if not stored.starts_with("From ") { return ([], stored) }
-  var size = (stored.find('\n') else return ([], stored)) + 1
-  if has_stray_separator(stored) {
-    size += min(stored[size..].find_or_end('\n') + 1, stored.size - size)
-  }
-
-  (stored[..size], stored[size..])
-}
-
-// Whether a second separator line would be read as the body, and the header along with it. One with
-// a single > doesn't count, since it loses that mark, and extra/mime then reads past it.
-fn has_stray_separator(stored: [u8]) -> Bool {
-  separators.second_separator_marks(stored) is some(marks) and marks != ">"
-}
-
-fn is_quoted_edge(file: io.File, edge: Size) -> Bool {
-  claim every mail: List<u8> {
-    if succeeds and io.holds(file.name, mail) and edge > 0 {
-      edge <= mail.size and result == is_quoted_after(mail[..edge])
-    }
-  }
-
-  is_quoted_after(read_range(file, max(edge - 3, 0), edge))
-}
-
-// Summarizes the message from the first of `edges` to the second.
-fn summarize(file: io.File, edges: [Size], local: Zone) -> Summary {
-  require edges.size >= 2
-
-  head = read_range(file, edges[0], min(edges[0] + usual_header_bytes, edges[1]))
-  (separator, message) = split_separator(head)
-  var headers = mime.Headers.parse(message)
-  if not is_ordinary(headers.raw) { headers = read_unusual_header(file, edges) }
-  Summary.new(headers, delivery_time(separator), local)
-}
-
-// Whether a header is whole, and reads the same without the rest of its message. One that's in an
-// older charset, such as ISO-2022-JP with its escapes, may leave that charset for a part to name.
-fn is_ordinary(header: [u8]) -> Bool {
-  ends_with_blank_line(header)
-    and header.utf8() is not none
-    and not header.has(0x1b)
-    and not header.contains(">From ")
-}
-
-// Reads a header as `Index.load` and then an opened message do, which is slower.
-fn read_unusual_header(file: io.File, edges: [Size]) -> mime.Headers {
-  var head = List<u8>(), mentions = 0
-  for at in 1..edges.size {
-    end = min(edges[at], edges[0] + max_header_bytes)
-    head.append(read_range(file, edges[at - 1], end))
-
-    // An edge in the middle of a line may only be a mention of a separator.
-    if end < edges[at] or head.ends_with("\n") { break }
-    if not is_quoted_after(head) or is_quoted_edge(file, edges[0]) { mentions += 1 }
-    if mentions > max_header_mentions { break }
-  }
-
-  // With a From field in `head`, the search ends by the next one, so indexing stays linear.
-  if head.size > edges[1] - edges[0]
-      and has_from_field(head)
-      and find_cut_in_header(file, edges) is some(cut) {
-    head.truncate(cut - edges[0])
-  }
-
-  message = unquote(split_separator(head).1)
-  (root, _) = mime.parse(message, mime.Limits {})
-  root.headers
-}
-
-// Returns the separator at which the message at the first of `edges` stops, if its header has a
-// From field on both sides of one. Before `counted_end`, even one that begins a line is in the
-// message.
-fn find_cut_in_header(file: io.File, edges: [Size], counted_end: Size = 0) -> Size? {
-  claim every mail: List<u8> {
-    if succeeds and io.holds(file.name, mail) and result is not none {
-      has_two_senders(mail, edges)
-    }
-  }
-
-  var cut: Size? = none
-  for at in 1..edges.size {
-    invariant every mail: List<u8> {
-      if io.holds(file.name, mail) {
-        (cut is none or any first in 1..at { has_from_field(piece_before(mail, edges, first)) })
-          and every done in 1..at {
-            header_size(piece_before(mail, edges, done)) == piece_before(mail, edges, done).size
-          }
-      }
-    }
-
-    piece = read_range(file, edges[at - 1], edges[at])
-    if has_from_field(piece) {
-      if cut is not none { return cut }
-      cut = edges[at]
-    }
-
-    if header_size(piece) < piece.size { break }
-    if piece.ends_with("\n") and edges[at] >= counted_end { break }
-  }
-
-  none
-}
-
-// This goes by the first blank line alone. extra/mime may also end a header at a line that isn't a
-// field, and a cut often leaves one of those.
-fn header_size(stored: [u8]) -> Size {
-  size = stored.find_bytes("\n\n") else stored.size
-  stored[..size].find_bytes("\n\r\n") else size
-}
-
-fn has_from_field(stored: [u8]) -> Bool {
-  split_separator(stored[..header_size(stored)]).1.split('\n').any(line => {
-    line.cut(':') is (name, some(_)) and name.trim_end().equals_no_case_ascii("from")
-  })
-}
-
-fn delivery_time(separator: [u8]) -> Moment? {
-  messages = mbox.parse(separator) catch mbox.FormatError {} { return none }
-  if messages.first()?.received_at is some(moment) { return moment }
-
-  // extra/mbox doesn't read a date that has a zone's name or lacks its seconds.
-  (line, _) = separator.utf8_lossy().cut_text(" remote from ")
-  words = line.words().list()
-  start = try words.find_last_where(word => separators.weekdays.any(name => word.starts_with(name)))
-  summary.parse_date(words[start..].join(" "))
 }
 
 // Whether `stored` is how a mailbox keeps this message: a separator line, the message with its
@@ -332,25 +196,6 @@ spec fn Index.is_counted(self, mail: [u8], entry: Entry, stored_end: Size, bytes
     and headers.get("content-length")?.parse_digits(10) is some(length)
     and length == bytes.size - headers.raw.size
     and any edge in @edges { end < edge <= mail.size and is_blank_line(mail[end..edge]) }
-}
-
-// Whether the header at the first of `edges` has a From field on both sides of another.
-spec fn has_two_senders(mail: [u8], edges: [Size]) -> Bool {
-  require mail.size <= 1 << 48
-
-  any second in 1..edges.size {
-    has_from_field(piece_before(mail, edges, second))
-      and (any first in 1..second { has_from_field(piece_before(mail, edges, first)) })
-      and every at in 1..second {
-        header_size(piece_before(mail, edges, at)) == piece_before(mail, edges, at).size
-      }
-  }
-}
-
-spec fn piece_before(mail: [u8], edges: [Size], at: Int) -> [u8] {
-  claim result.size <= mail.size
-
-  mail.slice(edges.get(at - 1) else 0, edges.get(at) else 0) else []
 }
 
 spec fn is_blank_line(bytes: [u8]) -> Bool { bytes == "\n" or bytes == "\r\n" }

@@ -1,15 +1,10 @@
 import system { FakeDisk }
-import time
-import ./fake_mail { FakeMail }
+import ./fake_mail { FakeMail, subjects }
 import ./samples { Piece, joined, mailbox_of }
 
 with Fs, Disk, FileInfo, FileControl = FakeDisk.new()
 
 const separator = samples.zoneless_separator
-
-fn subjects(contents: [u8]) -> List<Text> {
-  FakeMail(contents).index.entries.map(entry => entry.summary.subject)
-}
 
 test "the newest message comes first, and one with no date comes last" {
   mail = "From x\nSubject: undated\n\n"
@@ -29,11 +24,6 @@ test "an empty file is an empty mailbox, and other files are refused" {
 test "a first message that has lost its separator is still listed" {
   expect subjects("Subject: lost\n\n{separator}Subject: kept\n") == ["kept", "lost"]
   expect subjects("{each("\n", byte_order_mark)}{separator}Subject: kept\n") == ["kept"]
-}
-
-test "a subject is found at the end of a long header" {
-  expect subjects(separator + "Received: by a relay\n".repeat(2000) + "Subject: late\n\n")
-    == ["late"]
 }
 
 test "a malformed message doesn't hide the one after it" {
@@ -152,56 +142,6 @@ test "a message that's cut off at the end of a line ends there" {
     == Source { bytes: copy message.bytes, doubt: Cuts { first: message.size, last: message.size } }
 }
 
-test "a row has the subject that its message opens with" {
-  koi8_text = samples.multipart("mixed", [samples.part("text/plain; charset=koi8-r", "Hi")])
-  (message, subject) = each(
-    (concat(["Subject: ", [0xc4, 0xc1], "\n", koi8_text]), "да"),
-    (concat([">{separator}Subject: Hi\n\nText\n"]), "Hi"),
-    (concat(["Subject: Voicemail {separator}To: bob\n\nText\n"]), "Voicemail {separator.trim()}"),
-  )
-  expect subjects(concat([separator, message, "\n"])).has(subject)
-}
-
-type Field = sender | subject | date | koi8_subject | jis_sender | envelope | mention | filler
-type Header = List<Field> where it.size <= 8
-
-fn field_bytes(field: Field) -> List<u8> {
-  match field {
-    :sender => concat(["From: Ann <ann@example.com>\n"])
-    :subject => concat(["Subject: Café\n"])
-    :date => concat(["Date: 1 Jan 2020 10:00 +0000\n"])
-    :koi8_subject => concat(["Subject: ", [0xc4, 0xc1], "\n"])
-    :jis_sender => concat(["From: \x1b$BF|K\\\x1b(B <ann@example.com>\n"])
-    :envelope => concat([separator])
-    :mention => concat(["X-Mailbox-Line: {separator}"])
-    :filler => concat(["X-Long: {"x".repeat(9000)}\n"])
-  }
-}
-
-test "whatever its header, a message's row agrees with the opened message" (header: Header) {
-  text = samples.part("text/plain; charset={each("koi8-r", "iso-2022-jp")}", "Hi\n")
-  body = each(text, samples.multipart("mixed", [text]))
-  stored = mailbox_of(header.flat_map(field => field_bytes(field)) + body.bytes)
-  mail = FakeMail(stored)
-  source = mail.source(0)
-  (opened, _) = mime.parse(source.bytes, mime.Limits {})
-  expect mail.entry(0).summary
-    == Summary.new(opened.headers, delivery_time(split_separator(stored).0), Zone.new_utc())
-}
-
-test "a message with no Date goes by a separator that has a zone's name" {
-  mail = FakeMail("From ann Thu Mar 14 10:00:00 PST 2019\nSubject: Hi\n\n")
-  expect mail.entry(0).summary.sent_at == time.parse("2019-03-14T18:00:00Z")
-}
-
-test "a separator's date is read in each form that mail programs write" {
-  sender = each("ann@example.com", "-", `"Ann Lee"@example.com`, "")
-  clock = each("10:00:00", "10:00")
-  ending = each("2019", "+0000 2019", "GMT 2019", "XYZT 2019", "2019 +0000", "2019 remote from hub")
-  line = "From {sender} Thu Mar {each(" 4", "04")} {clock} {ending}{each("\n", "\r\n")}"
-  expect delivery_time(line) == time.parse("2019-03-04T10:00:00Z")
-}
-
 // Whether Bob's message has a row, and opens whole, after these bytes. It quotes a separator too.
 // `opening` is what's stored above its From field.
 fn is_read_after(cut_off: [u8], opening: Str = separator) -> Bool {
@@ -234,9 +174,4 @@ test "no lines hide a message, whatever its separator says" (pieces: List<Piece>
 test "a message opens whole after a cut, whatever its first field is called" {
   mark = Char(u8(each(33..=126)))
   expect is_read_after("{separator}From: Ann\n\nSee you at", "{separator}X{mark}Spam: no\n")
-}
-
-test "a row is read past any number of quoted separators in its header" {
-  quoting = "X-Was:\n {separator}".repeat(20)
-  expect subjects("{separator}{quoting}Subject: late\n\n").last() == "late"
 }

@@ -1,10 +1,6 @@
 import codec
-import system { FakeDisk }
-import ./fake_mail { FakeMail }
-import ./samples { invoice, multipart, part, separator }
+import ./samples { multipart, part }
 import ./source { Cuts }
-
-with Fs, Disk, FileInfo, FileControl = FakeDisk.new()
 
 fn opened(text: Str) -> Message { Message.new(Source { bytes: copy text.bytes }) }
 
@@ -46,67 +42,4 @@ test "a message whose end is in doubt says so, unless its parts close" {
   source = Source { bytes: copy text.bytes, doubt: Cuts { first: text.size, last: text.size } }
 
   expect Message.new(source).problems.size == problem_count
-}
-
-// A message that stops where it was cut off is the same as if the mailbox had ended there.
-fn expect_to_stop(cut_off: Str, next: Str) {
-  var mail = FakeMail(cut_off + next)
-  (row, message) = (mail.entry(0).summary, mail.message(0))
-  mail = FakeMail(cut_off)
-  (own_row, own) = (mail.entry(0).summary, mail.message(0))
-  expect row == own_row and message.subject == own.subject and message.fields == own.fields
-  expect message.lines == own.lines and message.parts.size == own.parts.size
-  expect message.problems.has("it may have been cut off")
-}
-
-test "wherever a header is cut off after its From field, the message has only what's its own" {
-  header = "{separator}Received: by a relay\n{each("From", "FROM ")}: Ann <ann@ex.org>\nTo: `Al`,\n"
-    + " <<di@ex.org>>\nContent-Type: multipart/mixed; boundary=mixed-edge\nwrapped\n>From me\n"
-  ending = each("\n", "\r\n")
-  whole = header.replace("\n", ending)
-  cut = each((try whole.bytes.find_bytes(": Ann")) + 1..=(try whole.bytes.find_bytes("From me")))
-  expect_to_stop(whole[..cut], samples.stored_invoice().replace("\n", ending))
-}
-
-type Lead = subject | mention | quotation | stray_line | long_field
-type Leads = List<Lead> where it.size <= 12
-
-test "a cut-off header stops, whatever comes before the next one's From field" (leads: Leads) {
-  fields = leads.map(lead => match lead {
-    :subject => "Subject: Bob's\n"
-    :mention => "X-Was: {separator}To: Cy\n"
-    :quotation => ">{separator}To: Cy\n"
-    :stray_line => "wrapped\n"
-    :long_field => "X-Long: {"x".repeat(9000)}\n"
-  })
-
-  next = "{separator}To: Di\n{fields.join("")}{invoice()}\n"
-  expect_to_stop("{separator}From: Ann\n{each("To: M", "Subj", " ", ">")}", next)
-}
-
-test "a cut-off header stops past the limits on its mentions and its size" {
-  many = "X-Was: {separator}".repeat(20)
-  long = "X-Long: {"x".repeat(1000)}\n".repeat(1100)
-  (own, lead) = each(("", many), ("", long), (long, ""))
-  next = "{separator}Subject: Bob's\n{lead}{invoice()}\n"
-  expect_to_stop("{separator}From: Ann\n{own}To: M", next)
-}
-
-test "a cut-off header stops even if its length leads to the end of the next message" {
-  next = samples.stored_invoice()
-  header = "{separator}From: Ann\nContent-Length: {next.size - 1}\n"
-  expect_to_stop(header + each("", "To: M"), next)
-}
-
-test "a header is read on unless it has a From field on both sides of a separator" {
-  mention = "X-Was: {each("", "`")}{separator}"
-  header = each(
-    "From: Ann\n{mention}",
-    "{mention}From: Ann\n",
-    "From: Ann\nFrom: Al\n{mention}Resent-From: Cy\nCc:\n From: Di\n",
-  )
-  mail = FakeMail("{separator}{header}Subject: Hi\n\nFrom: Ed\n>{separator}From: Flo\n\n")
-  (row, message) = (mail.entry(0).summary, mail.message(0))
-  expect row.sender == "Ann" and row.subject == "Hi" and message.subject == "Hi"
-  expect message.lines.last()?.text == "From: Flo"
 }
