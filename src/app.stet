@@ -1,6 +1,7 @@
 // The state of the interface, and what the user can do to it. It knows nothing about the screen.
 import io
 import ./filters
+import ./loading
 import ./mailbox { Entry, Index }
 import ./message { Message }
 import ./ordering { is_rising }
@@ -80,7 +81,7 @@ pub fn App.search_further(edit self, file: io.File) { @results.step(@index.value
 
 pub fn App.open_selected(edit self, file: io.File) {
   if @match_count() == 0 { return }
-  source = @index.load(file, @entry_at(@selected)) catch e {
+  source = loading.load(@index.value, file, @entry_at(@selected)) catch e {
     @notice = "Can't open the message: {e.unquoted()}"
     return
   }

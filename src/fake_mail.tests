@@ -2,6 +2,7 @@
 import io
 import system { FakeDisk }
 import zone { Zone }
+import ./loading
 import ./mailbox { Entry, Index }
 import ./message { Message }
 import ./source { Source }
@@ -26,11 +27,17 @@ pub fn FakeMail.entry(self, start: Size) -> Entry {
   @index.entries.first_where(entry => entry.start == start) else panic("there's no message")
 }
 
-pub fn FakeMail.source(self, start: Size) -> Source { @index.load(@file, @entry(start)) }
+pub fn FakeMail.source(self, start: Size) -> Source { loading.load(@index, @file, @entry(start)) }
 
 pub fn FakeMail.message(self, start: Size) -> Message { Message.new(@source(start)) }
 
 // The subjects in the list, in its order.
 pub fn subjects(contents: [u8]) -> List<Text> {
   FakeMail(contents).index.entries.map(entry => entry.summary.subject)
+}
+
+// Each message as it's read back, in the file's order.
+pub fn sources(contents: [u8]) -> List<Source> {
+  mail = FakeMail(contents)
+  mail.index.entries.map(entry => entry.start).sorted().map(start => mail.source(start))
 }

@@ -1,6 +1,6 @@
 import system { FakeDisk }
-import ./fake_mail { FakeMail, subjects }
-import ./samples { Piece, joined, mailbox_of }
+import ./fake_mail { FakeMail, sources, subjects }
+import ./samples { Piece, joined }
 
 with Fs, Disk, FileInfo, FileControl = FakeDisk.new()
 
@@ -14,6 +14,23 @@ test "the newest message comes first, and one with no date comes last" {
     + "{separator}Subject: delivered just after\n\n"
   expect subjects(mail)
     == ["newest", "earlier that day", "delivered just after", "delivered in 2019", "undated"]
+}
+
+test "each entry has its own message's summary, and the newest comes first" (years: List<u8>) {
+  var mail = ""
+  for at, year in years {
+    mail.add("{separator}Date: 1 Jan {2000 + Int(year) % 4} 10:00 +0000\nSubject: {at}\n\nText\n\n")
+  }
+
+  indexed = FakeMail(mail)
+  entries = indexed.index.entries
+  expect entries.all(entry => {
+    mail[entry.start..entry.end].ends_with("Subject: {entry.summary.subject}\n\nText\n\n")
+  })
+
+  // Of two that were sent at the same time, the later in the file comes first.
+  expected = List.filled_by(years.size, at => at).sorted_by(at => years[at] % 4).reversed()
+  expect entries.map(entry => entry.summary.subject) == expected.map(at => "{at}")
 }
 
 test "an empty file is an empty mailbox, and other files are refused" {
@@ -47,78 +64,6 @@ test "no bytes hide the messages after them" (damage: List<u8>) {
   expect found.has("one") and found.has("two")
 }
 
-fn sources(contents: [u8]) -> List<Source> {
-  mail = FakeMail(contents)
-  mail.index.entries.map(entry => entry.start).sorted().map(start => mail.source(start))
-}
-
-test "messages that extra/mbox writes are read back exactly" (bodies: List<List<Piece>>) {
-  messages = bodies.map(body => concat(["Subject: Hi\n\n", joined(body), "\n"]))
-  mail = messages.flat_map(message => mailbox_of(message))
-
-  // A separator in the middle of a line gets an entry too, in case the message was cut off there.
-  indexed = FakeMail(mail)
-  starts = indexed.index.entries.map(entry => entry.start).sorted()
-  written = starts.filter(start => start == 0 or mail[start - 1] == '\n')
-  expect written.map(start => indexed.source(start).bytes) == messages
-}
-
-test "a file with CR LF line endings keeps them" {
-  mail = "{separator}Subject: Hi\n\n>From me\n\n".replace("\n", "\r\n")
-  expect sources(mail)[0].bytes == "Subject: Hi\r\n\r\nFrom me\r\n"
-}
-
-test "a body that's stored with its length is read as it is" {
-  body = ">From me\n\n{separator}Subject: a patch\n\n"
-  message = "Content-Length: {body.size}\n\n{body}"
-  after = each("", "{separator}Subject: next\n\n")
-  expect sources("{separator}{message}\n{after}")[0].bytes == message
-}
-
-test "a length that leads nowhere is ignored" {
-  header = "Content-Length: {each("0", "8", "11", "30", "-1", "18446744073709551615")}\n\n"
-  expect sources("{separator}{header}>From me\n\n{separator}\n")[0].bytes == "{header}From me\n"
-}
-
-test "a message that mentions a separator in the middle of a line is read whole" {
-  message = "Subject: Hi\n\nFrom From Thu Mar 0 0:0 0000\na:\n"
-  expect sources("{separator}{message.replace("\nFrom", "\n>From")}\n")[0] == Source {
-    bytes: copy message.bytes,
-    doubt: Cuts { first: 18, last: 18 },
-    is_open_ended: true,
-  }
-}
-
-test "a message that's cut off inside a part ends there" {
-  message = "Content-Type: multipart/mixed; boundary=b\n\n--b\n\nQUJD"
-  mail = separator + message + each("", "{separator}Subject: next\n\n")
-  expect sources(mail)[0]
-    == Source { bytes: copy message.bytes, doubt: Cuts { first: message.size, last: message.size } }
-}
-
-test "nothing is read from a file that has changed since it was indexed" {
-  mail = FakeMail("{separator}Subject: Hi\n\n")
-  io.open_to_write("mail").add("more\n")
-  expect mail.source(0) fails io.Error { reason: :changed, .. }
-}
-
-test "each entry has its own message's summary, and the newest comes first" (years: List<u8>) {
-  var mail = ""
-  for at, year in years {
-    mail.add("{separator}Date: 1 Jan {2000 + Int(year) % 4} 10:00 +0000\nSubject: {at}\n\nText\n\n")
-  }
-
-  indexed = FakeMail(mail)
-  entries = indexed.index.entries
-  expect entries.all(entry => {
-    mail[entry.start..entry.end].ends_with("Subject: {entry.summary.subject}\n\nText\n\n")
-  })
-
-  // Of two that were sent at the same time, the later in the file comes first.
-  expected = List.filled_by(years.size, at => at).sorted_by(at => years[at] % 4).reversed()
-  expect entries.map(entry => entry.summary.subject) == expected.map(at => "{at}")
-}
-
 test "no value in a field stops the index, or hides the next message" (value: List<u8>) {
   field = each(
     "From: ",
@@ -133,13 +78,6 @@ test "no value in a field stops the index, or hides the next message" (value: Li
   mail = concat([separator, field, value, "\n\n", separator, next, "\n"])
   expect subjects(mail).has("next")
   expect sources(mail).last()?.bytes == next
-}
-
-test "a message that's cut off at the end of a line ends there" {
-  message = each("", "Subject: Hi\n", "Subject: Hi\n\nText\n")
-  mail = separator + message + each("", "{separator}Subject: next\n\n")
-  expect sources(mail)[0]
-    == Source { bytes: copy message.bytes, doubt: Cuts { first: message.size, last: message.size } }
 }
 
 // Whether Bob's message has a row, and opens whole, after these bytes. It quotes a separator too.

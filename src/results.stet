@@ -1,6 +1,7 @@
 // The messages that a search lists. If it has to read them, the list grows a step at a time.
 import io
 import ./inside
+import ./loading
 import ./mailbox { Index }
 import ./ordering { is_rising }
 import ./source { Source }
@@ -73,7 +74,7 @@ pub fn Results.step(edit self, index: Index, file: io.File) {
   {
     while @read_count < end and Clock.monotonic() < deadline {
       at = candidates[@read_count]
-      source = index.load(file, index.entries[at])
+      source = loading.load(index, file, index.entries[at])
       if inside.fits(source, @terms) { matches.push(at) }
       @sources = proof_only(@sources + [source])
       @read_count += 1
