@@ -24,7 +24,7 @@ pub fn load(index: Index, file: io.File, entry: Entry) -> Source {
               and stores(mail[entry.start..end], sent)
               and not has_stray_separator(mail[entry.start..end])
               and not has_two_senders(mail, index.edges_from(entry.start)) {
-            result.doubt is none
+            result.damage is :intact | :open_ended
               and (result.bytes == sent or is_counted(index, mail, entry, end, result.bytes))
           }
         }
@@ -34,7 +34,7 @@ pub fn load(index: Index, file: io.File, entry: Entry) -> Source {
 
   // One that lacks the mailbox's blank line after it is never passed off as whole.
   claim every mail: List<u8> {
-    if succeeds and io.holds(file.name, mail) and result.doubt is none {
+    if succeeds and io.holds(file.name, mail) and result.damage is :intact | :open_ended {
       any end in entry.end..=mail.size {
         goes_on(index, mail, entry.end, end)
           and (mail[..end].ends_with("\n\n")
@@ -67,15 +67,19 @@ pub fn load(index: Index, file: io.File, entry: Entry) -> Source {
     read_past_cut(index, file, unquote(message), stored_end)
   }
 
-  source.is_open_ended = is_quoted_edge(file, entry.start)
-    or has_quoted_in_body(index, file, start, cut else counted_end else stored_end, source.bytes)
+  if source.damage is :intact
+      and (is_quoted_edge(file, entry.start)
+        or has_quoted_in_body(index, file, start, counted_end else stored_end, source.bytes)) {
+    source.damage = :open_ended
+  }
+
   index.check_unchanged(file)
   source
 }
 
 fn cut_off(message: [u8]) -> Source {
   bytes = unquote(message)
-  Source { bytes, doubt: Cuts { first: bytes.size, last: bytes.size } }
+  Source { bytes, damage: :cut(Cuts { first: bytes.size, last: bytes.size }) }
 }
 
 // A message is read straight past a quoted separator, so this returns the first edge from `edge` on
@@ -134,7 +138,7 @@ fn read_past_cut(index: Index, file: io.File, take bytes: List<u8>, cut: Size) -
 
   (_, problems) = mime.parse(bytes, mime.Limits {})
   if problems.has(:missing_final_boundary) { bytes.truncate(first) }
-  Source { bytes, doubt: Cuts { first, last } }
+  Source { bytes, damage: :cut(Cuts { first, last }) }
 }
 
 // Whether the message that's at `start..end`, and reads as `bytes`, quotes a separator in its body.

@@ -36,25 +36,26 @@ test "a length that leads nowhere is ignored" {
 
 test "a message that mentions a separator in the middle of a line is read whole" {
   message = "Subject: Hi\n\nFrom From Thu Mar 0 0:0 0000\na:\n"
-  expect sources("{separator}{message.replace("\nFrom", "\n>From")}\n")[0] == Source {
-    bytes: copy message.bytes,
-    doubt: Cuts { first: 18, last: 18 },
-    is_open_ended: true,
-  }
+  expect sources("{separator}{message.replace("\nFrom", "\n>From")}\n")[0]
+    == Source { bytes: copy message.bytes, damage: :cut(Cuts { first: 18, last: 18 }) }
 }
 
 test "a message that's cut off inside a part ends there" {
   message = "Content-Type: multipart/mixed; boundary=b\n\n--b\n\nQUJD"
   mail = separator + message + each("", "{separator}Subject: next\n\n")
-  expect sources(mail)[0]
-    == Source { bytes: copy message.bytes, doubt: Cuts { first: message.size, last: message.size } }
+  expect sources(mail)[0] == Source {
+    bytes: copy message.bytes,
+    damage: :cut(Cuts { first: message.size, last: message.size }),
+  }
 }
 
 test "a message that's cut off at the end of a line ends there" {
   message = each("", "Subject: Hi\n", "Subject: Hi\n\nText\n")
   mail = separator + message + each("", "{separator}Subject: next\n\n")
-  expect sources(mail)[0]
-    == Source { bytes: copy message.bytes, doubt: Cuts { first: message.size, last: message.size } }
+  expect sources(mail)[0] == Source {
+    bytes: copy message.bytes,
+    damage: :cut(Cuts { first: message.size, last: message.size }),
+  }
 }
 
 test "nothing is read from a file that has changed since it was indexed" {

@@ -89,7 +89,7 @@ fn is_read_after(cut_off: [u8], opening: Str = separator) -> Bool {
     source = mail.source(entry.start)
     entry.summary.sender == "Bob"
       and entry.summary.subject == "Invoice"
-      and source.doubt is none
+      and source.damage is :intact | :open_ended
       and source.bytes.ends_with(sent)
   })
 }

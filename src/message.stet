@@ -55,18 +55,16 @@ pub fn Message.new(source: Source) -> Message {
   (root, errors) = mime.parse(source.bytes, mime.Limits {})
   var problems = errors.map(error => "{error}")
 
-  // If it has parts, its closing boundary tells whether its very end is missing.
-  if source.doubt is some(doubt)
-      and (doubt.first < source.bytes.size or not body.has_parts(root))
-      and not errors.has(:missing_final_boundary) {
+  // A missing boundary is among the problems already.
+  if may_be_cut_off(source, root) and not errors.has(:missing_final_boundary) {
     problems.push("it may have been cut off")
   }
 
   sections = body.readable(root)
   (lines, roles) = join_sections(sections)
   parts = part.outline(root, source)
-  has_damaged_text = source.has_broken_encoding
-    or parts.any(inner => inner.has_broken_encoding and stands_for(sections, inner))
+  has_damaged_text = source.damage is :broken_encoding
+    or parts.any(inner => inner.damage is :broken_encoding and stands_for(sections, inner))
   Message {
     subject: field_text(root.headers, "subject"),
     fields: fields_of(root.headers),
@@ -76,6 +74,16 @@ pub fn Message.new(source: Source) -> Message {
     parts,
     sections,
     has_damaged_text,
+  }
+}
+
+fn may_be_cut_off(source: Source, root: mime.Part) -> Bool {
+  match source.damage {
+    :intact | :open_ended => false
+
+    // If it has parts, its closing boundary tells whether its very end is missing.
+    :cut(cuts) => cuts.first < source.bytes.size or not body.has_parts(root)
+    :in_doubt | :broken_encoding => true
   }
 }
 
@@ -95,12 +103,12 @@ pub fn Message.from_part(inner: Part) -> Message? {
   Message {
     subject: if inner.title.is_empty() { inner.headers.content_type() } else { inner.title },
     fields: [],
-    problems: if inner.is_damaged { ["this part is damaged"] } else { [] },
+    problems: if inner.is_damaged() { ["this part is damaged"] } else { [] },
     lines,
     roles,
     parts: [],
     sections,
-    has_damaged_text: inner.has_broken_encoding,
+    has_damaged_text: inner.damage is :broken_encoding,
   }
 }
 

@@ -39,7 +39,10 @@ test "one visible character is enough for the plain version" (before: Text, afte
 test "a message whose end is in doubt says so, unless its parts close" {
   (text, problem_count) =
     each((part("text/plain", "Hi\n"), 1), (multipart("mixed", [part("text/plain", "Hi")]), 0))
-  source = Source { bytes: copy text.bytes, doubt: Cuts { first: text.size, last: text.size } }
+  source = Source {
+    bytes: copy text.bytes,
+    damage: :cut(Cuts { first: text.size, last: text.size }),
+  }
 
   expect Message.new(source).problems.size == problem_count
 }

@@ -140,7 +140,7 @@ fn part_row(shown: Part) {
     }
 
     ui.label("  ".repeat(min(shown.depth, max_levels)) + label, style: style, width: :fill)
-    if shown.is_damaged { ui.label("damaged", style: warning_style) }
+    if shown.is_damaged() { ui.label("damaged", style: warning_style) }
     if shown.kind is not :group { ui.label(printf.format_size(shown.size, :decimal)) }
   })
 }

@@ -4,7 +4,7 @@ import extra/mime
 import ./blank_lines { ends_with_blank_line }
 import ./body
 import ./encodings
-import ./source { Cuts, Source }
+import ./source { Damage, PartDamage, Source, at_least_in_doubt }
 import ./summary
 
 // A `group` only holds other parts.
@@ -17,9 +17,7 @@ pub type Part {
   pub readonly headers: mime.Headers,
   pub readonly title: Text,  // its file name, a forwarded message's subject, or empty
   pub readonly size: Size,   // once it's decoded
-  pub readonly is_damaged: Bool,
-  pub readonly has_broken_encoding: Bool = false,  // its own, or that of a forward that it's in
-  is_only_open_ended: Bool = false,  // whether the only damage is that its end is unknown
+  pub readonly damage: PartDamage,
   encoded: List<u8>,
 }
 
@@ -33,7 +31,7 @@ pub spec fn is_broken_at(found: mime.Part, start: Int) -> Bool {
 }
 
 spec fn lists_as_broken(parts: [Part], start: Int) -> Bool {
-  any listed in parts { listed.start == start and listed.has_broken_encoding }
+  any listed in parts { listed.start == start and listed.damage is :broken_encoding }
 }
 
 // Lists `root`, which was parsed from `source`, and all that's in it. Each group comes before its
@@ -45,10 +43,6 @@ pub fn outline(root: mime.Part, source: Source) -> List<Part> {
 
   var parts = List<Part>()
   add_parts(edit parts, root, 0, source.bytes.size, source)
-  if source.has_broken_encoding {
-    for edit inner in parts { inner.has_broken_encoding = true }
-  }
-
   parts
 }
 
@@ -82,15 +76,12 @@ fn add_parts(
 
   // The field that names its encoding may be past the limit on a header.
   is_header_unread = found.headers.raw.size < found.body_start - found.start
-  is_suspect = is_cut_off or is_header_unread or is_in_doubt(found, source)
-  parts.push(leaf(found, depth, is_suspect, is_open_ended: depth == 0 and source.is_open_ended))
+  var damage = source.damage_to(found.start, found.end, is_whole_body: depth == 0)
+  if is_cut_off or is_header_unread { damage = at_least_in_doubt(damage) }
+  parts.push(leaf(found, depth, damage))
   for file in body.files_within_text(found) {
-    parts.push(leaf(file, depth + 1, is_in_doubt(file, source)))
+    parts.push(leaf(file, depth + 1, source.damage_to(file.start, file.end, is_whole_body: false)))
   }
-}
-
-fn is_in_doubt(found: mime.Part, source: Source) -> Bool {
-  source.doubt is some(doubt) and found.start <= doubt.last and doubt.first <= found.end
 }
 
 fn group(found: mime.Part, depth: Size) -> Part {
@@ -101,18 +92,18 @@ fn group(found: mime.Part, depth: Size) -> Part {
     headers: found.headers,
     title: "",
     size: 0,
-    is_damaged: false,
+    damage: :intact,
     encoded: [],
   }
 }
 
-fn leaf(found: mime.Part, depth: Size, is_suspect: Bool, is_open_ended: Bool = false) -> Part {
+// `known_damage` is what its place in the message shows. Its own header and body may show worse.
+fn leaf(found: mime.Part, depth: Size, known_damage: PartDamage) -> Part {
   claim result.encoded == found.body and identical(result.headers, found.headers)
-  claim if is_suspect { result.is_damaged and not result.is_only_open_ended }
-  claim if is_open_ended { result.is_damaged }
+  claim result.damage == known_damage or result.damage is :in_doubt | :broken_encoding
 
   exact = encodings.decode(found)
-  has_broken_encoding = exact is none
+  is_exact = exact is not none
   decoded = exact else found.decoded_body_lossy()
   kind = kind_of(found.headers)
   title = found.headers.file_name()
@@ -122,9 +113,13 @@ fn leaf(found: mime.Part, depth: Size, is_suspect: Bool, is_open_ended: Bool = f
       ""
     }
 
-  is_broken = is_suspect
-    or has_broken_encoding
-    or (is_sent_along(kind, title, found.headers) and stops_at_stray_line(found))
+  damage: PartDamage = if not is_exact {
+    :broken_encoding
+  } else if is_sent_along(kind, title, found.headers) and stops_at_stray_line(found) {
+    at_least_in_doubt(known_damage)
+  } else {
+    known_damage
+  }
 
   Part {
     depth,
@@ -133,9 +128,7 @@ fn leaf(found: mime.Part, depth: Size, is_suspect: Bool, is_open_ended: Bool = f
     headers: found.headers,
     title,
     size: decoded.size,
-    is_damaged: is_broken or is_open_ended,
-    has_broken_encoding,
-    is_only_open_ended: is_open_ended and not is_broken,
+    damage,
     encoded: copy found.body,
   }
 }
@@ -154,6 +147,8 @@ fn kind_of(headers: mime.Headers) -> Kind {
   if (headers.file_name() else "").lower_ascii().ends_with(".eml") { return :forwarded }
   if body.format_of(content_type) is none { :file } else { :text }
 }
+
+pub fn Part.is_damaged(self) -> Bool { @damage is not :intact }
 
 // Whether it's something that was sent along with the message's own text.
 pub fn Part.is_attachment(self) -> Bool { is_sent_along(@kind, @title, @headers) }
@@ -197,9 +192,9 @@ pub spec fn Part.carries(self, sent: [u8]) -> Bool {
 
 // Returns the bytes that were sent, or none if the part is damaged.
 pub fn Part.exact_bytes(self) -> List<u8>? {
-  claim if @is_damaged { result is none }
+  claim if @is_damaged() { result is none }
   claim every sent: List<u8> {
-    if @carries(sent) and not @is_damaged { result is some(bytes) and bytes == sent }
+    if @carries(sent) and not @is_damaged() { result is some(bytes) and bytes == sent }
   }
 
   // No byte comes from outside its Base64: the whole body has to be one text that decodes to them.
@@ -207,7 +202,7 @@ pub fn Part.exact_bytes(self) -> List<u8>? {
     codec.base64_decoded_across_spaces(@encoded) == some(bytes)
   }
 
-  if @is_damaged { return none }
+  if @is_damaged() { return none }
 
   // std's decoder is proved, and extra/mime's isn't, though it's the stricter judge of damage.
   if @headers.transfer_encoding() is :base64 {
@@ -223,21 +218,16 @@ pub fn Part.exact_bytes(self) -> List<u8>? {
   encodings.decode(@as_mime())
 }
 
-// Returns the message in a forwarded part. If that part is damaged, any of the message may be. But
-// if only its end is unknown, the message's own boundaries still show which of its parts are whole.
+// Returns the message in a forwarded part, which has that part's damage.
 pub fn Part.forwarded_source(self) -> Source {
-  claim if @is_damaged {
-    result.doubt == Cuts { first: 0, last: result.bytes.size }
-      or (@is_only_open_ended and result.is_open_ended)
-  }
-
+  claim if @is_damaged() { result.damage == @damage }
   claim every sent: List<u8> {
-    if @carries(sent) and not @is_damaged { result.bytes == sent and result.doubt is none }
+    if @carries(sent) and not @is_damaged() { result.bytes == sent and result.damage is :intact }
   }
 
   if @exact_bytes() is some(bytes) { return Source { bytes } }
-  bytes = @as_mime().decoded_body_lossy()
-  if @is_only_open_ended { return Source { bytes, is_open_ended: true } }
-  doubt = Cuts { first: 0, last: bytes.size }
-  Source { bytes, doubt, has_broken_encoding: @has_broken_encoding }
+
+  // An intact part only gets here if std's decoder refuses Base64 that extra/mime's took.
+  damage: Damage = if @is_damaged() { @damage } else { :in_doubt }
+  Source { bytes: @as_mime().decoded_body_lossy(), damage }
 }

@@ -1,16 +1,17 @@
 import ./samples { attachment, multipart, part }
+import ./source { Cuts }
 
 fn parts_of(source: Source) -> List<Part> {
   (root, _) = mime.parse(source.bytes, mime.Limits {})
   outline(root, source)
 }
 
-fn parts_in(message: Str, doubt: Cuts? = none) -> List<Part> {
-  parts_of(Source { bytes: copy message.bytes, doubt })
+fn parts_in(message: Str, damage: Damage = :intact) -> List<Part> {
+  parts_of(Source { bytes: copy message.bytes, damage })
 }
 
 fn damaged_titles(parts: [Part]) -> List<Text> {
-  parts.filter(found => found.is_damaged).map(found => found.title)
+  parts.filter(found => found.is_damaged()).map(found => found.title)
 }
 
 fn two_files() -> Text {
@@ -41,7 +42,7 @@ test "a digest's parts and attached .eml files are forwarded messages" {
 
 test "a uuencoded file is listed under its text" {
   parts = parts_in("\nBefore\nbegin 644 cat.txt\n#0V%T\n`\nend\n")
-  expect parts.map(found => (found.depth, found.title, found.is_damaged))
+  expect parts.map(found => (found.depth, found.title, found.is_damaged()))
     == [(0, "", false), (1, "cat.txt", false)]
   expect parts[1].size == 3
 }
@@ -58,18 +59,18 @@ test "a part with no boundary after it is damaged, and those before it aren't" {
 
 test "a part that's in doubt is damaged" {
   at = try two_files().bytes.find_bytes("JD")
-  expect damaged_titles(parts_in(two_files(), Cuts { first: at, last: at })) == ["a"]
+  expect damaged_titles(parts_in(two_files(), :cut(Cuts { first: at, last: at }))) == ["a"]
 }
 
 test "the parts of a damaged forwarded message are damaged too" {
-  forwarded = parts_in(part("message/rfc822", two_files()), Cuts { first: 0, last: 0 })[0]
+  forwarded = parts_in(part("message/rfc822", two_files()), :cut(Cuts { first: 0, last: 0 }))[0]
   expect damaged_titles(parts_of(forwarded.forwarded_source())) == ["a", "b"]
 }
 
 test "a part whose header is too long to read is damaged, since its encoding may be lost" {
   long = "X-Long: {"x".repeat(1000)}\n".repeat(1100) + attachment("a", "base64", "QUJD")
   parts = parts_in(each(long, multipart("mixed", [attachment("b", "base64", "QUJD"), long])))
-  expect parts.count(found => found.is_damaged) == 1 and parts[parts.size - 1].is_damaged
+  expect parts.count(found => found.is_damaged()) == 1 and parts[parts.size - 1].is_damaged()
 }
 
 test "a part that was cut off and then wrapped in another message is damaged" {
@@ -111,7 +112,7 @@ test "Base64 is whole just if only white space follows its padding" (after: List
   (encoded, sent) = each(("QQ==", "A"), ("QUI=", "AB"), ("QUJD\nRA=\n=", "ABCD"))
   rest = after.map(piece => piece.text).join("")
   found = parts_in(attachment("a", "base64", encoded + rest))[0]
-  expect found.is_damaged == not rest.is_blank()
+  expect found.is_damaged() == not rest.is_blank()
   if rest.is_blank() { expect found.exact_bytes() == sent.bytes }
 }
 
@@ -119,7 +120,7 @@ test "Base64 that isn't listed as damaged can be saved, and has the size that's 
   var encoded = ""
   for _ in 0..5 { encoded.add(each("", "R", "QUJ", "=", "\n", "-")) }
   found = parts_in(attachment("a", "base64", encoded))[0]
-  expect found.is_damaged or found.exact_bytes()?.size == found.size
+  expect found.is_damaged() or found.exact_bytes()?.size == found.size
 }
 
 test "a stray line in a header doesn't damage the letter's text, or the parts of a group" {

@@ -20,7 +20,7 @@ pub data Tally {
 pub fn save(folder: Path, attachment: Part, first_number: Int = 1) -> Text {
   // What's written is this part decoded, and it's never a damaged one.
   claim before io.save_new(_, bytes, _) {
-    not attachment.is_damaged and attachment.exact_bytes() is some(decoded) and bytes == decoded
+    not attachment.is_damaged() and attachment.exact_bytes() is some(decoded) and bytes == decoded
   }
 
   // That's what the sender encoded, and such a part isn't refused unless it was found to be
@@ -32,7 +32,7 @@ pub fn save(folder: Path, attachment: Part, first_number: Int = 1) -> Text {
   }
 
   claim every sent: List<u8> {
-    if attachment.carries(sent) and not attachment.is_damaged { succeeds or fails io.Error }
+    if attachment.carries(sent) and not attachment.is_damaged() { succeeds or fails io.Error }
   }
 
   // It only reports success once a file has been written.

@@ -288,7 +288,7 @@ test "a lone file is refused if its message begins at a quoted separator, and on
   (ending, is_quoted) = each((">", true), (" ", true), ("x = `", true), ("x", false), ("", false))
   before = "{separator}Subject: Hi\n\n{ending}"
   found = last_part_in("{before}{separator}{attachment("a", "base64", "QUJD")}\n\n", before.size)
-  expect found.is_damaged == is_quoted
+  expect found.is_damaged() == is_quoted
 }
 
 test "a lone file saves exactly if only its header quotes a separator" {
@@ -304,7 +304,7 @@ test "wherever a text is cut off, a file that's uuencoded in it is either exact 
   found = last_part_in(
     whole[..each(separator.size..=whole.size)] + each("", next, "{separator}To: Cy\n\n`\nend\n\n")
   )
-  if found.title == "a" and not found.is_damaged { expect found.exact_bytes() == sent }
+  if found.title == "a" and not found.is_damaged() { expect found.exact_bytes() == sent }
 }
 
 // Returns the parts of a message that has files with these names and contents.
@@ -464,7 +464,7 @@ test "whatever lines end its header, an attachment is either exact or refused" (
   file = "{header}\nContent-Transfer-Encoding: {encoding}\nContent-Description: the\n"
     + "{lines.map(line => line.text).join("")}\n{encoded}\n"
   found = last_part_in(each(stored(file, ending), mailbox_of(file).replace("\n", ending)))
-  if found.is_damaged {
+  if found.is_damaged() {
     expect lines.any(line => line is :word | :end_of_value)
   } else {
     expect found.exact_bytes() == sent.bytes
