@@ -80,19 +80,20 @@ fn one_after_another(take texts: List<List<Section>>) -> List<Section> {
 // Returns none if the part isn't text, is attached or is empty.
 fn body_text(part: mime.Part) -> Section? {
   claim (result is not none)
-    == (not is_attached(part.headers)
+    == (not is_marked_as_attachment(part.headers)
       and read_section(part) is some(section)
       and section.lines.size > 0)
   claim if result is some(section) { read_section(part) is some(whole) and section == whole }
 
-  if is_attached(part.headers) { return none }
+  if is_marked_as_attachment(part.headers) { return none }
   section = try read_section(part)
   if section.lines.is_empty() { none } else { section }
 }
 
 pub fn has_parts(part: mime.Part) -> Bool { part.is_multipart and not part.parts.is_empty() }
 
-pub fn is_attached(headers: mime.Headers) -> Bool {
+// This goes by the sender's word alone. A file is an attachment even without it.
+pub fn is_marked_as_attachment(headers: mime.Headers) -> Bool {
   (headers.get("content-disposition") else []).lower_ascii().starts_with("attachment")
 }
 

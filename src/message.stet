@@ -89,7 +89,7 @@ fn may_be_cut_off(source: Source, root: mime.Part) -> Bool {
 
 // Whether the sections have this part's text, or are empty since damage may have left none of it.
 fn stands_for(sections: [Section], inner: Part) -> Bool {
-  if sections.is_empty() { return not inner.is_attachment() }
+  if sections.is_empty() { return not inner.is_attachment }
   sections.any(section => section.start == inner.start)
 }
 
@@ -114,7 +114,7 @@ pub fn Message.from_part(inner: Part) -> Message? {
 
 // Whether there's more to it than the text that's shown, or that text is worth saving.
 pub fn Message.has_other_parts(self) -> Bool {
-  @parts.size > 1 or @parts.any(inner => inner.is_attachment() or inner.is_other_text())
+  @parts.size > 1 or @parts.any(inner => inner.is_attachment or inner.is_other_text())
 }
 
 // The values that its header shows, in their order on the screen.

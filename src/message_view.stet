@@ -135,7 +135,7 @@ fn part_row(shown: Part) {
   label = if shown.title.is_empty() { what } else { "{shown.title} ({what})" }
   ui.row(gap: 1, () => {
     style = Style {
-      color: if shown.is_attachment() { :green } else { :usual },
+      color: if shown.is_attachment { :green } else { :usual },
       dim: shown.kind is :group,
     }
 

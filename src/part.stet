@@ -15,8 +15,9 @@ pub type Part {
   pub readonly start: Size,  // where it begins in its message
   pub readonly kind: Kind,
   pub readonly headers: mime.Headers,
-  pub readonly title: Text,  // its file name, a forwarded message's subject, or empty
-  pub readonly size: Size,   // once it's decoded
+  pub readonly title: Text,          // its file name, a forwarded message's subject, or empty
+  pub readonly size: Size,           // once it's decoded
+  pub readonly is_attachment: Bool,  // whether it was sent along with the message's own text
   pub readonly damage: PartDamage,
   encoded: List<u8>,
 }
@@ -92,6 +93,7 @@ fn group(found: mime.Part, depth: Size) -> Part {
     headers: found.headers,
     title: "",
     size: 0,
+    is_attachment: body.is_marked_as_attachment(found.headers),
     damage: :intact,
     encoded: [],
   }
@@ -113,9 +115,12 @@ fn leaf(found: mime.Part, depth: Size, known_damage: PartDamage) -> Part {
       ""
     }
 
+  is_attachment = kind is :file | :forwarded
+    or not title.is_empty()
+    or body.is_marked_as_attachment(found.headers)
   damage: PartDamage = if not is_exact {
     :broken_encoding
-  } else if is_sent_along(kind, title, found.headers) and stops_at_stray_line(found) {
+  } else if is_attachment and stops_at_stray_line(found) {
     at_least_in_doubt(known_damage)
   } else {
     known_damage
@@ -128,6 +133,7 @@ fn leaf(found: mime.Part, depth: Size, known_damage: PartDamage) -> Part {
     headers: found.headers,
     title,
     size: decoded.size,
+    is_attachment,
     damage,
     encoded: copy found.body,
   }
@@ -150,15 +156,8 @@ fn kind_of(headers: mime.Headers) -> Kind {
 
 pub fn Part.is_damaged(self) -> Bool { @damage is not :intact }
 
-// Whether it's something that was sent along with the message's own text.
-pub fn Part.is_attachment(self) -> Bool { is_sent_along(@kind, @title, @headers) }
-
-fn is_sent_along(kind: Kind, title: Str, headers: mime.Headers) -> Bool {
-  kind is :file | :forwarded or not title.is_empty() or body.is_attached(headers)
-}
-
-// Whether it's an attachment that makes one file. A group's parts are each judged by themselves.
-pub fn Part.is_attached_file(self) -> Bool { @kind is not :group and @is_attachment() }
+// A group may be an attachment too, but it isn't saved. Its parts are each judged by themselves.
+pub fn Part.is_savable_attachment(self) -> Bool { @kind is not :group and @is_attachment }
 
 // Whether it's text that's neither plain nor HTML, such as an invitation.
 pub fn Part.is_other_text(self) -> Bool {

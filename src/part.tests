@@ -23,7 +23,7 @@ test "the outline has every part at its depth, and stops at a forwarded message"
   forwarded =
     part("message/rfc822", "Subject: Inner\n" + multipart("related", [part("image/png", "")]))
   parts = parts_in(multipart("mixed", [versions, attachment("a.bin", "base64", "QUJD"), forwarded]))
-  expect parts.map(found => (found.depth, found.kind, found.title, found.is_attachment())) == [
+  expect parts.map(found => (found.depth, found.kind, found.title, found.is_attachment)) == [
     (0, :group, "", false),
     (1, :group, "", false),
     (2, :text, "", false),

@@ -30,10 +30,10 @@ pub fn Reading.new(take message: Message) -> Reading {
   }
 
   can_fold = message.roles.any(role => role is not :own)
-  can_save_all = message.parts.any(inner => inner.is_attached_file())
+  can_save_all = message.parts.any(inner => inner.is_savable_attachment())
   is_folded = has_own_words(message)
   rows = folding.rows_of(message.roles, is_folded)
-  selected_part = message.parts.find_where(inner => inner.is_attachment()) else 0
+  selected_part = message.parts.find_where(inner => inner.is_attachment) else 0
   Reading {
     message: Frozen.of(message),
     can_fold,

@@ -55,13 +55,13 @@ pub fn salvage(folder: Path, attachment: Part) -> Text {
 pub fn save_all(folder: Path, parts: [Part]) -> Tally {
   // Each attachment is counted once, and nothing else is.
   claim result.saved + result.already_there + result.not_saved.size
-    == parts.count(inner => inner.is_attached_file())
-  claim every at in result.not_saved { at < parts.size and parts[at].is_attached_file() }
+    == parts.count(inner => inner.is_savable_attachment())
+  claim every at in result.not_saved { at < parts.size and parts[at].is_savable_attachment() }
 
   // It only writes by an ordinary save of an attachment, so with none it makes no folder.
   claim never uses files except [files.read, save]
-  claim before save(_, attachment, _) { attachment.is_attached_file() }
-  claim if not parts.any(inner => inner.is_attached_file()) { save never called }
+  claim before save(_, attachment, _) { attachment.is_savable_attachment() }
+  claim if not parts.any(inner => inner.is_savable_attachment()) { save never called }
 
   // If the folder can't be listed, nothing is saved, since any attachment may be there already.
   listed: List<Text>? = io.list_names(folder) catch e {
@@ -70,7 +70,7 @@ pub fn save_all(folder: Path, parts: [Part]) -> Tally {
 
   var tally = Tally {}, seen = Map<Name, Copies>()
   for at, attachment in parts {
-    if not attachment.is_attached_file() { continue }
+    if not attachment.is_savable_attachment() { continue }
     match save_if_new(folder, attachment, listed, edit seen) {
       :saved => tally.saved += 1
       :already_there => tally.already_there += 1
