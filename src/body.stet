@@ -1,5 +1,6 @@
 // Finds a message's readable text among its nested parts, and picks between versions of it.
 import extra/mime
+import ./encodings
 import ./html_text
 import ./line { Line }
 import ./plain_text
@@ -7,8 +8,14 @@ import ./plain_text
 // `other` is text that's shown as its source, such as an invitation.
 pub type Format = plain | html | other
 
-// The text of the part that begins at `start` in its message.
-pub data Section { format: Format, lines: List<Line>, start: Size }
+// The text of one part.
+pub data Section {
+  format: Format,
+  lines: List<Line>,
+  has_broken_encoding: Bool = false,
+  // where that part begins, so that claims can tell two with one text apart
+  start: ProofOnly<Size>,
+}
 
 // Whether `part`, or a part in it, is body text of this type that isn't empty.
 pub spec fn offers(part: mime.Part, content_type: [u8]) -> Bool {
@@ -27,13 +34,18 @@ pub spec fn needs_html(part: mime.Part) -> Bool {
   not has_plain_version and any inner in part.parts { needs_html(inner) }
 }
 
-// Whether `section` is the body text of `part`, or of a part in it.
+// Whether `section` is the body text of `part`, or of a part in it, and is marked if that part
+// can't be decoded.
 pub spec fn comes_from(section: Section, part: mime.Part) -> Bool {
   if has_parts(part) {
     return any inner in part.parts { comes_from(section, inner) }
   }
 
-  body_text(part) is some(text) and text == section
+  body_text(part) is some(text)
+    and text.start == section.start
+    and text.format == section.format
+    and text.lines == section.lines
+    and (section.has_broken_encoding or encodings.decode(part) is not none)
 }
 
 // However the parts nest, plain text is shown if there's any, and HTML only where there's none.
@@ -44,22 +56,23 @@ pub spec fn is_text_of(shown: [Section], part: mime.Part) -> Bool {
     and every section in shown { section.lines.size > 0 and comes_from(section, part) }
 }
 
-// Returns the text to show for a part and all that's in it, apart from forwarded messages.
-pub fn readable(part: mime.Part) -> List<Section> {
+// Returns the text to show for a part that has no others in it.
+pub fn text_of_leaf(part: mime.Part, has_broken_encoding: Bool) -> List<Section> {
+  proved require not has_parts(part)
+  proved require has_broken_encoding or encodings.decode(part) is not none
   claim is_text_of(result, part)
 
-  if not has_parts(part) {
-    return if body_text(part) is some(section) { [section] } else { [] }
-  }
+  section = body_text(part) else return []
+  [Section { ..section, has_broken_encoding }]
+}
 
-  var texts = List<List<Section>>()
-  for at, inner in part.parts {
-    invariant texts.size == at and every k in 0..at { is_text_of(texts[k], part.parts[k]) }
+// Returns the text to show for a group, given the text of each of its parts.
+pub fn text_of_group(group: mime.Part, take texts: List<List<Section>>) -> List<Section> {
+  proved require has_parts(group) and texts.size == group.parts.size
+  proved require every at, text in texts { is_text_of(text, group.parts[at]) }
+  claim is_text_of(result, group)
 
-    texts.push(readable(inner))
-  }
-
-  if part.headers.content_type() == "multipart/alternative" { return best_version(texts) }
+  if group.headers.content_type() == "multipart/alternative" { return best_version(texts) }
   one_after_another(texts)
 }
 
@@ -125,7 +138,7 @@ pub fn read_section(part: mime.Part) -> Section? {
     plain_text.read(text, flow_of(part.headers))
   }
 
-  Section { format, lines, start: part.start }
+  Section { format, lines, start: proof_only(part.start) }
 }
 
 // Returns none for a type that isn't text.

@@ -1,8 +1,11 @@
+import ./outline { Outline }
 import ./samples { multipart, part }
+import ./source { Source }
 
 fn shown(message: Str) -> Text {
   (root, _) = mime.parse(message, mime.Limits {})
-  readable(root).flat_map(section => section.lines.map(each_line => each_line.text)).join("|")
+  outline = Outline.new(root, Source { bytes: copy message.bytes })
+  outline.sections.flat_map(section => section.lines.map(each_line => each_line.text)).join("|")
 }
 
 fn plain(text: Str) -> Text { part("text/plain; charset=utf-8", text) }

@@ -3,6 +3,7 @@ import extra/mime
 import ./body { Section }
 import ./folding { Role }
 import ./line { Line }
+import ./outline { Outline }
 import ./part { Part }
 import ./source { Source }
 import ./summary { field_text }
@@ -45,11 +46,9 @@ spec fn are_roles_in(roles: [Role], sections: [Section]) -> Bool {
 pub fn Message.new(source: Source) -> Message {
   claim body.is_text_of(result.sections, mime.parse(source.bytes, mime.Limits {}).0)
 
-  // No text is shown from a broken encoding without a warning.
-  claim every section in result.sections {
-    if part.is_broken_at(mime.parse(source.bytes, mime.Limits {}).0, section.start) {
-      result.has_damaged_text
-    }
+  // By the claim above, text from a broken encoding is marked. It's never shown without a warning.
+  claim if any section in result.sections { section.has_broken_encoding } {
+    result.has_damaged_text
   }
 
   (root, errors) = mime.parse(source.bytes, mime.Limits {})
@@ -60,11 +59,11 @@ pub fn Message.new(source: Source) -> Message {
     problems.push("it may have been cut off")
   }
 
-  sections = body.readable(root)
+  Outline { parts, sections } = Outline.new(root, source)
   (lines, roles) = join_sections(sections)
-  parts = part.outline(root, source)
   has_damaged_text = source.damage is :broken_encoding
-    or parts.any(inner => inner.damage is :broken_encoding and stands_for(sections, inner))
+    or sections.any(section => section.has_broken_encoding)
+    or has_lost_its_text(parts, sections)
   Message {
     subject: field_text(root.headers, "subject"),
     fields: fields_of(root.headers),
@@ -87,10 +86,10 @@ fn may_be_cut_off(source: Source, root: mime.Part) -> Bool {
   }
 }
 
-// Whether the sections have this part's text, or are empty since damage may have left none of it.
-fn stands_for(sections: [Section], inner: Part) -> Bool {
-  if sections.is_empty() { return not inner.is_attachment }
-  sections.any(section => section.start == inner.start)
+// A broken encoding may leave nothing of the text, and then there's no section to tell of it.
+fn has_lost_its_text(parts: [Part], sections: [Section]) -> Bool {
+  sections.is_empty()
+    and parts.any(inner => inner.damage is :broken_encoding and not inner.is_attachment)
 }
 
 // Opens a forwarded message, or a text part by itself. Returns none for a part that can't be read.
@@ -98,7 +97,9 @@ pub fn Message.from_part(inner: Part) -> Message? {
   if inner.kind is :forwarded { return Message.new(inner.forwarded_source()) }
   if inner.kind is not :text { return none }
 
-  sections: List<Section> = [try body.read_section(inner.as_mime())]
+  has_broken_encoding = inner.damage is :broken_encoding
+  section = try body.read_section(inner.as_mime())
+  sections: List<Section> = [Section { ..section, has_broken_encoding }]
   (lines, roles) = join_sections(sections)
   Message {
     subject: if inner.title.is_empty() { inner.headers.content_type() } else { inner.title },
@@ -108,7 +109,7 @@ pub fn Message.from_part(inner: Part) -> Message? {
     roles,
     parts: [],
     sections,
-    has_damaged_text: inner.damage is :broken_encoding,
+    has_damaged_text: has_broken_encoding,
   }
 }
 

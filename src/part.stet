@@ -1,4 +1,4 @@
-// The parts of a message, as an outline.
+// One part of a message, as it's listed and saved.
 import codec
 import extra/mime
 import ./blank_lines { ends_with_blank_line }
@@ -12,7 +12,6 @@ pub type Kind = group | text | forwarded | file
 
 pub type Part {
   pub readonly depth: Size,  // how many groups it's in
-  pub readonly start: Size,  // where it begins in its message
   pub readonly kind: Kind,
   pub readonly headers: mime.Headers,
   pub readonly title: Text,          // its file name, a forwarded message's subject, or empty
@@ -22,73 +21,9 @@ pub type Part {
   encoded: List<u8>,
 }
 
-// Whether a part that begins at `start`, in `found`, has a broken or unknown encoding.
-pub spec fn is_broken_at(found: mime.Part, start: Int) -> Bool {
-  if body.has_parts(found) {
-    return any inner in found.parts { is_broken_at(inner, start) }
-  }
-
-  found.start == start and encodings.decode(found) is none
-}
-
-spec fn lists_as_broken(parts: [Part], start: Int) -> Bool {
-  any listed in parts { listed.start == start and listed.damage is :broken_encoding }
-}
-
-// Lists `root`, which was parsed from `source`, and all that's in it. Each group comes before its
-// own parts. A forwarded message is one part, until it's opened.
-pub fn outline(root: mime.Part, source: Source) -> List<Part> {
-  claim every start: Int {
-    if is_broken_at(root, start) { lists_as_broken(result, start) }
-  }
-
-  var parts = List<Part>()
-  add_parts(edit parts, root, 0, source.bytes.size, source)
-  parts
-}
-
-// `group_end` is where the group that holds `found` ends.
-fn add_parts(
-  edit parts: List<Part>,
-  found: mime.Part,
-  depth: Size,
-  group_end: Size,
-  source: Source,
-) {
-  claim every start: Int {
-    if is_broken_at(found, start) or lists_as_broken(old parts, start) {
-      lists_as_broken(parts, start)
-    }
-  }
-
-  if body.has_parts(found) {
-    parts.push(group(found, depth))
-    for inner in found.parts { add_parts(edit parts, inner, depth + 1, found.end, source) }
-    return
-  }
-
-  is_cut_off = if depth > 0 {
-    // A part of a group is only known to be whole if that group's own boundary follows it.
-    source.bytes[found.end..group_end].trim_start().is_empty()
-  } else {
-    // After a cut just below the header, its blank line is taken for the mailbox's.
-    found.body.is_empty() and not ends_with_blank_line(found.headers.raw)
-  }
-
-  // The field that names its encoding may be past the limit on a header.
-  is_header_unread = found.headers.raw.size < found.body_start - found.start
-  var damage = source.damage_to(found.start, found.end, is_whole_body: depth == 0)
-  if is_cut_off or is_header_unread { damage = at_least_in_doubt(damage) }
-  parts.push(leaf(found, depth, damage))
-  for file in body.files_within_text(found) {
-    parts.push(leaf(file, depth + 1, source.damage_to(file.start, file.end, is_whole_body: false)))
-  }
-}
-
-fn group(found: mime.Part, depth: Size) -> Part {
+pub fn Part.group(found: mime.Part, depth: Size) -> Part {
   Part {
     depth,
-    start: found.start,
     kind: :group,
     headers: found.headers,
     title: "",
@@ -100,9 +35,10 @@ fn group(found: mime.Part, depth: Size) -> Part {
 }
 
 // `known_damage` is what its place in the message shows. Its own header and body may show worse.
-fn leaf(found: mime.Part, depth: Size, known_damage: PartDamage) -> Part {
+pub fn Part.leaf(found: mime.Part, depth: Size, known_damage: PartDamage) -> Part {
   claim result.encoded == found.body and identical(result.headers, found.headers)
   claim result.damage == known_damage or result.damage is :in_doubt | :broken_encoding
+  claim if encodings.decode(found) is none { result.damage is :broken_encoding }
 
   exact = encodings.decode(found)
   is_exact = exact is not none
@@ -128,7 +64,6 @@ fn leaf(found: mime.Part, depth: Size, known_damage: PartDamage) -> Part {
 
   Part {
     depth,
-    start: found.start,
     kind,
     headers: found.headers,
     title,

@@ -1,9 +1,10 @@
+import ./outline { Outline }
 import ./samples { attachment, multipart, part }
 import ./source { Cuts }
 
 fn parts_of(source: Source) -> List<Part> {
   (root, _) = mime.parse(source.bytes, mime.Limits {})
-  outline(root, source)
+  Outline.new(root, source).parts
 }
 
 fn parts_in(message: Str, damage: Damage = :intact) -> List<Part> {
@@ -94,7 +95,7 @@ test "parts are outlined however their boundaries are arranged" (lines: List<Lin
   source = Source { bytes: message.join(each("\n", "\r\n")).into_bytes() }
   (root, _) =
     mime.parse(source.bytes, mime.Limits { max_depth: each(1, 100), max_parts: each(3, 100) })
-  expect outline(root, source)[0].depth == 0
+  expect Outline.new(root, source).parts[0].depth == 0
 }
 
 table Trailer | text: Str {
