@@ -1,6 +1,5 @@
 // The state of the interface, and what the user can do to it. It knows nothing about the screen.
 import io
-import ./filters
 import ./loading
 import ./mailbox { Entry, Index }
 import ./message { Message }
@@ -8,8 +7,9 @@ import ./ordering { is_rising }
 import ./prefixes { Query }
 import ./reading { Reading }
 import ./results { Results }
+import ./row_search
 import ./saving
-import ./search
+import ./word_search
 
 // A mailbox of this size is searched as each key is typed. In a larger one, that could make typing
 // slow, so the search only begins afterward.
@@ -18,7 +18,7 @@ const small_mailbox_bytes = 1 << 20
 // The interface copies this at every key, so whatever is large is Frozen.
 pub type App {
   pub readonly index: Frozen<Index>,
-  keys: Frozen<List<search.Key>>,
+  keys: Frozen<List<word_search.Key>>,
   pub readonly query: Text = "",
   pub readonly parsed: Query,
   pub readonly results: Results,
@@ -34,30 +34,30 @@ pub type App {
   claim @parsed == prefixes.parse(@query) and @results.terms == @parsed.inside_terms
 
   // So its candidates are just the messages whose rows fit every term.
-  claim if prefixes.parse(@query) returns query and search.parse(query.words) returns terms {
+  claim if prefixes.parse(@query) returns query and word_search.parse(query.words) returns terms {
     every at, entry in @index.entries {
       @results.candidates.value.has(at)
         == (not query.has_bad_date
-          and (every term in terms { search.fits(entry.summary, term) })
-          and every filter in query.filters { filters.fits(entry.summary, filter) })
+          and (every term in terms { word_search.fits(entry.summary, term) })
+          and every term in query.row_terms { row_search.fits(entry.summary, term) })
     }
   }
 
 pub fn App.new(take index: Index) -> App {
-  keys = index.entries.map(entry => search.Key.new(entry.summary))
+  keys = index.entries.map(entry => word_search.Key.new(entry.summary))
   parsed = prefixes.parse("")
   results = Results.new(find(index.entries, keys, parsed), parsed.inside_terms)
   App { index: Frozen.of(index), keys: Frozen.of(keys), parsed, results }
 }
 
 // Returns the positions of the entries whose rows fit the query.
-fn find(entries: [Entry], keys: [search.Key], query: Query) -> List<Size> {
+fn find(entries: [Entry], keys: [word_search.Key], query: Query) -> List<Size> {
   require keys.size == entries.size
   claim is_rising(result)
 
   if query.has_bad_date { return [] }
-  var found = search.find(keys, search.parse(query.words))
-  found.retain(at => query.filters.all(filter => filters.fits(entries[at].summary, filter)))
+  var found = word_search.find(keys, word_search.parse(query.words))
+  found.retain(at => query.row_terms.all(term => row_search.fits(entries[at].summary, term)))
   found
 }
 

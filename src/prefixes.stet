@@ -1,15 +1,19 @@
-// Splits a search into its prefixed terms and its plain words.
+// Splits a search into its terms, all of which have to match. There are three kinds:
+// - A WordTerm is a plain word, which word_search looks for in the message's row.
+// - A RowTerm is from:, subject:, since: or until:, which row_search judges by the row too.
+// - An InsideTerm is to:, text: or file:, which inside_search judges by reading the message.
 import unicode
-import ./filters { Condition, Filter, Period }
-import ./inside
+import ./inside_search { InsideTerm }
 import ./phrases
+import ./row_search { Condition, RowTerm, Period }
 
 type Prefix = from | to | subject | text | file | since | until
 
 pub data Query {
-  words: Text = "",  // the search as if its prefixed terms weren't there
-  filters: List<Filter> = [],
-  inside_terms: List<inside.Term> = [],
+  // the plain words, kept together since a day's meaning depends on its neighbors
+  words: Text = "",
+  row_terms: List<RowTerm> = [],
+  inside_terms: List<InsideTerm> = [],
   has_bad_date: Bool = false,
 }
 
@@ -53,14 +57,14 @@ fn Query.add(edit self, prefix: Prefix, phrase: Str, is_negated: Bool) {
   if phrase.is_empty() and prefix is not :file { return }
 
   match prefix {
-    :from => @filters.push(Filter { condition: :sender(phrase), is_negated })
-    :to => @inside_terms.push(inside.Term { scope: :recipients, phrase, is_negated })
-    :subject => @filters.push(Filter { condition: :subject(phrase), is_negated })
-    :text => @inside_terms.push(inside.Term { scope: :text, phrase, is_negated })
-    :file => @inside_terms.push(inside.Term { scope: :file_names, phrase, is_negated })
+    :from => @row_terms.push(RowTerm { condition: :sender(phrase), is_negated })
+    :to => @inside_terms.push(InsideTerm { scope: :recipients, phrase, is_negated })
+    :subject => @row_terms.push(RowTerm { condition: :subject(phrase), is_negated })
+    :text => @inside_terms.push(InsideTerm { scope: :text, phrase, is_negated })
+    :file => @inside_terms.push(InsideTerm { scope: :file_names, phrase, is_negated })
     :since | :until => if Period.parse(phrase) is some(period) {
       condition: Condition = if prefix is :since { :since(period) } else { :until(period) }
-      @filters.push(Filter { condition, is_negated })
+      @row_terms.push(RowTerm { condition, is_negated })
     } else {
       @has_bad_date = true
     }

@@ -1,9 +1,9 @@
-fn sender(phrase: Str, is_negated: Bool = false) -> Filter {
-  Filter { condition: :sender(phrase), is_negated }
+fn sender(phrase: Str, is_negated: Bool = false) -> RowTerm {
+  RowTerm { condition: :sender(phrase), is_negated }
 }
 
 test "a prefix may be in any case, and have a minus before it" {
-  expect parse("FROM:Renée -From:a:b,").filters == [sender("renee"), sender("a:b,", true)]
+  expect parse("FROM:Renée -From:a:b,").row_terms == [sender("renee"), sender("a:b,", true)]
 }
 
 test "other words are kept as they were typed, in their order" {
@@ -14,12 +14,12 @@ test "other words are kept as they were typed, in their order" {
 
 test "a phrase runs to its closing quote or the end, and the spaces at its ends don't count" {
   typed = each(`from:"ann lee"`, `from:" ann   lee "`, `from:"ann lee`, "from:\"ann\u{a0}lee ")
-  expect parse(typed) == Query { filters: [sender("ann lee")] }
-  expect parse(`from:"a from:b"c`) == Query { words: "c ", filters: [sender("a from:b")] }
+  expect parse(typed) == Query { row_terms: [sender("ann lee")] }
+  expect parse(`from:"a from:b"c`) == Query { words: "c ", row_terms: [sender("a from:b")] }
 }
 
 test "quotes only make a phrase straight after a prefix" {
-  expect parse(`from:a"b c"`) == Query { words: `c" `, filters: [sender(`a"b`)] }
+  expect parse(`from:a"b c"`) == Query { words: `c" `, row_terms: [sender(`a"b`)] }
   expect parse(`from: "a b"`) == Query { words: `"a b" ` }
 }
 

@@ -1,7 +1,7 @@
 // A message that's open, and how the user is looking at it.
 import ./folding { Row }
 import ./highlights { Highlights, Place }
-import ./inside
+import ./inside_search { InsideTerm }
 import ./line
 import ./message { Message }
 import ./part { Part }
@@ -45,9 +45,9 @@ pub fn Reading.new(take message: Message) -> Reading {
 }
 
 // Opens a message that's `depth` forwards deep at what the terms sought.
-pub fn Reading.seeking(take message: Message, depth: Size, terms: [inside.Term]) -> Reading {
+pub fn Reading.seeking(take message: Message, depth: Size, terms: [InsideTerm]) -> Reading {
   var reading = Reading.new(message)
-  sought = inside.sought(terms, :text, depth).map(term => term.phrase)
+  sought = inside_search.sought(terms, :text, depth).map(term => term.phrase)
   reading.highlights = Frozen.of(Highlights.new(reading.message.value, depth > 0, sought))
   if sought.first() is some(phrase) {
     reading.scroll_target = highlights.first_match(reading.message.value, depth > 0, phrase)
@@ -61,7 +61,7 @@ pub fn Reading.seeking(take message: Message, depth: Size, terms: [inside.Term])
     _ = reading.toggle_folds(0)
   }
 
-  if inside.part_to_choose(reading.message.value, depth, terms) is some(at) {
+  if inside_search.part_to_choose(reading.message.value, depth, terms) is some(at) {
     reading.selected_part = at
   }
 

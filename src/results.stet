@@ -1,6 +1,6 @@
 // The messages that a search lists. If it has to read them, the list grows a step at a time.
 import io
-import ./inside
+import ./inside_search { InsideTerm }
 import ./loading
 import ./mailbox { Index }
 import ./ordering { is_rising }
@@ -16,7 +16,7 @@ pub type Progress = searching | complete | stopped(Text)
 // Both lists are of positions in the index.
 pub type Results {
   pub readonly candidates: Frozen<List<Size>>,  // the messages whose rows fit the search
-  pub readonly terms: List<inside.Term>,
+  pub readonly terms: List<InsideTerm>,
   pub readonly matches: Frozen<List<Size>>,
   pub readonly progress: Progress,
   read_count: Size = 0,                               // how many of the candidates have been read
@@ -39,15 +39,17 @@ spec fn are_sifted(
   candidates: [Size],
   count: Int,
   sources: [Source],
-  terms: [inside.Term],
+  terms: [InsideTerm],
 ) -> Bool {
   sources.size == count
     and count <= candidates.size
     and (every at in matches { candidates[..count].has(at) })
-    and every k in 0..count { matches.has(candidates[k]) == inside.fits(sources[k], terms) }
+    and every k in 0..count {
+      matches.has(candidates[k]) == inside_search.fits(sources[k], terms)
+    }
 }
 
-pub fn Results.new(take rows: List<Size>, take terms: List<inside.Term>) -> Results {
+pub fn Results.new(take rows: List<Size>, take terms: List<InsideTerm>) -> Results {
   proved require is_rising(rows)
   claim result.candidates.value == rows and result.terms == terms
 
@@ -75,7 +77,7 @@ pub fn Results.step(edit self, index: Index, file: io.File) {
     while @read_count < end and Clock.monotonic() < deadline {
       at = candidates[@read_count]
       source = loading.load(index, file, index.entries[at])
-      if inside.fits(source, @terms) { matches.push(at) }
+      if inside_search.fits(source, @terms) { matches.push(at) }
       @sources = proof_only(@sources + [source])
       @read_count += 1
     }

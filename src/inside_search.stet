@@ -1,4 +1,4 @@
-// The prefixed terms that can only be judged by reading a message.
+// Judges the prefixed terms for which a message has to be read.
 import ./message { Message }
 import ./phrases
 import ./source { Source }
@@ -6,16 +6,16 @@ import ./source { Source }
 const max_forward_depth = 20
 
 pub type Scope = recipients | text | file_names
-pub data Term { scope: Scope, phrase: Text, is_negated: Bool }
+pub data InsideTerm { scope: Scope, phrase: Text, is_negated: Bool }
 
 // The message is opened just as it is for the screen, so the two can't disagree.
-pub fn fits(source: Source, terms: [Term]) -> Bool {
+pub fn fits(source: Source, terms: [InsideTerm]) -> Bool {
   opened = Message.new(source)
   terms.all(term => has(opened, 0, term) != term.is_negated)
 }
 
 // Here and below, `depth` is how many forwards deep the message is.
-fn has(opened: Message, depth: Size, term: Term) -> Bool {
+fn has(opened: Message, depth: Size, term: InsideTerm) -> Bool {
   // A message's lines are those of its sections. None of them is passed over, folded or not.
   spec is_shown = any section in opened.sections { phrases.is_in_lines(section.lines, term.phrase) }
   claim if term.scope is :text and is_shown { result }
@@ -49,7 +49,7 @@ fn find_file(opened: Message, phrase: Str) -> Size? {
 }
 
 // Returns the first part that's a forwarded message with a match in it, or in its own forwards.
-fn find_forward(opened: Message, depth: Size, term: Term) -> Size? {
+fn find_forward(opened: Message, depth: Size, term: InsideTerm) -> Size? {
   if depth >= max_forward_depth { return none }
   opened.parts.find_where(inner => {
     inner.kind is :forwarded and has(Message.new(inner.forwarded_source()), depth + 1, term)
@@ -57,13 +57,13 @@ fn find_forward(opened: Message, depth: Size, term: Term) -> Size? {
 }
 
 // Returns the terms that opening a message leads to, in the order in which they were typed.
-pub fn sought(terms: [Term], scope: Scope, depth: Size) -> List<Term> {
+pub fn sought(terms: [InsideTerm], scope: Scope, depth: Size) -> List<InsideTerm> {
   if depth > max_forward_depth { return [] }
   terms.filter(term => term.scope == scope and not term.is_negated)
 }
 
 // Returns the file that was sought, or else the forward that leads to it or to the text.
-pub fn part_to_choose(opened: Message, depth: Size, terms: [Term]) -> Size? {
+pub fn part_to_choose(opened: Message, depth: Size, terms: [InsideTerm]) -> Size? {
   if sought(terms, :file_names, depth).first() is some(term)
       and (find_file(opened, term.phrase) else find_forward(opened, depth, term)) is some(at) {
     return at

@@ -1,4 +1,4 @@
-// Narrows the list to the messages that match every word that was typed.
+// Judges the plain words of a search, which are those with no prefix.
 import text_search
 import time
 import unicode
@@ -43,14 +43,14 @@ pub fn Key.new(summary: Summary) -> Key {
 // A key has a line for each field, so a word that matches is all in one of them.
 pub type Word = Text where not it.has('\n')
 
-// One typed word, and what its neighbors let it mean.
-pub type Term {
+// One plain word, and what its neighbors let it mean.
+pub type WordTerm {
   word: Word,
   months: List<Text> = [],  // if it's a day's number, the months that are typed next to it
   may_begin_date: Bool = true,
 }
 
-pub spec fn fits(summary: Summary, term: Term) -> Bool {
+pub spec fn fits(summary: Summary, term: WordTerm) -> Bool {
   mentions(summary, term.word)
     or begins_month(summary, term.word)
     or (term.may_begin_date and begins_date(summary, term.word))
@@ -102,7 +102,7 @@ spec fn describes(words: [Text], at: Int, summary: Summary) -> Bool {
     }
 }
 
-pub fn parse(query: Str) -> List<Term> {
+pub fn parse(query: Str) -> List<WordTerm> {
   // A message fits the terms just if each typed word describes it.
   claim every summary: Summary {
     (every term in result { fits(summary, term) })
@@ -113,12 +113,12 @@ pub fn parse(query: Str) -> List<Term> {
   List.filled_by(words.size, at => term_at(words, at))
 }
 
-fn term_at(words: [Text], at: Size) -> Term {
+fn term_at(words: [Text], at: Size) -> WordTerm {
   require at < words.size
   claim every summary: Summary { fits(summary, result) == describes(words, at, summary) }
 
   word = words[at]
-  if not is_day(word) { return Term { word } }
+  if not is_day(word) { return WordTerm { word } }
 
   // Either neighbor may be its month, as in "marc 14 june".
   var months = List<Text>(), may_be_year = false
@@ -130,7 +130,7 @@ fn term_at(words: [Text], at: Size) -> Term {
   }
 
   if words.get(at + 1) is some(after) and is_month(after) { months.push(after) }
-  Term { word, months, may_begin_date: months.is_empty() or may_be_year }
+  WordTerm { word, months, may_begin_date: months.is_empty() or may_be_year }
 }
 
 fn is_day(word: Str) -> Bool { word.parse_digits(10) is some(day) and 1 <= day <= 31 }
@@ -143,7 +143,7 @@ fn names_month(word: Str, month: time.Month) -> Bool {
   word.size >= min_month_letters and month_names[month - 1].starts_with(word)
 }
 
-fn Key.matches(self, term: Term) -> Bool {
+fn Key.matches(self, term: WordTerm) -> Bool {
   claim result == fits(@summary, term)
 
   @words.contains(term.word)
@@ -161,7 +161,7 @@ fn Key.is_on(self, day: Str, month: Str) -> Bool {
 }
 
 // Returns the positions of the keys that match every term.
-pub fn find(keys: [Key], terms: [Term]) -> List<Size> {
+pub fn find(keys: [Key], terms: [WordTerm]) -> List<Size> {
   claim every at in 0..keys.size {
     result.has(at) == every term in terms { fits(keys[at].summary, term) }
   }
@@ -180,7 +180,7 @@ pub fn find(keys: [Key], terms: [Term]) -> List<Size> {
 }
 
 // Clearing the search brings back every message, and another term never adds one.
-pub proof fn terms_only_narrow(keys: [Key], terms: [Term], at: Size) {
+pub proof fn terms_only_narrow(keys: [Key], terms: [WordTerm], at: Size) {
   require at < keys.size
   claim find(keys, terms[..0]).has(at)
   claim if terms.size > 0 and find(keys, terms).has(at) {

@@ -1,10 +1,10 @@
-// The prefixed terms that a message's row is enough to judge.
+// Judges the prefixed terms for which a message's row is enough.
 import time
 import ./phrases
 import ./summary { Summary }
 
 pub type Condition = sender(Text) | subject(Text) | since(Period) | until(Period)
-pub data Filter { condition: Condition, is_negated: Bool }
+pub data RowTerm { condition: Condition, is_negated: Bool }
 
 // The days from `first` to `last`, both included.
 pub data Period { first: time.Date, last: time.Date }
@@ -19,13 +19,13 @@ pub fn Period.parse(text: Str) -> Period? {
   Period { first: try time.Date.parse("{text}-01-01"), last: try time.Date.parse("{text}-12-31") }
 }
 
-pub fn fits(summary: Summary, filter: Filter) -> Bool {
+pub fn fits(summary: Summary, term: RowTerm) -> Bool {
   // A message with no date is in no period, so only a minus lists it.
-  claim if filter.condition is :since(_) | :until(_) and summary.date is none {
-    result == filter.is_negated
+  claim if term.condition is :since(_) | :until(_) and summary.date is none {
+    result == term.is_negated
   }
 
-  meets(summary, filter.condition) != filter.is_negated
+  meets(summary, term.condition) != term.is_negated
 }
 
 fn meets(summary: Summary, condition: Condition) -> Bool {
