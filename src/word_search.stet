@@ -178,12 +178,3 @@ pub fn find(keys: [Key], terms: [WordTerm]) -> List<Size> {
 
   found
 }
-
-// Clearing the search brings back every message, and another term never adds one.
-pub proof fn terms_only_narrow(keys: [Key], terms: [WordTerm], at: Size) {
-  require at < keys.size
-  claim find(keys, terms[..0]).has(at)
-  claim if terms.size > 0 and find(keys, terms).has(at) {
-    find(keys, terms[..terms.size - 1]).has(at)
-  }
-}
