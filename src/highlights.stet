@@ -7,15 +7,13 @@ import ./phrases { Match }
 // These are keyed by a position in the message's `header_values`, and in its lines.
 pub data Highlights { header: Map<Size, List<Span>> = Map(), text: Map<Size, List<Span>> = Map() }
 
-// Only a forward's header is searched.
-pub fn Highlights.new(opened: Message, is_forward: Bool, sought: [Text]) -> Highlights {
+// Here and below, `header` is the message's `searched_header`.
+pub fn Highlights.new(opened: Message, header: [Text], sought: [Text]) -> Highlights {
   var all = Highlights {}
   for phrase in sought {
-    if is_forward {
-      for found in find_in_header(opened, phrase) {
-        all.header.get_or_insert(found.start.line, [])
-          .push(Span { start: found.start.offset, end: found.end.offset })
-      }
+    for found in find_in_header(header, phrase) {
+      all.header.get_or_insert(found.start.line, [])
+        .push(Span { start: found.start.offset, end: found.end.offset })
     }
 
     for found in find_in_text(opened, phrase) {
@@ -32,11 +30,8 @@ pub fn Highlights.new(opened: Message, is_forward: Bool, sought: [Text]) -> High
 
 pub type Place = in_header(Match) | in_text(Match)
 
-pub fn first_match(opened: Message, is_forward: Bool, phrase: Str) -> Place? {
-  if is_forward and find_in_header(opened, phrase).first() is some(found) {
-    return :in_header(found)
-  }
-
+pub fn first_match(opened: Message, header: [Text], phrase: Str) -> Place? {
+  if find_in_header(header, phrase).first() is some(found) { return :in_header(found) }
   :in_text(try find_in_text(opened, phrase).first())
 }
 
@@ -44,22 +39,17 @@ pub fn Highlights.in_header(self, at: Size) -> [Span] { @header.get(at) else [] 
 
 pub fn Highlights.in_line(self, at: Size) -> [Span] { @text.get(at) else [] }
 
-fn find_in_header(opened: Message, phrase: Str) -> List<Match> {
+fn find_in_header(header: [Text], phrase: Str) -> List<Match> {
   var found = List<Match>()
-  for at, text in opened.header_values() {
-    found.append(phrases.find_all([Line { text }], phrase, at))
-  }
+  for at, text in header { found.append(phrases.find_all([Line { text }], phrase, at)) }
 
   found
 }
 
 fn find_in_text(opened: Message, phrase: Str) -> List<Match> {
-  var found = List<Match>(), first_line = 0
-  for section in opened.sections {
-    found.append(phrases.find_all(section.lines, phrase, first_line))
-
-    // A blank line parts each section from the next.
-    first_line += section.lines.size + 1
+  var found = List<Match>()
+  for at, section in opened.sections {
+    found.append(phrases.find_all(section.lines, phrase, opened.first_lines[at]))
   }
 
   found

@@ -35,10 +35,15 @@ fn has(opened: Message, depth: Size, term: InsideTerm) -> Bool {
   }
 }
 
-// Whether the phrase is in the text of one of the message's own parts, or in a forward's header.
+// Whether the phrase is in the text of one of the message's own parts, or in its searched header.
 fn shows(opened: Message, depth: Size, phrase: Str) -> Bool {
-  (depth > 0 and opened.header_values().any(value => phrases.is_in(value, phrase)))
+  searched_header(opened, depth).any(value => phrases.is_in(value, phrase))
     or opened.sections.any(section => phrases.is_in_lines(section.lines, phrase))
+}
+
+// Returns the values in its header that text: looks at. Only a forward has any.
+pub fn searched_header(opened: Message, depth: Size) -> List<Text> {
+  if depth > 0 { opened.header_values() } else { [] }
 }
 
 // Returns the first of the message's own parts that has the phrase in its file name.

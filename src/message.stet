@@ -20,9 +20,11 @@ pub type Message {
   pub readonly roles: List<Role>,  // one for each line
   pub readonly parts: List<Part>,
   pub readonly sections: List<Section>,  // the parts' texts that the lines came from
+  pub readonly first_lines: List<Size>,  // where each section begins among the lines
   pub readonly has_damaged_text: Bool,   // whether it came through a broken or unknown encoding
 }
   claim @lines == lines_of(@sections)
+  claim @first_lines.size == @sections.size
   claim @roles.size == @lines.size and are_roles_in(@roles, @sections)
 
 // The sections' lines, with a blank one between each two.
@@ -60,7 +62,7 @@ pub fn Message.new(source: Source) -> Message {
   }
 
   Outline { parts, sections } = Outline.new(root, source)
-  (lines, roles) = join_sections(sections)
+  (lines, roles, first_lines) = join_sections(sections)
   has_damaged_text = source.damage is :broken_encoding
     or sections.any(section => section.has_broken_encoding)
     or has_lost_its_text(parts, sections)
@@ -72,6 +74,7 @@ pub fn Message.new(source: Source) -> Message {
     roles,
     parts,
     sections,
+    first_lines,
     has_damaged_text,
   }
 }
@@ -100,7 +103,7 @@ pub fn Message.from_part(inner: Part) -> Message? {
   has_broken_encoding = inner.damage is :broken_encoding
   section = try body.read_section(inner.as_mime())
   sections: List<Section> = [Section { ..section, has_broken_encoding }]
-  (lines, roles) = join_sections(sections)
+  (lines, roles, first_lines) = join_sections(sections)
   Message {
     subject: if inner.title.is_empty() { inner.headers.content_type() } else { inner.title },
     fields: [],
@@ -109,6 +112,7 @@ pub fn Message.from_part(inner: Part) -> Message? {
     roles,
     parts: [],
     sections,
+    first_lines,
     has_damaged_text: has_broken_encoding,
   }
 }
@@ -127,21 +131,24 @@ fn fields_of(headers: mime.Headers) -> List<Field> {
     .filter(field => not field.value.is_empty())
 }
 
-// Each section is looked at by itself, so that a signature in one doesn't fold the next away.
-fn join_sections(sections: [Section]) -> (List<Line>, List<Role>) {
+// Returns the lines, their roles and each section's first line. Each section is looked at by
+// itself, so that a signature in one doesn't fold the next away.
+fn join_sections(sections: [Section]) -> (List<Line>, List<Role>, List<Size>) {
   claim result.0 == lines_of(sections)
   claim result.1.size == result.0.size and are_roles_in(result.1, sections)
+  claim result.2.size == sections.size
 
-  var lines = List<Line>(), roles = List<Role>()
+  var lines = List<Line>(), roles = List<Role>(), first_lines = List<Size>()
   for at, section in sections {
     if at > 0 {
       lines.push(Line { text: "" })
       roles.push(:own)
     }
 
+    first_lines.push(lines.size)
     lines.extend(section.lines)
     roles.append(folding.roles_of(section.lines))
   }
 
-  (lines, roles)
+  (lines, roles, first_lines)
 }

@@ -14,7 +14,7 @@ test "the fields that a message has are decoded" {
 
 test "a blank line separates the text of two parts" {
   message = opened(multipart("mixed", [part("text/plain", "a"), part("text/html", "b")]))
-  expect message.lines.map(shown => shown.text) == ["a", "", "b"]
+  expect message.lines.map(shown => shown.text) == ["a", "", "b"] and message.first_lines == [0, 2]
 }
 
 test "a malformed message shows what it can, and says what's wrong" {

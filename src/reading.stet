@@ -48,9 +48,10 @@ pub fn Reading.new(take message: Message) -> Reading {
 pub fn Reading.seeking(take message: Message, depth: Size, terms: [InsideTerm]) -> Reading {
   var reading = Reading.new(message)
   sought = inside_search.sought(terms, :text, depth).map(term => term.phrase)
-  reading.highlights = Frozen.of(Highlights.new(reading.message.value, depth > 0, sought))
+  header = inside_search.searched_header(reading.message.value, depth)
+  reading.highlights = Frozen.of(Highlights.new(reading.message.value, header, sought))
   if sought.first() is some(phrase) {
-    reading.scroll_target = highlights.first_match(reading.message.value, depth > 0, phrase)
+    reading.scroll_target = highlights.first_match(reading.message.value, header, phrase)
   }
 
   if reading.scroll_target is some(:in_text(found))
