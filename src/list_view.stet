@@ -3,6 +3,7 @@ import io
 import extra/term_ui as ui
 import extra/tui { Style }
 import ./app { App }
+import ./looks { no_subject, warning_style }
 import ./summary { Summary }
 
 const columns = [
@@ -10,8 +11,6 @@ const columns = [
   ui.TableColumn { title: "From", width: :weighted(1) },
   ui.TableColumn { title: "Subject", width: :weighted(2) },
 ]
-
-const warning_style = Style { color: :yellow }
 
 const prefix_help = `from: to: subject: text: file: since: until:   text:"a phrase"   -from:news`
 pub const help = "↑↓ choose  enter open  esc clear  ctrl+q quit"
@@ -83,7 +82,7 @@ fn cell(summary: Summary, column: Size) {
   match column {
     0 => label_or(summary.date.map(date => "{date}") else "", "(no date)", Style { color: :green })
     1 => label_or(summary.sender, "(no sender)", Style { color: :cyan })
-    else => label_or(summary.subject, "(no subject)", Style {})
+    else => label_or(summary.subject, no_subject, Style {})
   }
 }
 
