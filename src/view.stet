@@ -21,10 +21,10 @@ pub fn show(edit app: App, file: io.File, save_folder: Path) {
   // A search goes on between keys, even while a message is open.
   if app.results.progress is :searching and ui.every("search", 1ms) { app.search_further(file) }
 
-  if copy app.trail.last() is some(reading) {
-    message_view.show(edit app, reading, save_folder)
+  if app.trail.last().map(reading => message_view.help(reading)) is some(help) {
+    message_view.show(edit app, save_folder)
     ui.row(gap: 1, () => {
-      ui.column(width: :fill, () => status_line(app, message_view.help(reading)))
+      ui.column(width: :fill, () => status_line(app, help))
       if app.results.progress is :searching { list_view.progress(app) }
     })
   } else {
