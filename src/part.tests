@@ -48,38 +48,6 @@ test "a uuencoded file is listed under its text" {
   expect parts[1].size == 3
 }
 
-test "a part that can't be decoded is damaged" {
-  (encoding, encoded) = each(("base64", "QU!D"), ("base64", "QUJDR"), ("x-unknown", "abc"))
-  expect damaged_titles(parts_in(attachment("a", encoding, encoded))) == ["a"]
-}
-
-test "a part with no boundary after it is damaged, and those before it aren't" {
-  (cut_off, _) = two_files().cut_text(each("two", "\ntwo", "edge--"))
-  expect damaged_titles(parts_in(cut_off)) == ["b"]
-}
-
-test "a part that's in doubt is damaged" {
-  at = try two_files().bytes.find_bytes("JD")
-  expect damaged_titles(parts_in(two_files(), :cut(Cuts { first: at, last: at }))) == ["a"]
-}
-
-test "the parts of a damaged forwarded message are damaged too" {
-  forwarded = parts_in(part("message/rfc822", two_files()), :cut(Cuts { first: 0, last: 0 }))[0]
-  expect damaged_titles(parts_of(forwarded.forwarded_source())) == ["a", "b"]
-}
-
-test "a part whose header is too long to read is damaged, since its encoding may be lost" {
-  long = "X-Long: {"x".repeat(1000)}\n".repeat(1100) + attachment("a", "base64", "QUJD")
-  parts = parts_in(each(long, multipart("mixed", [attachment("b", "base64", "QUJD"), long])))
-  expect parts.count(found => found.is_damaged()) == 1 and parts[parts.size - 1].is_damaged()
-}
-
-test "a part that was cut off and then wrapped in another message is damaged" {
-  (cut_off, _) = two_files().cut_text("\ntwo")
-  with_footer = multipart("related", [cut_off, part("text/plain", "To leave this list, write.")])
-  expect damaged_titles(parts_in(with_footer)) == ["b"]
-}
-
 type Line = opening(Bool) | boundary(Bool) | closing(Bool) | blank | text | forward
 
 test "parts are outlined however their boundaries are arranged" (lines: List<Line>) {
@@ -96,6 +64,11 @@ test "parts are outlined however their boundaries are arranged" (lines: List<Lin
   (root, _) =
     mime.parse(source.bytes, mime.Limits { max_depth: each(1, 100), max_parts: each(3, 100) })
   expect Outline.new(root, source).parts[0].depth == 0
+}
+
+test "a part that can't be decoded is damaged" {
+  (encoding, encoded) = each(("base64", "QU!D"), ("base64", "QUJDR"), ("x-unknown", "abc"))
+  expect damaged_titles(parts_in(attachment("a", encoding, encoded))) == ["a"]
 }
 
 table Trailer | text: Str {
@@ -124,6 +97,27 @@ test "Base64 that isn't listed as damaged can be saved, and has the size that's 
   expect found.is_damaged() or found.exact_bytes()?.size == found.size
 }
 
+test "a part with no boundary after it is damaged, and those before it aren't" {
+  (cut_off, _) = two_files().cut_text(each("two", "\ntwo", "edge--"))
+  expect damaged_titles(parts_in(cut_off)) == ["b"]
+}
+
+test "a part that's in doubt is damaged" {
+  at = try two_files().bytes.find_bytes("JD")
+  expect damaged_titles(parts_in(two_files(), :cut(Cuts { first: at, last: at }))) == ["a"]
+}
+
+test "the parts of a damaged forwarded message are damaged too" {
+  forwarded = parts_in(part("message/rfc822", two_files()), :cut(Cuts { first: 0, last: 0 }))[0]
+  expect damaged_titles(parts_of(forwarded.forwarded_source())) == ["a", "b"]
+}
+
+test "a part that was cut off and then wrapped in another message is damaged" {
+  (cut_off, _) = two_files().cut_text("\ntwo")
+  with_footer = multipart("related", [cut_off, part("text/plain", "To leave this list, write.")])
+  expect damaged_titles(parts_in(with_footer)) == ["b"]
+}
+
 test "a stray line in a header doesn't damage the letter's text, or the parts of a group" {
   text = "Content-Type: text/plain\nstray\n\nHi\nbegin 644 cat.txt\n#0V%T\n`\nend\n"
   group = two_files().replace("mixed-edge\n\n", "mixed-edge\nstray\n\n")
@@ -134,4 +128,10 @@ test "an attachment is whole if it has no header, or nothing under its header" {
   empty = multipart("mixed", ["Content-Type: image/png" + each("", "\n", "\n\n")])
   digest = multipart("digest", ["\nSubject: One\n\nHi"])
   expect damaged_titles(parts_in(each(empty, digest).replace("\n", each("\n", "\r\n")))) == []
+}
+
+test "a part whose header is too long to read is damaged, since its encoding may be lost" {
+  long = "X-Long: {"x".repeat(1000)}\n".repeat(1100) + attachment("a", "base64", "QUJD")
+  parts = parts_in(each(long, multipart("mixed", [attachment("b", "base64", "QUJD"), long])))
+  expect parts.count(found => found.is_damaged()) == 1 and parts[parts.size - 1].is_damaged()
 }

@@ -13,6 +13,16 @@ fn last_part_in(mail: [u8], start: Size = 0) -> Part {
   parts[parts.size - 1]
 }
 
+fn innermost_part_in(mail: [u8]) -> Part {
+  var found = last_part_in(mail)
+  while found.kind is :forwarded {
+    parts = Message.new(found.forwarded_source()).parts
+    found = parts[parts.size - 1]
+  }
+
+  found
+}
+
 fn stored(sent: Text, line_ending: Str = "\n") -> List<u8> {
   mailbox_of(multipart("mixed", [samples.part("text/plain", "Hi"), sent]))
     .replace("\n", line_ending)
@@ -25,87 +35,6 @@ fn saved_bytes(sent: Text, line_ending: Str = "\n") -> List<u8> {
 
 fn wrapped(encoded: Str, width: Int, line_break: Str) -> Text {
   encoded.bytes.chunks(width).map(chunk => chunk.utf8_lossy()).join(line_break)
-}
-
-test "any bytes that are sent in Base64 are saved exactly" (bytes: List<u8>) {
-  encoded = wrapped(codec.base64(bytes), 10, "\n")
-  expect saved_bytes(attachment("a", "base64", encoded), each("\n", "\r\n")) == bytes
-}
-
-test "any bytes that are sent as quoted-printable are saved exactly" (bytes: List<u8>) {
-  escaped = bytes.map(byte => "={Int(byte).hex(2).upper_ascii()}").join("")
-  encoded = wrapped(escaped, 12, "=\n")
-  expect saved_bytes(attachment("a", "quoted-printable", encoded), each("\n", "\r\n")) == bytes
-}
-
-test "text that's sent as it is keeps its From lines, spaces and last line" {
-  text = "From me\n>From you \n\n--mixed-edgy\né" + each("", "\n", "\n\n")
-  expect saved_bytes(attachment("a", "8bit", text)) == text
-}
-
-test "text isn't converted from its charset" {
-  sent = "Content-Type: text/plain; charset=iso-8859-1\nContent-Transfer-Encoding: base64\n\n6Q0K"
-  expect saved_bytes(sent) == [0xe9, '\r', '\n']
-}
-
-test "a forwarded message is saved whole, and named after its subject" {
-  inner = "Subject: Re: a/b\n" + multipart("related", [attachment("a", "base64", "QUJD")])
-  name = save("out", last_part_in(stored(forward(inner))))
-  expect name == "Re_ a_b.eml" and io.read("out/{name}") == inner
-}
-
-test "wherever a message is cut off, its attachment is either exact or refused" {
-  (encoding, encoded) = each(("base64", "QUJD\nREVG\nR0hJ"), ("7bit", "ABCDEFGHI"))
-  mail = stored(attachment("a", encoding, encoded))
-  cut = each((try mail.find_bytes("Content-Disposition")) + 1..mail.size)
-  found =
-    last_part_in(mail[..cut] + each("", "From b Thu Mar 14 10:00:00 2019\nSubject: Next\n\nHi\n"))
-  name = save("out", found) catch Damaged {} { return }
-  expect io.read("out/{name}") == "ABCDEFGHI"
-}
-
-test "a damaged attachment is only saved under a name that says so" {
-  damaged = last_part_in(stored(attachment("a.png", "base64", "QUJD!")))
-  expect save("out", damaged) fails Damaged {}
-  expect not io.exists("out")
-  expect salvage("out", damaged) == "a.png.damaged" and io.read("out/a.png.damaged") == "ABC"
-}
-
-test "a file that's already there is kept" {
-  io.make_folders("out")
-  io.save("out/a.txt", "mine")
-  found = last_part_in(stored(attachment("a.txt", "7bit", "theirs")))
-  expect save("out", found) == "a (2).txt" and save("out", found) == "a (3).txt"
-  expect io.read("out/a.txt") == "mine" and io.read("out/a (2).txt") == "theirs"
-}
-
-test "whatever a sender calls a file, it's saved in the folder and isn't hidden" (given: Text) {
-  name = each("../../x", "/etc/x", "..", ".profile", "", given)
-  encoded_name = "=?utf-8?B?{codec.base64(name)}?="
-  saved = save("out", last_part_in(stored(attachment(encoded_name, "7bit", "x"))))
-  expect io.list_names("out") == [saved] and not saved.starts_with(".")
-}
-
-test "a full disk leaves no part of the file" {
-  found = last_part_in(stored(attachment("a", "7bit", "x".repeat(100))))
-  io.make_folders("out")
-  Fs.free_bytes = 10
-  expect save("out", found) fails io.Error { reason: :full, .. }
-  expect io.list_names("out") == []
-}
-
-test "Base64 with spaces in it is saved exactly" {
-  expect saved_bytes(attachment("a", "base64", "QU JD\t\nRA== ")) == "ABCD"
-}
-
-test "Base64 that was padded partway through is refused" {
-  expect saved_bytes(attachment("a", "base64", "QQ==\nQkM=\nRA==")) fails Damaged {}
-}
-
-test "Base64 that stops partway through a group is refused" {
-  expect saved_bytes(
-    attachment("a", "base64", each("QUJDRA", "QUJDRA=", "QUJDREU"))
-  ) fails Damaged {}
 }
 
 type Encoding = none_at_all | base64 | quoted_printable | uuencode
@@ -167,14 +96,37 @@ fn forwarded_mail(sent: [u8], encoding: Encoding, forwards: Size) -> List<u8> {
   mailbox_of(message)
 }
 
-fn innermost_part_in(mail: [u8]) -> Part {
-  var found = last_part_in(mail)
-  while found.kind is :forwarded {
-    parts = Message.new(found.forwarded_source()).parts
-    found = parts[parts.size - 1]
-  }
+// Whole files are saved exactly.
 
-  found
+test "any bytes that are sent in Base64 are saved exactly" (bytes: List<u8>) {
+  encoded = wrapped(codec.base64(bytes), 10, "\n")
+  expect saved_bytes(attachment("a", "base64", encoded), each("\n", "\r\n")) == bytes
+}
+
+test "Base64 with spaces in it is saved exactly" {
+  expect saved_bytes(attachment("a", "base64", "QU JD\t\nRA== ")) == "ABCD"
+}
+
+test "any bytes that are sent as quoted-printable are saved exactly" (bytes: List<u8>) {
+  escaped = bytes.map(byte => "={Int(byte).hex(2).upper_ascii()}").join("")
+  encoded = wrapped(escaped, 12, "=\n")
+  expect saved_bytes(attachment("a", "quoted-printable", encoded), each("\n", "\r\n")) == bytes
+}
+
+test "text that's sent as it is keeps its From lines, spaces and last line" {
+  text = "From me\n>From you \n\n--mixed-edgy\né" + each("", "\n", "\n\n")
+  expect saved_bytes(attachment("a", "8bit", text)) == text
+}
+
+test "text isn't converted from its charset" {
+  sent = "Content-Type: text/plain; charset=iso-8859-1\nContent-Transfer-Encoding: base64\n\n6Q0K"
+  expect saved_bytes(sent) == [0xe9, '\r', '\n']
+}
+
+test "a forwarded message is saved whole, and named after its subject" {
+  inner = "Subject: Re: a/b\n" + multipart("related", [attachment("a", "base64", "QUJD")])
+  name = save("out", last_part_in(stored(forward(inner))))
+  expect name == "Re_ a_b.eml" and io.read("out/{name}") == inner
 }
 
 test "any bytes are saved exactly, in any encoding and however often they're forwarded" (
@@ -183,6 +135,70 @@ test "any bytes are saved exactly, in any encoding and however often they're for
   sent = joined(pieces)
   name = save("out", innermost_part_in(forwarded_mail(sent, each(Encoding.all), each(0, 2))))
   expect io.read("out/{name}") == sent
+}
+
+// A file with a broken encoding or header is refused.
+
+test "Base64 that was padded partway through is refused" {
+  expect saved_bytes(attachment("a", "base64", "QQ==\nQkM=\nRA==")) fails Damaged {}
+}
+
+test "Base64 that stops partway through a group is refused" {
+  expect saved_bytes(
+    attachment("a", "base64", each("QUJDRA", "QUJDRA=", "QUJDREU"))
+  ) fails Damaged {}
+}
+
+table HeaderLine | text: Str {
+  field          | "X-Note: the annual\n"
+  indented       | " accounts\n"
+  word           | "accounts\n"
+  end_of_value   | "accounts.csv\"\n"
+  spaces         | "  \n"
+}
+
+type HeaderLines = List<HeaderLine> where it.size <= 4
+
+test "whatever lines end its header, an attachment is either exact or refused" (
+  lines: HeaderLines,
+) {
+  set_time_limit(120s)
+  header = each(
+    "Content-Type: image/png",
+    "Content-Type: text/plain; name=a",
+    "Content-Disposition: attachment",
+    "Content-Type: message/rfc822",
+  )
+  ending = each("\n", "\r\n")
+  sent = "ABCD{ending}"
+  (encoding, encoded) = each(("base64", codec.base64(sent)), ("7bit", "ABCD"))
+  file = "{header}\nContent-Transfer-Encoding: {encoding}\nContent-Description: the\n"
+    + "{lines.map(line => line.text).join("")}\n{encoded}\n"
+  found = last_part_in(each(stored(file, ending), mailbox_of(file).replace("\n", ending)))
+  if found.is_damaged() {
+    expect lines.any(line => line is :word | :end_of_value)
+  } else {
+    expect found.exact_bytes() == sent.bytes
+  }
+}
+
+test "a damaged attachment is only saved under a name that says so" {
+  damaged = last_part_in(stored(attachment("a.png", "base64", "QUJD!")))
+  expect save("out", damaged) fails Damaged {}
+  expect not io.exists("out")
+  expect salvage("out", damaged) == "a.png.damaged" and io.read("out/a.png.damaged") == "ABC"
+}
+
+// A file that was cut off is refused.
+
+test "wherever a message is cut off, its attachment is either exact or refused" {
+  (encoding, encoded) = each(("base64", "QUJD\nREVG\nR0hJ"), ("7bit", "ABCDEFGHI"))
+  mail = stored(attachment("a", encoding, encoded))
+  cut = each((try mail.find_bytes("Content-Disposition")) + 1..mail.size)
+  found =
+    last_part_in(mail[..cut] + each("", "From b Thu Mar 14 10:00:00 2019\nSubject: Next\n\nHi\n"))
+  name = save("out", found) catch Damaged {} { return }
+  expect io.read("out/{name}") == "ABCDEFGHI"
 }
 
 test "wherever a forwarded message is cut off, its attachment is either exact or refused" {
@@ -196,22 +212,6 @@ test "wherever a forwarded message is cut off, its attachment is either exact or
   }
 
   expect io.read("out/{name}") == sent
-}
-
-test "a failing disk or a crash neither harms a file nor leaves part of an attachment" {
-  found = last_part_in(stored(attachment("a.txt", "7bit", "theirs")))
-  io.make_folders("out")
-  io.save("out/a.txt", "mine")
-  simulate(() => sim.with_crashes(() => {
-    name = save("out", found) catch io.Error(_) { return }
-    expect Fs.files.get("out/{name}") is some(bytes) and bytes == "theirs"
-  }))
-
-  Disk.restart(Sim.below(9))
-  expect io.read("out/a.txt") == "mine"
-  for name in io.list_names("out") {
-    if name.starts_with("a (") { expect io.read("out/{name}") == "theirs" }
-  }
 }
 
 test "wherever a message was cut off before it was wrapped, its attachment is exact or refused" {
@@ -252,6 +252,18 @@ test "wherever a message that's just an attachment is cut off, that's either exa
 
   expect io.read("out/{name}") == sent
 }
+
+test "wherever a text is cut off, a file that's uuencoded in it is either exact or refused" {
+  sent = List.filled(50, u8(0))  // These are encoded as backticks.
+  whole = "{separator}Subject: Hi\n\nText\n{uuencoded(sent)}\n"
+  next = "{separator}Subject: Next\n\n{uuencoded("Bob's").replace("644 a", "644 b")}\n"
+  found = last_part_in(
+    whole[..each(separator.size..=whole.size)] + each("", next, "{separator}To: Cy\n\n`\nend\n\n")
+  )
+  if found.title == "a" and not found.is_damaged() { expect found.exact_bytes() == sent }
+}
+
+// A file that quotes a separator is only refused if its end is unknown.
 
 // Text that has a separator and a header in it, after any of the marks that count as quoting.
 fn quoting_text() -> Text {
@@ -295,45 +307,43 @@ test "a lone file saves exactly if only its header quotes a separator" {
   expect io.read("out/{name}") == "ABC\n"
 }
 
-test "wherever a text is cut off, a file that's uuencoded in it is either exact or refused" {
-  sent = List.filled(50, u8(0))  // These are encoded as backticks.
-  whole = "{separator}Subject: Hi\n\nText\n{uuencoded(sent)}\n"
-  next = "{separator}Subject: Next\n\n{uuencoded("Bob's").replace("644 a", "644 b")}\n"
-  found = last_part_in(
-    whole[..each(separator.size..=whole.size)] + each("", next, "{separator}To: Cy\n\n`\nend\n\n")
-  )
-  if found.title == "a" and not found.is_damaged() { expect found.exact_bytes() == sent }
+// Saving harms no other file, and leaves no part of one.
+
+test "a file that's already there is kept" {
+  io.make_folders("out")
+  io.save("out/a.txt", "mine")
+  found = last_part_in(stored(attachment("a.txt", "7bit", "theirs")))
+  expect save("out", found) == "a (2).txt" and save("out", found) == "a (3).txt"
+  expect io.read("out/a.txt") == "mine" and io.read("out/a (2).txt") == "theirs"
 }
 
-table HeaderLine | text: Str {
-  field          | "X-Note: the annual\n"
-  indented       | " accounts\n"
-  word           | "accounts\n"
-  end_of_value   | "accounts.csv\"\n"
-  spaces         | "  \n"
+test "whatever a sender calls a file, it's saved in the folder and isn't hidden" (given: Text) {
+  name = each("../../x", "/etc/x", "..", ".profile", "", given)
+  encoded_name = "=?utf-8?B?{codec.base64(name)}?="
+  saved = save("out", last_part_in(stored(attachment(encoded_name, "7bit", "x"))))
+  expect io.list_names("out") == [saved] and not saved.starts_with(".")
 }
 
-type HeaderLines = List<HeaderLine> where it.size <= 4
+test "a full disk leaves no part of the file" {
+  found = last_part_in(stored(attachment("a", "7bit", "x".repeat(100))))
+  io.make_folders("out")
+  Fs.free_bytes = 10
+  expect save("out", found) fails io.Error { reason: :full, .. }
+  expect io.list_names("out") == []
+}
 
-test "whatever lines end its header, an attachment is either exact or refused" (
-  lines: HeaderLines,
-) {
-  set_time_limit(120s)
-  header = each(
-    "Content-Type: image/png",
-    "Content-Type: text/plain; name=a",
-    "Content-Disposition: attachment",
-    "Content-Type: message/rfc822",
-  )
-  ending = each("\n", "\r\n")
-  sent = "ABCD{ending}"
-  (encoding, encoded) = each(("base64", codec.base64(sent)), ("7bit", "ABCD"))
-  file = "{header}\nContent-Transfer-Encoding: {encoding}\nContent-Description: the\n"
-    + "{lines.map(line => line.text).join("")}\n{encoded}\n"
-  found = last_part_in(each(stored(file, ending), mailbox_of(file).replace("\n", ending)))
-  if found.is_damaged() {
-    expect lines.any(line => line is :word | :end_of_value)
-  } else {
-    expect found.exact_bytes() == sent.bytes
+test "a failing disk or a crash neither harms a file nor leaves part of an attachment" {
+  found = last_part_in(stored(attachment("a.txt", "7bit", "theirs")))
+  io.make_folders("out")
+  io.save("out/a.txt", "mine")
+  simulate(() => sim.with_crashes(() => {
+    name = save("out", found) catch io.Error(_) { return }
+    expect Fs.files.get("out/{name}") is some(bytes) and bytes == "theirs"
+  }))
+
+  Disk.restart(Sim.below(9))
+  expect io.read("out/a.txt") == "mine"
+  for name in io.list_names("out") {
+    if name.starts_with("a (") { expect io.read("out/{name}") == "theirs" }
   }
 }
