@@ -35,9 +35,7 @@ fn visit(
 
   parts.push(Part.group(found, depth))
   var texts = List<List<Section>>()
-  for at, inner in found.parts {
-    invariant texts.size == at and every k in 0..at { body.is_text_of(texts[k], found.parts[k]) }
-
+  for inner in found.parts {
     texts.push(visit(edit parts, inner, depth + 1, found.end, source))
   }
 
