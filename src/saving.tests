@@ -4,6 +4,7 @@ import system { FakeDisk }
 import ./fake_mail { FakeMail }
 import ./message { Message }
 import ./samples { Piece, attachment, forward, joined, mailbox_of, multipart, separator }
+import ./separators
 
 with Fs, Disk, FileInfo, FileControl = FakeDisk.new()
 
@@ -129,12 +130,26 @@ test "a forwarded message is saved whole, and named after its subject" {
   expect name == "Re_ a_b.eml" and io.read("out/{name}") == inner
 }
 
+// Whether a mailbox of one message has a second separator that isn't quoted, as it would after a
+// cut.
+fn looks_cut_off(mail: [u8]) -> Bool {
+  for at in 1..mail.size {
+    if separators.is_separator_at(mail, at) and not separators.is_quoted_after(mail[..at]) {
+      return true
+    }
+  }
+
+  false
+}
+
 test "any bytes are saved exactly, in any encoding and however often they're forwarded" (
   pieces: List<Piece>,
 ) {
   sent = joined(pieces)
-  name = save("out", innermost_part_in(forwarded_mail(sent, each(Encoding.all), each(0, 2))))
-  expect io.read("out/{name}") == sent
+  mail = forwarded_mail(sent, each(Encoding.all), each(0, 2))
+  found = innermost_part_in(mail)
+  expect found.is_damaged() == looks_cut_off(mail)
+  if not found.is_damaged() { expect io.read("out/{save("out", found)}") == sent }
 }
 
 // A file with a broken encoding or header is refused.
@@ -251,6 +266,17 @@ test "wherever a message that's just an attachment is cut off, that's either exa
   }
 
   expect io.read("out/{name}") == sent
+}
+
+test "a file with a separator in the middle of a line is refused, unless its encoding hides that" {
+  sent = "\n--From Thu Mar 0 0:0 0000\na:"
+  encoding = each(Encoding.all)
+  found = innermost_part_in(forwarded_mail(sent, encoding, each(0, 2)))
+  if encoding is :none_at_all {
+    expect save("out", found) fails Damaged {}
+  } else {
+    expect io.read("out/{save("out", found)}") == sent
+  }
 }
 
 test "wherever a text is cut off, a file that's uuencoded in it is either exact or refused" {
